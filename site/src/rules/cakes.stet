@@ -1,0 +1,73 @@
+// An evening's cakes. Other modules can only change them through these methods, so the rules here
+// hold whatever the crowd and the viewer do.
+import ./paths { ForkId, GateId, Place, Side, gate_count }
+
+pub const supply = 200
+
+// `stalls` has the number of cakes behind each gate.
+pub type Cakes { pub readonly stalls: List<Size>, pub readonly handed_out: Size }
+  where stalls.size == gate_count
+  // No cake is ever made or lost.
+  claim @handed_out + @stalls.sum() == supply
+  // The cakes are never behind more than two of the gates.
+  claim @stalls.count(stock => stock > 0) <= 2
+
+// The bakers leave half of the supply behind each of these gates.
+pub fn Cakes.new(one: GateId, another: GateId) -> Cakes {
+  claim result.handed_out == 0
+  claim every gate in 0..gate_count {
+    (result.stalls[gate] > 0) == (gate == one or gate == another)
+  }
+
+  var stalls: List<Size> = List.filled(gate_count, 0)
+  stalls[one] += supply / 2
+  stalls[another] += supply / 2
+  Cakes { stalls, handed_out: 0 }
+}
+
+pub fn Cakes.remaining(self) -> Int {
+  claim result + @handed_out == supply
+
+  @stalls.sum()
+}
+
+// Gives a cake to someone who has come through this gate. Returns false if its stall is bare.
+pub fn Cakes.hand_out(edit self, gate: GateId) -> Bool {
+  claim result == (old @stalls[gate] > 0)
+  claim @handed_out == old @handed_out + (if result { 1 } else { 0 })
+  claim every other in 0..gate_count { other == gate or @stalls[other] == (old @stalls)[other] }
+
+  if @stalls[gate] == 0 { return false }
+  @stalls[gate] -= 1
+  @handed_out += 1
+  true
+}
+
+// Carries all of one stall's cakes to another.
+pub fn Cakes.move(edit self, from: GateId, to: GateId) {
+  claim @handed_out == old @handed_out
+  claim from == to or @stalls[from] == 0
+  claim every other in 0..gate_count {
+    other == from or other == to or @stalls[other] == (old @stalls)[other]
+  }
+
+  carried = @stalls[from]
+  @stalls[from] = 0
+  @stalls[to] += carried
+}
+
+// How many cakes can still be reached from a place.
+pub fn Cakes.beyond(self, place: Place) -> Int {
+  var total = 0
+  for gate, stock in @stalls {
+    if paths.leads_to(place, gate) { total += stock }
+  }
+
+  total
+}
+
+// The turn that has more cakes beyond it, or none if it makes no difference.
+pub fn Cakes.better_side(self, fork: ForkId) -> Side? {
+  (left, right) = (@beyond(paths.after(fork, :left)), @beyond(paths.after(fork, :right)))
+  if left == right { none } else if left > right { :left } else { :right }
+}

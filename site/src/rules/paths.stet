@@ -1,0 +1,43 @@
+// The paths from the town to the gates. They fork three times, so seven forks lead to eight gates.
+//
+//     7   8   9   10  11  12  13  14     the gates
+//       3       4       5       6
+//           1               2
+//                   0                    the first fork
+
+pub const fork_count = 7
+pub const gate_count = 8
+pub const place_count = fork_count + gate_count
+
+// A place is a fork or a gate, numbered as above. A lane has the number of the place it leads to.
+pub type Place = Int where 0 <= it < place_count
+pub type ForkId = Int where 0 <= it < fork_count
+
+// The gates are counted from the left.
+pub type GateId = Int where 0 <= it < gate_count
+
+// `sign` is what a side adds to a tally.
+pub table Side | sign: Int {
+  left         | -1
+  right        | 1
+}
+
+pub fn Side.other(self) -> Side {
+  if self == :left { :right } else { :left }
+}
+
+// Where a walker gets to by turning this way.
+pub fn after(fork: ForkId, side: Side) -> Place {
+  if side == :left { 2 * fork + 1 } else { 2 * fork + 2 }
+}
+
+pub fn gate_at(place: Place) -> GateId? { GateId.of(place - fork_count) }
+
+pub fn place_of(gate: GateId) -> Place { gate + fork_count }
+
+// Whether someone who has got to this place can still reach the gate.
+pub fn leads_to(place: Place, gate: GateId) -> Bool {
+  var behind: Int = place_of(gate)
+  while behind > place { behind = (behind - 1) / 2 }
+  behind == place
+}

@@ -15,11 +15,11 @@ pub type Hint { ways: List<Side>, weight: Weight } where ways.size == fork_count
 
 // Most hints are faint. A weightier one is rarer and is right more often, but none is certain.
 table Source | weight: Weight | share: Int | percent_right: Int {
-  whim       | 1              | 36         | 60
-  gossip     | 2              | 30         | 68
-  crumbs     | 3              | 19         | 76
-  whiff      | 4              | 11         | 84
-  tip_off    | 5              | 4          | 92
+  whim       | 1              | 48         | 58
+  gossip     | 2              | 31         | 65
+  crumbs     | 3              | 16         | 72
+  whiff      | 4              | 4          | 79
+  tip_off    | 5              | 1          | 86
 }
 
 fn pick_source(edit rng: Rng) -> Source {

@@ -15,10 +15,10 @@ test "agreeing with a crowd that would have won anyway is imitation" {
 
 test "hints are imperfect, and weightier ones are right more often" {
   var rng = random.new(1)
-  hints = List.filled_by(20_000, _ => Hint.overheard(Cakes(5, 5), edit rng))
+  hints = List.filled_by(200_000, _ => Hint.overheard(Cakes(5, 5), edit rng))
   for source in Source.all {
     alike = hints.filter(hint => hint.weight == source.weight)
-    expect (alike.size / 200 - source.share).abs() <= 1
+    expect (alike.size / 2000 - source.share).abs() <= 1
     for (fork, better) in [(0, Side.right), (2, Side.left), (5, Side.right)] {
       percent = alike.count(hint => hint.ways[fork] == better) * 100 / alike.size
       expect 50 < percent < 100 and (percent - source.percent_right).abs() <= 2
@@ -26,5 +26,5 @@ test "hints are imperfect, and weightier ones are right more often" {
   }
 
   // There are no cakes either way at fork 1.
-  expect 9_700 < hints.count(hint => hint.ways[1] == :left) < 10_300
+  expect 99_000 < hints.count(hint => hint.ways[1] == :left) < 101_000
 }

@@ -41,3 +41,11 @@ pub fn leads_to(place: Place, gate: GateId) -> Bool {
   while behind > place { behind = (behind - 1) / 2 }
   behind == place
 }
+
+// How many turns it takes to get to a place.
+pub table depth(place: Place) -> Int {
+  0     => 0
+  1..=2 => 1
+  3..=6 => 2
+  else  => 3
+}

@@ -1,0 +1,108 @@
+// One evening of the festival, in whole numbers. The townspeople set out one by one, choose a way
+// at three forks, and come to a stall that may have cakes.
+import random { Rng }
+import ./cakes { Cakes }
+import ./forks { Fork }
+import ./hints { Choice, Hint }
+import ./paths { ForkId, GateId, Place, fork_count, gate_count }
+import ./setup { Setup }
+
+// There's a cake for everyone, if only they'd go the right way.
+pub const population = cakes.supply
+
+// Everyone walks at the same pace, so nobody overtakes.
+pub table ticks_to_walk(lane: Place) -> Int {
+  0     => 210
+  1..=2 => 390
+  else  => 250
+}
+
+// Walkers are numbered in the order that they set out. `since` is when they entered their lane.
+pub type Walker {
+  pub readonly id: Int,
+  pub readonly lane: Place = 0,
+  pub readonly since: Size,
+  hint: Hint,
+}
+
+// The record of a choice, which is for the viewer. No walker reads it.
+pub data Passage { walker: Int, fork: ForkId, choice: Choice, at: Size }
+
+pub data Arrival { walker: Int, gate: GateId, has_cake: Bool, at: Size }
+
+pub type Festival {
+  pub setup: Setup,
+  pub readonly cakes: Cakes,
+  pub readonly forks: List<Fork>,
+  pub readonly now: Size = 0,
+  pub readonly at_home: Size = population,
+  pub readonly walking: List<Walker> = [],
+  pub readonly arrivals: List<Arrival> = [],
+  pub readonly passages: List<Passage> = [],
+  next_departure: Int = 0,
+  rng: Rng,
+} where forks.size == fork_count
+  // Everyone is at home, on the way or through a gate.
+  claim @at_home + @walking.size + @arrivals.size == population
+  // The cakes that were handed out are the ones that people are holding.
+  claim @cakes.handed_out == @arrivals.count(arrival => arrival.has_cake)
+
+// The seed decides where the bakers leave the cakes, and all of the evening's luck.
+pub fn Festival.new(seed: Int, setup: Setup) -> Festival {
+  var rng = random.new(seed)
+  one = rng.below(gate_count)
+  another = (one + 1 + rng.below(gate_count - 1)) % gate_count
+  Festival {
+    setup,
+    cakes: Cakes(one, another),
+    forks: List.filled_by(fork_count, id => Fork(id)),
+    rng,
+  }
+}
+
+pub fn Festival.is_over(self) -> Bool { @arrivals.size == population }
+
+pub fn Festival.move_cakes(edit self, from: GateId, to: GateId) { @cakes.move(from, to) }
+
+// Moves the evening on by one tick.
+pub fn Festival.step(edit self) {
+  @now += 1
+  if @at_home > 0 and @now >= @next_departure { @set_out() }
+
+  var index = 0
+  while index < @walking.size {
+    (lane, since) = (@walking[index].lane, @walking[index].since)
+    if @now - since < ticks_to_walk(lane) {
+      index += 1
+    } else if paths.gate_at(lane) is some(gate) {
+      @arrive(index, gate)
+    } else {
+      @turn(index, lane)
+      index += 1
+    }
+  }
+}
+
+fn Festival.set_out(edit self) {
+  require @at_home > 0
+
+  hint = Hint.overheard(@cakes, edit @rng)
+  @walking.push(Walker { id: population - @at_home, since: @now, hint })
+  @at_home -= 1
+  @next_departure = @now + @rng.between(12, 36)
+}
+
+fn Festival.turn(edit self, index: Int, fork: ForkId) {
+  coin = hints.toss_coin(edit @rng)
+  edit walker = @walking[index]
+  choice = @forks[fork].pass(walker.hint, @now, @setup.sight, @setup.hedges[fork], coin)
+  walker.lane = paths.after(fork, choice.side)
+  walker.since = @now
+  @passages.push(Passage { walker: walker.id, fork, choice, at: @now })
+}
+
+fn Festival.arrive(edit self, index: Int, gate: GateId) {
+  walker = @walking.remove(index)
+  has_cake = @cakes.hand_out(gate)
+  @arrivals.push(Arrival { walker: walker.id, gate, has_cake, at: @now })
+}

@@ -1,0 +1,93 @@
+import ./forks { Hedges, Sight }
+import ./paths { Side }
+
+pub fn play_out(edit evening: Festival) {
+  while not evening.is_over() { evening.step() }
+}
+
+pub fn whole_evening(seed: Int, setup: Setup) -> Festival {
+  var evening = Festival(seed, setup)
+  play_out(edit evening)
+  evening
+}
+
+// What someone could see at a fork, worked out the slow way from the record of earlier choices.
+fn visible_turns(earlier: [Passage], fork: ForkId, now: Int, setup: Setup) -> List<Side> {
+  var seen = List<Side>(), looked_at = 0
+  for passage in reverse earlier {
+    if passage.fork != fork or looked_at == setup.sight { continue }
+    looked_at += 1
+    hedges = setup.hedges[fork]
+    is_hidden = if passage.choice.side == :left { hedges.left } else { hedges.right }
+    if now - passage.at < 180 and not is_hidden { seen.push(passage.choice.side) }
+  }
+
+  seen
+}
+
+test "every choice is the tally of the walker's own hint and what they could see" (
+  seed: u16,
+  setup: Setup,
+) {
+  var evening = Festival(seed, setup), carried = List<Hint>()
+  while evening.arrivals.size < 30 {
+    evening.step()
+    if evening.walking.last() is some(newest) and newest.id == carried.size {
+      carried.push(newest.hint)
+    }
+  }
+
+  for i, passage in evening.passages {
+    seen = visible_turns(evening.passages[..i], passage.fork, passage.at, setup)
+    hint = carried[passage.walker]
+    expect passage.choice == hint.choose(passage.fork, seen, passage.choice.side)
+  }
+}
+
+test "everyone comes once to the gate that their three turns lead to" {
+  seed = each(0..5)
+  evening = whole_evening(seed, Setup {})
+  expect evening.arrivals.map(arrival => arrival.walker) == List.filled_by(200, id => id)
+  for arrival in evening.arrivals {
+    turns = evening.passages.filter(passage => passage.walker == arrival.walker)
+    [first, second, third] = turns.map(turn => if turn.choice.side == :right { 1 } else { 0 })
+      else panic("a walker turns three times")
+    expect arrival.gate == 4 * first + 2 * second + third
+  }
+}
+
+test "a stall feeds the first hundred who come to it, and a bare one feeds nobody" {
+  seed = each(0..10)
+  stock = Festival(seed, Setup {}).cakes.stalls
+  expect stock.count(cakes => cakes == 100) == 2
+
+  evening = whole_evening(seed, Setup {})
+  for gate in 0..gate_count {
+    for place_in_line, arrival in evening.arrivals.filter(arrival => arrival.gate == gate) {
+      expect arrival.has_cake == (place_in_line < stock[gate])
+    }
+  }
+}
+
+test "tossed coins land both ways about equally" {
+  tosses = List
+    .filled_by(20, seed => whole_evening(seed, Setup {}))
+    .flat_map(evening => evening.passages.filter(passage => passage.choice.motive == :coin_toss))
+  expect 45 <= tosses.count(toss => toss.choice.side == :left) * 100 / tosses.size <= 55
+}
+
+// How many of 60 evenings, with all the cakes on the right, send most people left at the first
+// fork.
+fn evenings_gone_wrong(sight: Sight) -> Int {
+  List.filled_by(60, seed => seed).count(seed => {
+    var evening = Festival(seed, Setup { sight })
+    for gate in 0..4 { evening.move_cakes(gate, 7) }
+    play_out(edit evening)
+    evening.arrivals.count(arrival => arrival.gate < 4) > 100
+  })
+}
+
+test "a crowd that looks ahead sometimes goes wrong as a whole, and one that can't never does" {
+  expect 6 <= evenings_gone_wrong(4) < 30
+  expect evenings_gone_wrong(0) == 0
+}

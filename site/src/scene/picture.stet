@@ -1,0 +1,22 @@
+// Puts the picture together, from the ground up. It's drawn afresh from the festival for each
+// frame, and nothing in this folder can change the festival.
+import browser
+import graphics { Frame, Texture }
+import shading
+import ./ground
+import ./viewport { Viewport }
+
+// The things that are made once for each GPU.
+pub type Painter { lanes: Texture }
+
+pub fn Painter.new() -> Painter { Painter { lanes: ground.chart_lanes() } }
+
+pub fn Painter.draw(self, canvas: HTMLCanvasElement, viewport: Viewport) {
+  frame = Frame.new(canvas)
+  camera = viewport.camera()
+  blur = 0.7 * camera.size.y / F32(frame.height)
+  frame.render_to_screen(shading.black, (edit pass) => {
+    pass.camera = camera
+    pass.fill(pixel => ground.color_at(pixel.position_2d(), @lanes, blur))
+  })
+}

@@ -3,6 +3,7 @@ import browser
 import gpu
 import graphics
 import shading { vec2 }
+import ./play
 import ./scene/picture { Painter }
 import ./scene/viewport { Viewport }
 
@@ -26,12 +27,16 @@ task animate {
   run while @has_gpu == true and @screen is some(canvas)
 
   painter = Painter()
+  var last_frame = await Window.next_frame()
   loop {
-    _ = await Window.next_frame()
+    frame = await Window.next_frame()
+
+    // A hidden tab gets no frames, so the gap is limited.
+    play.pass_time(min(frame - last_frame, 100.0) / 1000.0)
+    last_frame = frame
     graphics.resize_to_display(canvas)
-    painter.draw(canvas, Viewport {
-      size: vec2(F32(canvas.client_width), F32(canvas.client_height)),
-    })
+    viewport = Viewport { size: vec2(F32(canvas.client_width), F32(canvas.client_height)) }
+    painter.draw(canvas, viewport, play.evening, play.now)
   }
 }
 
@@ -42,6 +47,9 @@ view Page() {
       aria-label="A festival at dusk. Lanes from the town fork three times on their way to eight gates."
       on.mount={@screen = element}
     ></canvas>
+    <button on.click={play.toggle_pause()}>
+      if play.is_paused { "Play" } else { "Pause" }
+    </button>
     if @has_gpu == false { <p role="alert">"This page needs a browser with WebGPU."</p> }
   </main>
 }

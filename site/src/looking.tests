@@ -1,22 +1,37 @@
 // Helpers for tests that open the page and look at its picture.
 import shading { Vec2, vec2 }
 import test_tabs { BrowserTab, TestColor, css, open_blank_tab, wait }
+import ./play
+import ./rules/festival { Festival }
 import ./scene/viewport { Viewport }
 
-// The GPU is slow, so once the page has charted its lanes, nothing is drawn until a test calls
-// `look`.
+// Opens the page and pauses it, so that it shows exactly `evening_after(0s)`. The GPU is slow, so
+// once the page has charted its lanes, nothing is drawn until a test calls `look`.
 pub fn open_festival() -> BrowserTab {
   tab = open_blank_tab()
   tab.add_gpu()
   tab.resize(1120, 700)
   tab.set_frame_rate(10)
   tab.visit("/")
+  tab.click("Pause")
   wait(100ms)
   tab.set_gpu_drawing(false)
   tab
 }
 
-// Draws two frames, which takes a fifth of a second of the festival's time.
+pub fn run_for(tab: BrowserTab, time: Duration) {
+  tab.click("Play")
+  wait(time)
+  tab.click("Pause")
+}
+
+// What the page should be showing when it has run for this long, if nobody has meddled.
+pub fn evening_after(time: Duration) -> Festival {
+  var evening = play.opening()
+  for _ in 0..time.ms() * 60 / 1000 { evening.step() }
+  evening
+}
+
 pub fn look(tab: BrowserTab) {
   tab.set_gpu_drawing(true)
   wait(200ms)
@@ -37,3 +52,11 @@ pub fn color_at(tab: BrowserTab, at: Vec2) -> TestColor {
 pub fn is_green(color: TestColor) -> Bool { color.g > color.r + 10 and color.g > color.b }
 
 pub fn is_cobble(color: TestColor) -> Bool { color.g < color.r < 110 and color.g < color.b }
+
+// Whether a color could be this paint, under some light.
+pub fn resembles(color: TestColor, paint: shading.Rgb) -> Bool {
+  (seen, wanted) = (shading.vec3(F32(color.r), F32(color.g), F32(color.b)), paint.to_srgb())
+  likeness =
+    seen.normalize_or_zero().dot(shading.vec3(wanted.r, wanted.g, wanted.b).normalize_or_zero())
+  seen.length() > 130 and likeness > 0.985
+}

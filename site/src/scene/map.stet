@@ -7,15 +7,15 @@ pub const gate_spacing: F32 = 19
 pub const stall_y: F32 = 12
 pub const wall_y: F32 = 30
 pub const town_y: F32 = 99
-pub const lane_radius: F32 = 2.5
+pub const lane_radius: F32 = 3
 
 pub fn gate_x(gate: GateId) -> F32 { (F32(gate) - 3.5) * gate_spacing }
 
 // The lane to a gate goes on through it, and ends in front of the stall.
 table row_y(depth: Int) -> F32 {
-  0    => 80
-  1    => 61
-  2    => 45
+  0    => 82
+  1    => 63
+  2    => 46
   else => stall_y + 3
 }
 

@@ -1,0 +1,36 @@
+// The state of the page: the evening that's being shown, and how its time passes.
+import ./rules/festival { Festival }
+import ./rules/forks { ticks_per_second }
+import ./rules/setup { Setup }
+
+// On this evening the cakes are on the far right, and the first few walkers happen to go left.
+const opening_seed = 136
+
+// The page opens once those few have had time to be followed.
+const opening_tick = 13 * ticks_per_second
+
+pub var evening = opening()
+pub var is_paused = false
+
+// The part of a tick that has passed since the last one.
+var spare_time = 0.0
+
+// The time in ticks, which moves smoothly at any frame rate.
+pub live now = F32(F64(@evening.now) + @spare_time)
+
+pub fn opening() -> Festival {
+  var first = Festival(opening_seed, Setup {})
+  for _ in 0..opening_tick { first.step() }
+  first
+}
+
+pub fn toggle_pause() { @is_paused = not @is_paused }
+
+pub fn pass_time(seconds: F64) {
+  if @is_paused { return }
+  @spare_time += seconds * F64(ticks_per_second)
+  while @spare_time >= 1.0 {
+    @evening.step()
+    @spare_time -= 1.0
+  }
+}

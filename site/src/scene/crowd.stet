@@ -1,0 +1,37 @@
+// Where the townspeople are drawn.
+import shading { Vec2, mix, smoothstep, vec2 }
+import ../rules/festival { Festival, Walker, ticks_to_walk }
+import ../rules/paths { Place }
+import ./figures { Figure }
+import ./map
+import ./townsfolk { Looks, Person, quirk }
+
+// Each walker keeps to one side of the lane, by the same amount all the way.
+pub fn on_lane(walker: Int, lane: Place, progress: F32) -> Vec2 {
+  // The lanes meet heading north, so the sideways direction turns smoothly from one to the next.
+  ahead = vec2(0, -1).mix(map.heading(lane, progress), smoothstep(0, 0.2, progress))
+  map.along(lane, progress)
+    + ahead.perpendicular() * mix(-2.1, 2.1, shading.fract(F32(walker) * 0.382))
+}
+
+fn height(walker: Int) -> F32 { 0.88 + quirk(walker, 6) * 0.24 }
+
+// `now` is in ticks, and may be between two of them.
+pub fn figures(evening: Festival, now: F32) -> List<Figure> {
+  evening.walking.map(walker => walking(walker, now))
+}
+
+fn walking(walker: Walker, now: F32) -> Figure {
+  progress = (now - F32(walker.since)) / F32(ticks_to_walk(walker.lane))
+  person = Person {
+    looks: Looks.of(walker.id),
+    facing: map.heading(walker.lane, progress).x,
+    stride: now * 0.2 / height(walker.id) + F32(walker.id),
+  }
+
+  Figure {
+    at: on_lane(walker.id, walker.lane, progress),
+    scale: height(walker.id),
+    kind: :person(person),
+  }
+}

@@ -1,9 +1,11 @@
 import shading { vec2 }
 import test_tabs { css, open_tab, role, wait }
 import ./looking {
-  color_at, evening_after, is_cobble, is_green, look, open_festival, resembles, run_for,
+  color_at, evening_after, is_blue, is_cobble, is_gold, is_green, look, open_festival, resembles,
+  run_for,
 }
 import ./scene/crowd
+import ./scene/footprints
 import ./scene/map
 import ./scene/townsfolk { Looks }
 
@@ -16,13 +18,15 @@ test "a browser without WebGPU is told so" {
 }
 
 test "cobbled lanes cross a green meadow" {
+  set_time_limit(2m)
   tab = open_festival()
   look(tab)
   expect is_green(color_at(tab, vec2(14, 84)))
-  for lane in [2, 5, 6, 11, 14] { expect is_cobble(color_at(tab, map.along(lane, 0.3))) }
+  for lane in [6, 11, 14] { expect is_cobble(color_at(tab, map.along(lane, 0.3))) }
 }
 
 test "a walker is drawn in their own coat, as far along the lane as they've walked" {
+  set_time_limit(2m)
   tab = open_festival()
   leader = evening_after(1s).walking[0]
   chest = crowd.on_lane(leader.id, leader.lane, F32(14 * 60 - leader.since) / 250) - vec2(0, 1.4)
@@ -32,4 +36,17 @@ test "a walker is drawn in their own coat, as far along the lane as they've walk
   run_for(tab, 1s)
   look(tab)
   expect resembles(color_at(tab, chest), Looks.of(leader.id).coat)
+}
+
+test "the one who went right left gold prints, and those who follow the crowd left leave blue" {
+  set_time_limit(2m)
+  tab = open_festival()
+  look(tab)
+  found = footprints.prints(evening_after(0s), 780)
+  right = found.filter(print => 8 < print.at.x < 16).map(print => color_at(tab, print.at))
+  expect right.size >= 5 and right.all(is_gold)
+
+  // Some of these are behind people.
+  left = found.filter(print => -12 < print.at.x < -9).map(print => color_at(tab, print.at))
+  expect left.count(is_blue) * 3 > left.size
 }

@@ -60,3 +60,7 @@ pub fn resembles(color: TestColor, paint: shading.Rgb) -> Bool {
     seen.normalize_or_zero().dot(shading.vec3(wanted.r, wanted.g, wanted.b).normalize_or_zero())
   seen.length() > 130 and likeness > 0.985
 }
+
+pub fn is_gold(color: TestColor) -> Bool { color.r > 170 and color.g > 120 and color.b < 100 }
+
+pub fn is_blue(color: TestColor) -> Bool { color.b > 180 and color.r < 110 }

@@ -28,6 +28,8 @@ pub type Walker {
 // The record of a choice, which is for the viewer. No walker reads it.
 pub data Passage { walker: Int, fork: ForkId, choice: Choice, at: Size }
 
+pub fn Passage.lane(self) -> Place { paths.after(@fork, @choice.side) }
+
 pub data Arrival { walker: Int, gate: GateId, has_cake: Bool, at: Size }
 
 pub type Festival {

@@ -6,6 +6,7 @@ import graphics { Frame, Texture }
 import shading
 import ../rules/festival { Festival }
 import ./crowd
+import ./footprints
 import ./ground
 import ./viewport { Viewport }
 
@@ -28,6 +29,12 @@ pub fn Painter.draw(
   frame.render_to_screen(shading.black, (edit pass) => {
     pass.camera = camera
     pass.fill(pixel => ground.color_at(pixel.position_2d(), @lanes, blur))
+    pass.draw_quads(
+      gpu.Buffer.of(footprints.prints(evening, now)),
+      :premultiplied,
+      print => print.quad(),
+      (pixel, print) => print.color_at(pixel.position_2d(), blur),
+    )
     pass.draw_quads(
       gpu.Buffer.of(figures),
       :premultiplied,

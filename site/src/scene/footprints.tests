@@ -1,0 +1,29 @@
+import ../rules/setup { Setup }
+
+fn evening_at(tick: Int, setup: Setup) -> Festival {
+  var evening = Festival(136, setup)
+  for _ in 0..tick { evening.step() }
+  evening
+}
+
+test "people who can see nobody leave only gold prints" {
+  found = prints(evening_at(1200, Setup { sight: 0 }), 1200)
+  expect found.size > 500 and found.all(print => print.color == gold)
+}
+
+test "no print is ahead of the walker who makes it" {
+  evening = evening_at(240, Setup { sight: 0 })
+  expect evening.passages.size <= 3
+  expect 2 <= prints(evening, 240).size <= 6
+}
+
+test "a coin toss leaves a print of each color in turn" {
+  var found = List<Print>()
+  choice = hints.Choice { side: :left, motive: :coin_toss }
+  add_trail(edit found, Passage { walker: 0, fork: 0, choice, at: 0 }, 40, 40)
+  expect found.map(print => print.color) == [gold, blue, gold, blue]
+}
+
+test "old trails are trodden out, so the prints never pile up" {
+  expect prints(evening_at(5000, Setup { sight: 0 }), 5000).size < 5000
+}

@@ -2,10 +2,11 @@ import shading { vec2 }
 import test_tabs { css, open_tab, role, wait }
 import ./looking {
   color_at, evening_after, is_blue, is_cobble, is_gold, is_green, look, open_festival, resembles,
-  run_for,
+  run_for, shows_cakes,
 }
 import ./scene/crowd
 import ./scene/footprints
+import ./scene/gates
 import ./scene/map
 import ./scene/townsfolk { Looks }
 
@@ -49,4 +50,15 @@ test "the one who went right left gold prints, and those who follow the crowd le
   // Some of these are behind people.
   left = found.filter(print => -12 < print.at.x < -9).map(print => color_at(tab, print.at))
   expect left.count(is_blue) * 3 > left.size
+}
+
+test "every gate has an arch and a stall, and only the last two have cakes" {
+  set_time_limit(2m)
+  tab = open_festival()
+  look(tab)
+  for gate in 0..8 {
+    expect not is_green(color_at(tab, vec2(map.gate_x(gate) + 4, map.wall_y - 4.1)))
+    expect resembles(color_at(tab, gates.stall_position(gate) - vec2(0, 10)), gates.colors[gate])
+    expect shows_cakes(tab, gate) == (gate >= 6)
+  }
 }

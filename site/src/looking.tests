@@ -3,6 +3,8 @@ import shading { Vec2, vec2 }
 import test_tabs { BrowserTab, TestColor, css, open_blank_tab, wait }
 import ./play
 import ./rules/festival { Festival }
+import ./rules/paths { GateId }
+import ./scene/gates
 import ./scene/viewport { Viewport }
 
 // Opens the page and pauses it, so that it shows exactly `evening_after(0s)`. The GPU is slow, so
@@ -64,3 +66,8 @@ pub fn resembles(color: TestColor, paint: shading.Rgb) -> Bool {
 pub fn is_gold(color: TestColor) -> Bool { color.r > 170 and color.g > 120 and color.b < 100 }
 
 pub fn is_blue(color: TestColor) -> Bool { color.b > 180 and color.r < 110 }
+
+// Whether the first cupcake on a stall's counter, which has pink icing, is in the picture.
+pub fn shows_cakes(tab: BrowserTab, gate: GateId) -> Bool {
+  resembles(color_at(tab, gates.stall_position(gate) - vec2(4, 3.25)), gates.icing(0))
+}

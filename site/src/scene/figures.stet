@@ -2,29 +2,45 @@
 // front, so that any of them can pass behind any other.
 import shading { Quad, Rgb, Rgba, Vec2, vec2 }
 import ./brush { Brush }
+import ./gates
 import ./townsfolk { Person }
 
-pub type Kind = person(Person)
+pub type Kind =
+  | person(Person)
+  | cupcake(icing: Rgb)
+  | wall
+  | arch(color: Rgb)
+  | stall(color: Rgb, is_stocked: Bool)
 
-// `at` is where it touches the ground.
-pub data Figure { at: Vec2, kind: Kind, scale: F32 = 1, opacity: F32 = 1 }
+// `at` is the point on the ground that it stands on, or is `lift` above.
+pub data Figure { at: Vec2, kind: Kind, lift: F32 = 0, scale: F32 = 1, opacity: F32 = 1 }
 
 // How far a figure reaches to either side, and upward.
-table reach(kind: Kind) -> Vec2 { :person(_) => vec2(1.6, 5) }
+table reach(kind: Kind) -> Vec2 {
+  :person(_)   => vec2(1.6, 5)
+  :cupcake(_)  => vec2(1, 1.7)
+  :wall        => vec2(6, 3.2)
+  :arch(_)     => vec2(5.3, 8.6)
+  :stall(_, _) => vec2(8, 15.2)
+}
 
 // There's room below a figure for its shadow.
 const footing: F32 = 1.5
 
 pub fn Figure.quad(self) -> Quad {
   size = vec2(reach(@kind).x * 2, reach(@kind).y + footing) * @scale
-  Quad.rectangle(@at + vec2(0, footing * @scale - size.y / 2), size, 0)
+  Quad.rectangle(@at + vec2(0, footing * @scale - size.y / 2 - @lift), size, 0)
 }
 
-pub fn Figure.color_at(self, point: Vec2, light: Rgb, blur: F32) -> Rgba {
-  at = (point - @at) * vec2(1, -1) / @scale
+pub fn Figure.color_at(self, point: Vec2, light: Rgb, blur: F32, seconds: F32) -> Rgba {
+  at = vec2(point.x - @at.x, @at.y - @lift - point.y) / @scale
   var brush = Brush { blur: blur / @scale, light }
   match @kind {
     :person(person) => person.paint(edit brush, at)
+    :cupcake(icing) => gates.paint_cupcake(edit brush, at, icing)
+    :wall => gates.paint_wall(edit brush, at)
+    :arch(color) => gates.paint_arch(edit brush, at, color)
+    :stall(color, is_stocked) => gates.paint_stall(edit brush, at, color, is_stocked, seconds)
   }
 
   brush.paint * @opacity

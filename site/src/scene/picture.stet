@@ -7,6 +7,7 @@ import shading
 import ../rules/festival { Festival }
 import ./crowd
 import ./footprints
+import ./gates
 import ./ground
 import ./viewport { Viewport }
 
@@ -25,7 +26,8 @@ pub fn Painter.draw(
   frame = Frame.new(canvas)
   camera = viewport.camera()
   blur = 0.7 * camera.size.y / F32(frame.height)
-  figures = crowd.figures(evening, now).sorted_by(figure => figure.at.y)
+  figures =
+    (gates.figures(evening.cakes) + crowd.figures(evening, now)).sorted_by(figure => figure.at.y)
   frame.render_to_screen(shading.black, (edit pass) => {
     pass.camera = camera
     pass.fill(pixel => ground.color_at(pixel.position_2d(), @lanes, blur))
@@ -39,7 +41,7 @@ pub fn Painter.draw(
       gpu.Buffer.of(figures),
       :premultiplied,
       figure => figure.quad(),
-      (pixel, figure) => figure.color_at(pixel.position_2d(), shading.white, blur),
+      (pixel, figure) => figure.color_at(pixel.position_2d(), shading.white, blur, now / 60),
     )
   })
 }

@@ -7,6 +7,7 @@ import ./looking {
 import ./scene/crowd
 import ./scene/footprints
 import ./scene/gates
+import ./scene/guests
 import ./scene/map
 import ./scene/townsfolk { Looks }
 
@@ -61,4 +62,23 @@ test "every gate has an arch and a stall, and only the last two have cakes" {
     expect resembles(color_at(tab, gates.stall_position(gate) - vec2(0, 10)), gates.colors[gate])
     expect shows_cakes(tab, gate) == (gate >= 6)
   }
+}
+
+test "a guest at a bare stall gets a rain cloud, and one at a stocked stall holds up a cake" {
+  set_time_limit(2m)
+  tab = open_festival()
+  run_for(tab, 8s)
+  look(tab)
+  cloud = guests.figures(evening_after(8s), 21 * 60)
+      .first_where(figure => figure.kind is :rain_cloud and figure.opacity == 1)
+    else panic("the first guests find nothing")
+  expect resembles(color_at(tab, cloud.at - vec2(0, cloud.lift + 1.6)), shading.srgb(0x8c8ca4))
+
+  run_for(tab, 26s)
+  look(tab)
+  cake = guests.figures(evening_after(34s), 47 * 60)
+      .first_where(figure => figure.kind is :cupcake(_))
+    else panic("the crowd has come round by now")
+  :cupcake(icing) = cake.kind else panic("it was chosen as a cupcake")
+  expect cake.at.x > 38 and resembles(color_at(tab, cake.at - vec2(0, cake.lift + 0.6)), icing)
 }

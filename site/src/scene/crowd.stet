@@ -14,7 +14,7 @@ pub fn on_lane(walker: Int, lane: Place, progress: F32) -> Vec2 {
     + ahead.perpendicular() * mix(-2.1, 2.1, shading.fract(F32(walker) * 0.382))
 }
 
-fn height(walker: Int) -> F32 { 0.88 + quirk(walker, 6) * 0.24 }
+pub fn height(walker: Int) -> F32 { 0.88 + quirk(walker, 6) * 0.24 }
 
 // `now` is in ticks, and may be between two of them.
 pub fn figures(evening: Festival, now: F32) -> List<Figure> {

@@ -3,11 +3,13 @@
 import shading { Quad, Rgb, Rgba, Vec2, vec2 }
 import ./brush { Brush }
 import ./gates
+import ./guests
 import ./townsfolk { Person }
 
 pub type Kind =
   | person(Person)
   | cupcake(icing: Rgb)
+  | rain_cloud
   | wall
   | arch(color: Rgb)
   | stall(color: Rgb, is_stocked: Bool)
@@ -19,6 +21,7 @@ pub data Figure { at: Vec2, kind: Kind, lift: F32 = 0, scale: F32 = 1, opacity: 
 table reach(kind: Kind) -> Vec2 {
   :person(_)   => vec2(1.6, 5)
   :cupcake(_)  => vec2(1, 1.7)
+  :rain_cloud  => vec2(1.5, 2.5)
   :wall        => vec2(6, 3.2)
   :arch(_)     => vec2(5.3, 8.6)
   :stall(_, _) => vec2(8, 15.2)
@@ -38,6 +41,7 @@ pub fn Figure.color_at(self, point: Vec2, light: Rgb, blur: F32, seconds: F32) -
   match @kind {
     :person(person) => person.paint(edit brush, at)
     :cupcake(icing) => gates.paint_cupcake(edit brush, at, icing)
+    :rain_cloud => guests.paint_rain_cloud(edit brush, at, seconds)
     :wall => gates.paint_wall(edit brush, at)
     :arch(color) => gates.paint_arch(edit brush, at, color)
     :stall(color, is_stocked) => gates.paint_stall(edit brush, at, color, is_stocked, seconds)

@@ -9,6 +9,7 @@ import ./crowd
 import ./footprints
 import ./gates
 import ./ground
+import ./guests
 import ./viewport { Viewport }
 
 // The things that are made once for each GPU.
@@ -26,8 +27,9 @@ pub fn Painter.draw(
   frame = Frame.new(canvas)
   camera = viewport.camera()
   blur = 0.7 * camera.size.y / F32(frame.height)
-  figures =
-    (gates.figures(evening.cakes) + crowd.figures(evening, now)).sorted_by(figure => figure.at.y)
+  figures = (
+    gates.figures(evening.cakes) + crowd.figures(evening, now) + guests.figures(evening, now)
+  ).sorted_by(figure => figure.at.y)
   frame.render_to_screen(shading.black, (edit pass) => {
     pass.camera = camera
     pass.fill(pixel => ground.color_at(pixel.position_2d(), @lanes, blur))

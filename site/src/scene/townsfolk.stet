@@ -15,7 +15,9 @@ const ink = srgb(0x2a2030)
 
 // `facing` runs from -1 for left to 1 for right. `stride` is the angle that the legs have reached
 // in their cycle.
-pub data Person { looks: Looks, facing: F32 = 0, stride: F32 = 0 }
+pub data Person { looks: Looks, facing: F32 = 0, stride: F32 = 0, mood: Mood = :hopeful }
+
+pub type Mood = hopeful | delighted | glum
 
 pub type Hat = bare | bun | straw | pointed
 
@@ -40,6 +42,8 @@ pub fn Looks.of(walker: Int) -> Looks {
 }
 
 pub fn Person.paint(self, edit brush: Brush, at: Vec2) {
+  // The disappointed are drawn drab.
+  if @mood == :glum { brush.light *= shading.rgb(0.42, 0.46, 0.6) }
   brush.shadow(oval(at, 0, 0, 1, 0.35), 0.2)
   swing = sin(@stride)
   brush.fill(min(@leg(at, -0.26, swing), @leg(at, 0.26, -swing)), srgb(0xb9a9a8))
@@ -49,7 +53,7 @@ pub fn Person.paint(self, edit brush: Brush, at: Vec2) {
   brush.fill(coat, @looks.coat * (0.85 - body.x * 0.25))
   @paint_arms(edit brush, body, swing)
   brush.fill(box(body, 0, 2.2, 0.52, 0.16, 0.15), @looks.trim)
-  @paint_head(edit brush, body - vec2(0, 2.9))
+  @paint_head(edit brush, body - vec2(0, if @mood == :glum { 2.65 } else { 2.9 }))
 }
 
 fn Person.leg(self, at: Vec2, hip_x: F32, swing: F32) -> F32 {
@@ -59,7 +63,12 @@ fn Person.leg(self, at: Vec2, hip_x: F32, swing: F32) -> F32 {
 
 fn Person.paint_arms(self, edit brush: Brush, at: Vec2, swing: F32) {
   mirrored = vec2(abs(at.x), at.y)
-  hand = vec2(@looks.girth + 0.15, 1.25 - swing * shading.sign(at.x) * 0.2)
+  hand = if @mood == :delighted {
+    vec2(0.98, 3.1)
+  } else {
+    vec2(@looks.girth + 0.15, 1.25 - swing * shading.sign(at.x) * 0.2)
+  }
+
   brush.fill(line(mirrored, vec2(0.45, 2), hand, 0.16), @looks.coat * 0.65)
   brush.fill(circle(mirrored, hand.x, hand.y, 0.17), @looks.skin)
 }
@@ -69,6 +78,13 @@ fn Person.paint_head(self, edit brush: Brush, at: Vec2) {
   brush.fill(circle(at, 0, 0.06, 0.72), @looks.hair)
   brush.fill(oval(face, 0, -0.13, 0.56, 0.5), @looks.skin)
   brush.fill(circle(vec2(abs(face.x - @facing * 0.1), face.y), 0.22, -0.08, 0.085), ink)
+  mouth = vec2(face.x - @facing * 0.1, face.y + 0.33)
+  match @mood {
+    :hopeful => {}
+    :delighted => brush.fill(max(circle(mouth, 0, 0.06, 0.22), mouth.y - 0.06), ink)
+    :glum => brush.fill(max(abs(circle(mouth, 0, -0.2, 0.22)) - 0.04, -0.12 - mouth.y), ink)
+  }
+
   match @looks.hat {
     :bare => {}
     :bun => brush.fill(circle(at, @facing * -0.3, 0.85, 0.32), @looks.hair)

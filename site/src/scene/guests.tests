@@ -1,0 +1,19 @@
+import ../rules/setup { Setup }
+
+test "a lawn's guests have a spot each, all on their own lawn and off the lane" {
+  guest = Arrival { walker: 0, gate: 2, has_cake: true, at: 0 }
+  spots = List.filled_by(24, i => spot(guest, i) - gates.stall_position(2))
+  for i, at in spots {
+    expect map.lane_radius < at.x.abs() < map.gate_spacing / 2 and 0 < at.y < 16
+    expect spots[..i].all(other => (other - at).length() > 1.5)
+  }
+}
+
+test "a cake is drawn for each guest who was handed one, and for nobody else" {
+  var evening = Festival(136, Setup { sight: 0 })
+  while evening.arrivals.size < 24 { evening.step() }
+  drawn = figures(evening, F32(evening.now))
+  expect drawn.count(figure => figure.kind is :person(_)) == 24
+  expect drawn.count(figure => figure.kind is :cupcake(_)) == evening.cakes.handed_out
+  expect 0 < evening.cakes.handed_out < 24
+}

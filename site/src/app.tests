@@ -8,7 +8,9 @@ import ./scene/crowd
 import ./scene/footprints
 import ./scene/gates
 import ./scene/guests
+import ./scene/light
 import ./scene/map
+import ./scene/scenery
 import ./scene/townsfolk { Looks }
 
 with test_tabs
@@ -19,11 +21,14 @@ test "a browser without WebGPU is told so" {
   expect tab.texts(role(:alert)) == ["This page needs a browser with WebGPU."]
 }
 
-test "cobbled lanes cross a green meadow" {
+test "cobbled lanes cross a green meadow, between the town and the big wheel" {
   set_time_limit(2m)
   tab = open_festival()
   look(tab)
-  expect is_green(color_at(tab, vec2(14, 84)))
+  expect is_green(color_at(tab, vec2(8, 87)))
+  expect resembles(color_at(tab, scenery.wheel_at - vec2(0, scenery.wheel_hub)), gates.colors[0])
+  house = scenery.houses[1]
+  expect resembles(color_at(tab, house.at + vec2(2.92, -3.4) * house.scale), shading.srgb(0xffd9a0))
   for lane in [6, 11, 14] { expect is_cobble(color_at(tab, map.along(lane, 0.3))) }
 }
 
@@ -81,4 +86,18 @@ test "a guest at a bare stall gets a rain cloud, and one at a stocked stall hold
     else panic("the crowd has come round by now")
   :cupcake(icing) = cake.kind else panic("it was chosen as a cupcake")
   expect cake.at.x > 38 and resembles(color_at(tab, cake.at - vec2(0, cake.lift + 0.6)), icing)
+}
+
+test "night falls on the meadow, but the bulbs and the footprints stay bright" {
+  set_time_limit(2m)
+  tab = open_festival()
+  look(tab)
+  at_sunset = color_at(tab, vec2(-22, 86))
+  run_for(tab, 70s)
+  look(tab)
+  expect 10 < color_at(tab, vec2(-22, 86)).g < at_sunset.g * 2 / 3
+  expect color_at(tab, light.festoons(0)[3].at).r > 200
+  lane = footprints.prints(evening_after(70s), 83 * 60)
+    .filter(print => -25 < print.at.x < -20 and print.at.y > 65)
+  expect lane.any(print => is_blue(color_at(tab, print.at)))
 }

@@ -32,6 +32,7 @@ fn walking(walker: Walker, now: F32) -> Figure {
   Figure {
     at: on_lane(walker.id, walker.lane, progress),
     scale: height(walker.id),
+    opacity: if walker.lane == 0 { smoothstep(0, 0.1, progress) } else { 1 },
     kind: :person(person),
   }
 }

@@ -6,6 +6,7 @@ import ../rules/paths { Place }
 import ./crowd
 import ./map
 import ./shapes { oval }
+import ./townsfolk { quirk }
 
 pub const gold = srgb(0xffc233)
 pub const blue = srgb(0x3fa2ff)
@@ -48,7 +49,7 @@ fn add_trail(edit found: List<Print>, trail: Passage, lasts: Int, now: F32) {
   if walked > F32(length + lasts + ticks_to_fade) { return }
 
   for step in 0..length / ticks_per_step {
-    made = F32(step * ticks_per_step + trail.walker * 5 % ticks_per_step)
+    made = (F32(step) + quirk(trail.walker, 9)) * F32(ticks_per_step)
     age = walked - made
     strength = smoothstep(F32(lasts + ticks_to_fade), F32(lasts), age)
     if age < 0 or strength == 0 { continue }

@@ -20,7 +20,7 @@ test "no print is ahead of the walker who makes it" {
 test "a coin toss leaves a print of each color in turn" {
   var found = List<Print>()
   choice = hints.Choice { side: :left, motive: :coin_toss }
-  add_trail(edit found, Passage { walker: 0, fork: 0, choice, at: 0 }, 40, 40)
+  add_trail(edit found, Passage { walker: 0, fork: 0, choice, at: 0 }, 52, 52)
   expect found.map(print => print.color) == [gold, blue, gold, blue]
 }
 

@@ -34,7 +34,7 @@ pub const lanes: List<List<Vec2>> = List.filled_by(place_count, lane => evenly_s
 
 fn curve(lane: Place) -> List<Vec2> {
   end = position(lane)
-  if lane == 0 { return [vec2(0, town_y + 4), end] }
+  if lane == 0 { return [vec2(0, town_y + 8), end] }
 
   start = position((lane - 1) / 2)
   straightened = vec2(end.x, max(end.y, wall_y + 1))

@@ -42,7 +42,8 @@ pub fn Looks.of(walker: Int) -> Looks {
 }
 
 pub fn Person.paint(self, edit brush: Brush, at: Vec2) {
-  // The disappointed are drawn drab.
+  // People stay easy to see after dark, but the disappointed are drawn drab.
+  brush.light = brush.light.mix(shading.white, 0.45)
   if @mood == :glum { brush.light *= shading.rgb(0.42, 0.46, 0.6) }
   brush.shadow(oval(at, 0, 0, 1, 0.35), 0.2)
   swing = sin(@stride)

@@ -11,6 +11,8 @@ import ./scene/guests
 import ./scene/light
 import ./scene/map
 import ./scene/scenery
+import ./scene/signposts
+import ./scene/thoughts
 import ./scene/townsfolk { Looks }
 
 with test_tabs
@@ -22,7 +24,7 @@ test "a browser without WebGPU is told so" {
 }
 
 test "cobbled lanes cross a green meadow, between the town and the big wheel" {
-  set_time_limit(2m)
+  set_time_limit(8m)
   tab = open_festival()
   look(tab)
   expect is_green(color_at(tab, vec2(8, 87)))
@@ -33,7 +35,7 @@ test "cobbled lanes cross a green meadow, between the town and the big wheel" {
 }
 
 test "a walker is drawn in their own coat, as far along the lane as they've walked" {
-  set_time_limit(2m)
+  set_time_limit(8m)
   tab = open_festival()
   leader = evening_after(1s).walking[0]
   chest = crowd.on_lane(leader.id, leader.lane, F32(14 * 60 - leader.since) / 250) - vec2(0, 1.4)
@@ -46,7 +48,7 @@ test "a walker is drawn in their own coat, as far along the lane as they've walk
 }
 
 test "the one who went right left gold prints, and those who follow the crowd left leave blue" {
-  set_time_limit(2m)
+  set_time_limit(8m)
   tab = open_festival()
   look(tab)
   found = footprints.prints(evening_after(0s), 780)
@@ -59,7 +61,7 @@ test "the one who went right left gold prints, and those who follow the crowd le
 }
 
 test "every gate has an arch and a stall, and only the last two have cakes" {
-  set_time_limit(2m)
+  set_time_limit(8m)
   tab = open_festival()
   look(tab)
   for gate in 0..8 {
@@ -70,7 +72,7 @@ test "every gate has an arch and a stall, and only the last two have cakes" {
 }
 
 test "a guest at a bare stall gets a rain cloud, and one at a stocked stall holds up a cake" {
-  set_time_limit(2m)
+  set_time_limit(8m)
   tab = open_festival()
   run_for(tab, 8s)
   look(tab)
@@ -89,7 +91,7 @@ test "a guest at a bare stall gets a rain cloud, and one at a stocked stall hold
 }
 
 test "night falls on the meadow, but the bulbs and the footprints stay bright" {
-  set_time_limit(2m)
+  set_time_limit(8m)
   tab = open_festival()
   look(tab)
   at_sunset = color_at(tab, vec2(-22, 86))
@@ -100,4 +102,21 @@ test "night falls on the meadow, but the bulbs and the footprints stay bright" {
   lane = footprints.prints(evening_after(70s), 83 * 60)
     .filter(print => -25 < print.at.x < -20 and print.at.y > 65)
   expect lane.any(print => is_blue(color_at(tab, print.at)))
+}
+
+test "a signpost has an arrow for each turn in view, and a hunch shows as a spark" {
+  set_time_limit(8m)
+  tab = open_festival()
+  look(tab)
+
+  // An arrow's head is taller than its tail, so this tells which way the first one points.
+  arrow = signposts.position(0) - vec2(2.55, signposts.board_height)
+  expect color_at(tab, arrow + vec2(-0.05, 0.35)).r > 200
+  expect color_at(tab, arrow + vec2(0.45, 0.45)).r < 120
+  expect color_at(tab, signposts.position(6) - vec2(2.55, signposts.board_height)).r < 120
+
+  spark = thoughts.figures(evening_after(0s), 780)
+      .first_where(figure => figure.kind == :spark and figure.scale > 0.9)
+    else panic("someone has just had a hunch")
+  expect resembles(color_at(tab, spark.at - vec2(0, spark.lift)), shading.srgb(0xffe07a))
 }

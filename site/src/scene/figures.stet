@@ -5,6 +5,8 @@ import ./brush { Brush }
 import ./gates
 import ./guests
 import ./scenery
+import ./signposts
+import ./thoughts
 import ./townsfolk { Person }
 
 pub type Kind =
@@ -17,21 +19,27 @@ pub type Kind =
   | tree(variety: F32)
   | house(variety: F32)
   | big_wheel
+  | signpost(row_width: F32)
+  | mark(signposts.Mark)
+  | spark
+  | coin(spin: F32)
 
 // `at` is the point on the ground that it stands on, or is `lift` above.
 pub data Figure { at: Vec2, kind: Kind, lift: F32 = 0, scale: F32 = 1, opacity: F32 = 1 }
 
 // How far a figure reaches to either side, and upward.
 table reach(kind: Kind) -> Vec2 {
-  :person(_)   => vec2(1.6, 5)
-  :cupcake(_)  => vec2(1, 1.7)
-  :rain_cloud  => vec2(1.5, 2.5)
-  :tree(_)     => vec2(4.9, 10.4)
-  :house(_)    => vec2(5.5, 12.4)
-  :big_wheel   => vec2(12.2, 25.2)
-  :wall        => vec2(6, 3.2)
-  :arch(_)     => vec2(5.3, 8.6)
-  :stall(_, _) => vec2(8, 15.2)
+  :person(_)                     => vec2(1.6, 5)
+  :cupcake(_)                    => vec2(1, 1.7)
+  :rain_cloud                    => vec2(1.5, 2.5)
+  :tree(_)                       => vec2(4.9, 10.4)
+  :house(_)                      => vec2(5.5, 12.4)
+  :big_wheel                     => vec2(12.2, 25.2)
+  :signpost(_)                   => vec2(6, 7.8)
+  :mark(_) or :spark or :coin(_) => vec2(1.5, 1.5)
+  :wall                          => vec2(6, 3.2)
+  :arch(_)                       => vec2(5.3, 8.6)
+  :stall(_, _)                   => vec2(8, 15.2)
 }
 
 // There's room below a figure for its shadow.
@@ -59,6 +67,10 @@ pub fn Figure.color_at(self, point: Vec2, light: Rgb, blur: F32, seconds: F32) -
     :tree(variety) => scenery.paint_tree(edit brush, at, variety, seconds)
     :house(variety) => scenery.paint_house(edit brush, at, variety)
     :big_wheel => scenery.paint_big_wheel(edit brush, at, seconds)
+    :signpost(row_width) => signposts.paint_post(edit brush, at, row_width)
+    :mark(mark) => signposts.paint_mark(edit brush, at, mark)
+    :spark => thoughts.paint_spark(edit brush, at)
+    :coin(spin) => thoughts.paint_coin(edit brush, at, spin)
     :wall => gates.paint_wall(edit brush, at)
     :arch(color) => gates.paint_arch(edit brush, at, color)
     :stall(color, is_stocked) => gates.paint_stall(edit brush, at, color, is_stocked, seconds)

@@ -14,6 +14,8 @@ import ./ground
 import ./guests
 import ./light { Pool, Spark }
 import ./scenery
+import ./signposts
+import ./thoughts
 import ./viewport { Viewport }
 
 // The things that are made once for each GPU.
@@ -88,6 +90,8 @@ fn figures_in(camera: Camera2d, evening: Festival, now: F32) -> List<Figure> {
   var found = scenery.all + gates.figures(evening.cakes)
   found.append(crowd.figures(evening, now))
   found.append(guests.figures(evening, now))
+  found.append(signposts.figures(evening))
+  found.append(thoughts.figures(evening, now))
   found.retain(figure => figure.is_within(camera))
   found.sort_by(figure => figure.at.y)
   found

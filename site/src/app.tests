@@ -76,17 +76,17 @@ test "a guest at a bare stall gets a rain cloud, and one at a stocked stall hold
   tab = open_festival()
   run_for(tab, 8s)
   look(tab)
-  cloud = guests.figures(evening_after(8s), 21 * 60)
-      .first_where(figure => figure.kind is :rain_cloud and figure.opacity == 1)
+  cloud = guests.actors(evening_after(8s), 21 * 60)
+      .first_where(figure => figure.subject is :rain_cloud and figure.opacity == 1)
     else panic("the first guests find nothing")
   expect resembles(color_at(tab, cloud.at - vec2(0, cloud.lift + 1.6)), shading.srgb(0x8c8ca4))
 
   run_for(tab, 26s)
   look(tab)
-  cake = guests.figures(evening_after(34s), 47 * 60)
-      .first_where(figure => figure.kind is :cupcake(_))
+  cake = guests.actors(evening_after(34s), 47 * 60)
+      .first_where(figure => figure.subject is :cupcake(_))
     else panic("the crowd has come round by now")
-  :cupcake(icing) = cake.kind else panic("it was chosen as a cupcake")
+  :cupcake(icing) = cake.subject else panic("it was chosen as a cupcake")
   expect cake.at.x > 38 and resembles(color_at(tab, cake.at - vec2(0, cake.lift + 0.6)), icing)
 }
 
@@ -115,8 +115,8 @@ test "a signpost has an arrow for each turn in view, and a hunch shows as a spar
   expect color_at(tab, arrow + vec2(0.45, 0.45)).r < 120
   expect color_at(tab, signposts.position(6) - vec2(2.55, signposts.board_height)).r < 120
 
-  spark = thoughts.figures(evening_after(0s), 780)
-      .first_where(figure => figure.kind == :spark and figure.scale > 0.9)
+  spark = thoughts.actors(evening_after(0s), 780)
+      .first_where(figure => figure.subject == :spark and figure.scale > 0.9)
     else panic("someone has just had a hunch")
   expect resembles(color_at(tab, spark.at - vec2(0, spark.lift)), shading.srgb(0xffe07a))
 }

@@ -2,8 +2,8 @@
 import shading { Rgb, Rgba, black, smoothstep, transparent }
 
 // `blur` is the width of a pixel in the figure's own units, and `light` is the light that falls on
-// it. `paint` is premultiplied by its alpha.
-pub data Brush { blur: F32, light: Rgb, paint: Rgba = transparent }
+// it. `seconds` is the time, for things that move. `paint` is premultiplied by its alpha.
+pub data Brush { blur: F32, light: Rgb, seconds: F32, paint: Rgba = transparent }
 
 // How much of the pixel a shape covers.
 pub fn Brush.cover(self, shape: F32) -> F32 { smoothstep(@blur, -@blur, shape) }

@@ -2,7 +2,7 @@
 import shading { Vec2, mix, smoothstep, vec2 }
 import ../rules/festival { Festival, Walker, ticks_to_walk }
 import ../rules/paths { Place }
-import ./figures { Figure }
+import ./cast { Actor }
 import ./map
 import ./townsfolk { Looks, Person, quirk }
 
@@ -17,11 +17,11 @@ pub fn on_lane(walker: Int, lane: Place, progress: F32) -> Vec2 {
 pub fn height(walker: Int) -> F32 { 0.88 + quirk(walker, 6) * 0.24 }
 
 // `now` is in ticks, and may be between two of them.
-pub fn figures(evening: Festival, now: F32) -> List<Figure> {
+pub fn actors(evening: Festival, now: F32) -> List<Actor> {
   evening.walking.map(walker => walking(walker, now))
 }
 
-fn walking(walker: Walker, now: F32) -> Figure {
+fn walking(walker: Walker, now: F32) -> Actor {
   progress = (now - F32(walker.since)) / F32(ticks_to_walk(walker.lane))
   person = Person {
     looks: Looks.of(walker.id),
@@ -29,10 +29,10 @@ fn walking(walker: Walker, now: F32) -> Figure {
     stride: now * 0.2 / height(walker.id) + F32(walker.id),
   }
 
-  Figure {
+  Actor {
     at: on_lane(walker.id, walker.lane, progress),
     scale: height(walker.id),
     opacity: if walker.lane == 0 { smoothstep(0, 0.1, progress) } else { 1 },
-    kind: :person(person),
+    subject: :person(person),
   }
 }

@@ -3,7 +3,8 @@ import shading { Rgb, Vec2, abs, cos, floor, fract, noise, sin, smoothstep, srgb
 import ../rules/cakes { Cakes }
 import ../rules/paths { GateId, gate_count }
 import ./brush { Brush }
-import ./figures { Figure }
+import ./cast { Actor }
+import ./figures { Figure, Subject }
 import ./map { gate_spacing, stall_y, wall_y }
 import ./shapes { box, circle, line, oval, taper }
 
@@ -18,18 +19,26 @@ const wood = srgb(0x8a5a40)
 
 pub fn stall_position(gate: GateId) -> Vec2 { vec2(map.gate_x(gate), stall_y) }
 
-pub fn figures(cakes: Cakes) -> List<Figure> {
-  var found = List<Figure>()
-  for k in -24..=24 {
-    // Beyond the gates, there's a piece of wall where each gate would have been.
-    if k % 2 == 0 or k.abs() > gate_count {
-      found.push(Figure { at: vec2(F32(k) * gate_spacing / 2, wall_y - 0.1), kind: :wall })
-    }
-  }
+pub data Wall {}
+pub data Stall { color: Rgb, is_stocked: Bool }
 
+// The wall is built of pieces that each fit between two gates, or where a gate would have been.
+pub const wall: List<Figure<Wall>> = List
+  .filled_by(49, k => k - 24)
+  .filter(k => k % 2 == 0 or k.abs() > gate_count)
+  .map(k => Figure { at: vec2(F32(k) * gate_spacing / 2, wall_y - 0.1), subject: Wall {} })
+
+pub fn stalls(cakes: Cakes) -> List<Figure<Stall>> {
+  List.filled_by(gate_count, gate => Figure {
+    at: stall_position(gate),
+    subject: Stall { color: colors[gate], is_stocked: cakes.stalls[gate] > 0 },
+  })
+}
+
+pub fn actors(cakes: Cakes) -> List<Actor> {
+  var found = List<Actor>()
   for gate, stock in cakes.stalls {
-    found.push(Figure { at: vec2(map.gate_x(gate), wall_y), kind: :arch(colors[gate]) })
-    found.push(Figure { at: stall_position(gate), kind: :stall(colors[gate], stock > 0) })
+    found.push(Actor { at: vec2(map.gate_x(gate), wall_y), subject: :arch(colors[gate]) })
     found.extend(pile(stall_position(gate), stock))
   }
 
@@ -39,15 +48,15 @@ pub fn figures(cakes: Cakes) -> List<Figure> {
 const cakes_per_cupcake = 5
 
 // A pyramid on the counter, which shrinks from the top as the cakes are handed out.
-pub fn pile(at: Vec2, stock: Int) -> List<Figure> {
-  var cupcakes = List<Figure>()
+pub fn pile(at: Vec2, stock: Int) -> List<Actor> {
+  var cupcakes = List<Actor>()
   for row in 0..5 {
     for column in 0..6 - row {
       if cupcakes.size * cakes_per_cupcake >= stock { break }
-      cupcakes.push(Figure {
+      cupcakes.push(Actor {
         at: at + vec2((F32(column) - F32(5 - row) / 2) * 1.6, 0),
         lift: 2.5 + F32(row) * 1.1,
-        kind: :cupcake(icing(cupcakes.size)),
+        subject: :cupcake(icing(cupcakes.size)),
       })
     }
   }
@@ -64,14 +73,18 @@ pub fn paint_cupcake(edit brush: Brush, at: Vec2, topping: Rgb) {
   brush.shine(circle(at, 0, 1.33, 0.18), srgb(0xe0203c))
 }
 
-pub fn paint_wall(edit brush: Brush, at: Vec2) {
-  brush.shadow(box(at, 0, 0, 5.4, 0.6), 0.5)
-  course = floor(at.y * 1.2)
-  across = at.x * 0.53 + course * 0.5
-  mortar = smoothstep(0.36, 0.5, max(abs(fract(across) - 0.5), abs(fract(at.y * 1.2) - 0.5)))
-  shade = 0.55 + noise(vec2(floor(across), course) * 5.1) * 0.3 - mortar * 0.22
-  brush.fill(box(at, 0, 1.25, 5.7, 1.25), stone * shade)
-  brush.fill(box(at, 0, 2.6, 5.7, 0.28), stone)
+pub Wall is Subject {
+  fn reach(self) -> Vec2 { vec2(6, 3.2) }
+
+  fn paint(self, edit brush: Brush, at: Vec2) {
+    brush.shadow(box(at, 0, 0, 5.4, 0.6), 0.5)
+    course = floor(at.y * 1.2)
+    across = at.x * 0.53 + course * 0.5
+    mortar = smoothstep(0.36, 0.5, max(abs(fract(across) - 0.5), abs(fract(at.y * 1.2) - 0.5)))
+    shade = 0.55 + noise(vec2(floor(across), course) * 5.1) * 0.3 - mortar * 0.22
+    brush.fill(box(at, 0, 1.25, 5.7, 1.25), stone * shade)
+    brush.fill(box(at, 0, 2.6, 5.7, 0.28), stone)
+  }
 }
 
 pub fn paint_arch(edit brush: Brush, at: Vec2, color: Rgb) {
@@ -86,28 +99,33 @@ pub fn paint_arch(edit brush: Brush, at: Vec2, color: Rgb) {
 }
 
 // The lamp inside a stall is lit for as long as it has cakes.
-pub fn paint_stall(edit brush: Brush, at: Vec2, color: Rgb, is_stocked: Bool, seconds: F32) {
-  brush.shadow(box(at, 0, 0, 7, 0.6, 0.5), 0.7)
-  folds = 0.85 + 0.15 * cos(at.x * 4)
-  inside = box(at, 0, 5, 6.2, 4.5)
-  brush.fill(inside, color.mix(srgb(0x302040), 0.9) * folds)
-  if is_stocked {
-    brush.shine(inside, srgb(0xc8683a) * folds, smoothstep(8.5, 0, (at - vec2(0, 5)).length()))
-  } else {
-    brush.fill(min(oval(at, 0, 3.3, 2.2, 0.22), taper(at, 2.4, 3.3, 0.7, 0.15)), cream * 0.6)
-  }
+pub Stall is Subject {
+  fn reach(self) -> Vec2 { vec2(8, 15.2) }
 
-  brush.fill(box(vec2(abs(at.x), at.y), 6.3, 4.6, 0.25, 4.7), wood)
-  brush.fill(box(at, 0, 1.2, 6, 1.2), color * (0.6 * folds))
-  brush.fill(
-    box(at, 0, 2.2 - abs(sin(at.x * 2.1)) * 0.15, 6.1, 0.3 + abs(sin(at.x * 2.1)) * 0.15),
-    cream,
-  )
-  paint_awning(edit brush, at - vec2(0, 9.3), color, seconds)
+  fn paint(self, edit brush: Brush, at: Vec2) {
+    brush.shadow(box(at, 0, 0, 7, 0.6, 0.5), 0.7)
+    folds = 0.85 + 0.15 * cos(at.x * 4)
+    inside = box(at, 0, 5, 6.2, 4.5)
+    brush.fill(inside, @color.mix(srgb(0x302040), 0.9) * folds)
+    if @is_stocked {
+      brush.shine(inside, srgb(0xc8683a) * folds, smoothstep(8.5, 0, (at - vec2(0, 5)).length()))
+    } else {
+      brush.fill(min(oval(at, 0, 3.3, 2.2, 0.22), taper(at, 2.4, 3.3, 0.7, 0.15)), cream * 0.6)
+    }
+
+    brush.fill(box(vec2(abs(at.x), at.y), 6.3, 4.6, 0.25, 4.7), wood)
+    brush.fill(box(at, 0, 1.2, 6, 1.2), @color * (0.6 * folds))
+    brush.fill(
+      box(at, 0, 2.2 - abs(sin(at.x * 2.1)) * 0.15, 6.1, 0.3 + abs(sin(at.x * 2.1)) * 0.15),
+      cream,
+    )
+    paint_awning(edit brush, at - vec2(0, 9.3), @color)
+  }
 }
 
-fn paint_awning(edit brush: Brush, at: Vec2, color: Rgb, seconds: F32) {
-  flutter = vec2(at.x - 1, at.y - 4.9 - sin(at.x * 2.5 - seconds * 5 + color.g * 20) * 0.12 * at.x)
+fn paint_awning(edit brush: Brush, at: Vec2, color: Rgb) {
+  flutter =
+    vec2(at.x - 1, at.y - 4.9 - sin(at.x * 2.5 - brush.seconds * 5 + color.g * 20) * 0.12 * at.x)
   brush.fill(taper(vec2(flutter.y, flutter.x), -1, 1.2, 0.5, 0), color)
   brush.fill(line(at, vec2(0, 3), vec2(0, 5.4), 0.1), wood)
 

@@ -4,7 +4,7 @@ import ../rules/festival { Arrival, Festival }
 import ../rules/paths { GateId, gate_count }
 import ./brush { Brush }
 import ./crowd
-import ./figures { Figure }
+import ./cast { Actor }
 import ./gates
 import ./map
 import ./shapes { box, circle }
@@ -15,8 +15,8 @@ const spots_per_lawn = 24
 const ticks_to_settle: F32 = 100
 const ticks_to_leave: F32 = 50
 
-pub fn figures(evening: Festival, now: F32) -> List<Figure> {
-  var found = List<Figure>()
+pub fn actors(evening: Festival, now: F32) -> List<Actor> {
+  var found = List<Actor>()
   for gate in 0..gate_count {
     guests = evening.arrivals.filter(arrival => arrival.gate == gate)
     for i, guest in guests {
@@ -43,7 +43,7 @@ pub fn spot(guest: Arrival, place_in_line: Int) -> Vec2 {
     + vec2(F32(side) * (3.9 + F32(column) * 1.9 + jostle.x), F32(row) * 2.9 + jostle.y)
 }
 
-fn add_guest(edit found: List<Figure>, guest: Arrival, goal: Vec2, opacity: F32, now: F32) {
+fn add_guest(edit found: List<Actor>, guest: Arrival, goal: Vec2, opacity: F32, now: F32) {
   waited = now - F32(guest.at)
   start = crowd.on_lane(guest.walker, paths.place_of(guest.gate), 1)
   at = start.mix(goal, smoothstep(0, ticks_to_settle, waited))
@@ -66,25 +66,25 @@ fn add_guest(edit found: List<Figure>, guest: Arrival, goal: Vec2, opacity: F32,
   }
 
   scale = crowd.height(guest.walker)
-  found.push(Figure { at, lift: hop, scale, opacity, kind: :person(person) })
+  found.push(Actor { at, lift: hop, scale, opacity, subject: :person(person) })
   if guest.has_cake {
     cake = at + vec2(0.95 * scale, 0)
-    found.push(Figure {
+    found.push(Actor {
       at: cake,
       lift: hop + 3.2 * scale,
       scale: 0.8,
       opacity,
-      kind: :cupcake(gates.icing(guest.walker)),
+      subject: :cupcake(gates.icing(guest.walker)),
     })
   } else if waited < 300 {
     gloom = smoothstep(0, 25, waited) * smoothstep(300, 240, waited)
-    found.push(Figure { at, lift: 4.2 * scale, opacity: gloom, kind: :rain_cloud })
+    found.push(Actor { at, lift: 4.2 * scale, opacity: gloom, subject: :rain_cloud })
   }
 }
 
-pub fn paint_rain_cloud(edit brush: Brush, at: Vec2, seconds: F32) {
+pub fn paint_rain_cloud(edit brush: Brush, at: Vec2) {
   column = shading.round(at.x / 0.6)
-  drop_y = 1 - shading.fract(seconds * 1.6 + column * 0.37) * 1.2
+  drop_y = 1 - shading.fract(brush.seconds * 1.6 + column * 0.37) * 1.2
   if abs(column) < 1.5 {
     brush.shine(box(at, column * 0.6, drop_y, 0.07, 0.2), shading.srgb(0xc8d0e0))
   }

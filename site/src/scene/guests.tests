@@ -12,8 +12,8 @@ test "a lawn's guests have a spot each, all on their own lawn and off the lane" 
 test "a cake is drawn for each guest who was handed one, and for nobody else" {
   var evening = Festival(136, Setup { sight: 0 })
   while evening.arrivals.size < 24 { evening.step() }
-  drawn = figures(evening, F32(evening.now))
-  expect drawn.count(figure => figure.kind is :person(_)) == 24
-  expect drawn.count(figure => figure.kind is :cupcake(_)) == evening.cakes.handed_out
+  drawn = actors(evening, F32(evening.now))
+  expect drawn.count(figure => figure.subject is :person(_)) == 24
+  expect drawn.count(figure => figure.subject is :cupcake(_)) == evening.cakes.handed_out
   expect 0 < evening.cakes.handed_out < 24
 }

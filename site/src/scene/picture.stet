@@ -6,9 +6,10 @@ import graphics { Frame, RenderPass, Texture }
 import shading { Camera2d, Rgb, Vec2 }
 import ../rules/festival { Festival }
 import ../rules/forks { ticks_per_second }
+import ./cast { Actor }
 import ./crowd
-import ./figures { Figure }
-import ./footprints
+import ./figures { Figure, Subject }
+import ./footprints { Print }
 import ./gates
 import ./ground
 import ./guests
@@ -33,42 +34,30 @@ pub fn Painter.draw(
 ) {
   var frame = Frame.new(canvas)
   camera = viewport.camera()
-  blur = 0.7 * camera.size.y / F32(frame.height)
   (seconds, dark) = (now / F32(ticks_per_second), light.darkness(now))
   lighting = render_lighting(edit frame, camera, light.pools(evening.cakes), dark)
+  stage = Stage { camera, lighting, blur: 0.7 * camera.size.y / F32(frame.height), seconds }
   frame.render_to_screen(shading.black, (edit pass) => {
     pass.camera = camera
-    pass.fill(
-      pixel => ground.color_at(pixel.position_2d(), @lanes, blur)
-        * pixel.sample(lighting, pixel.uv).rgb()
-    )
-    pass.draw_quads(
-      gpu.Buffer.of(footprints.prints(evening, now)),
-      :premultiplied,
-      print => print.quad(),
-      (pixel, print) => print.color_at(pixel.position_2d(), blur),
-    )
-    pass.draw_quads(
-      gpu.Buffer.of(figures_in(camera, evening, now)),
-      :premultiplied,
-      figure => figure.quad(),
-      (pixel, figure) => {
-        at = pixel.position_2d()
-        figure.color_at(
-          at,
-          lighting.sample((at - camera.top_left) / camera.size).rgb(),
-          blur,
-          seconds,
-        )
-      },
-    )
-    pass.draw_quads(
-      gpu.Buffer.of(light.festoons(seconds) + light.fireflies(seconds, dark)),
-      :add,
-      spark => spark.quad(),
-      (pixel, spark) => spark.color_at(pixel.position_2d(), blur),
-    )
+    stage.draw_ground(edit pass, @lanes)
+    stage.draw_prints(edit pass, footprints.prints(evening, now))
+    stage.draw_figures(edit pass, gates.wall)
+    stage.draw_figures(edit pass, scenery.trees)
+    stage.draw_figures(edit pass, scenery.houses)
+    stage.draw_figures(edit pass, [scenery.big_wheel])
+    stage.draw_figures(edit pass, gates.stalls(evening.cakes))
+    stage.draw_figures(edit pass, actors(evening, now))
+    stage.draw_sparks(edit pass, light.festoons(seconds) + light.fireflies(seconds, dark))
   })
+}
+
+fn actors(evening: Festival, now: F32) -> List<Actor> {
+  var found = gates.actors(evening.cakes)
+  found.append(signposts.actors(evening))
+  found.append(crowd.actors(evening, now))
+  found.append(guests.actors(evening, now))
+  found.append(thoughts.actors(evening, now))
+  found
 }
 
 // How much light falls on each part of the picture. It changes gently, so a small texture will do.
@@ -85,14 +74,47 @@ fn render_lighting(edit frame: Frame, camera: Camera2d, pools: [Pool], dark: F32
   })
 }
 
-// The figures that the camera can see, from back to front.
-fn figures_in(camera: Camera2d, evening: Festival, now: F32) -> List<Figure> {
-  var found = scenery.all + gates.figures(evening.cakes)
-  found.append(crowd.figures(evening, now))
-  found.append(guests.figures(evening, now))
-  found.append(signposts.figures(evening))
-  found.append(thoughts.figures(evening, now))
-  found.retain(figure => figure.is_within(camera))
-  found.sort_by(figure => figure.at.y)
-  found
+// What every layer of one frame shares. `blur` is about the width of a pixel.
+data Stage { camera: Camera2d, lighting: Texture, blur: F32, seconds: F32 }
+
+fn Stage.light_at(self, at: Vec2) -> Rgb {
+  @lighting.sample((at - @camera.top_left) / @camera.size).rgb()
+}
+
+fn Stage.draw_ground(self, edit pass: RenderPass, lanes: Texture) {
+  pass.fill(
+    pixel => ground.color_at(pixel.position_2d(), lanes, @blur) * @light_at(pixel.position_2d())
+  )
+}
+
+fn Stage.draw_prints(self, edit pass: RenderPass, prints: [Print]) {
+  pass.draw_quads(
+    gpu.Buffer.of(prints),
+    :premultiplied,
+    print => print.quad(),
+    (pixel, print) => print.color_at(pixel.position_2d(), @blur),
+  )
+}
+
+fn Stage.draw_figures<S: Subject + Plain>(self, edit pass: RenderPass, figures: [Figure<S>]) {
+  back_to_front =
+    figures.filter(figure => figure.is_within(@camera)).sorted_by(figure => figure.at.y)
+  pass.draw_quads(
+    gpu.Buffer.of(back_to_front),
+    :premultiplied,
+    figure => figure.quad(),
+    (pixel, figure) => {
+      at = pixel.position_2d()
+      figure.color_at(at, @light_at(at), @blur, @seconds)
+    },
+  )
+}
+
+fn Stage.draw_sparks(self, edit pass: RenderPass, sparks: [Spark]) {
+  pass.draw_quads(
+    gpu.Buffer.of(sparks),
+    :add,
+    spark => spark.quad(),
+    (pixel, spark) => spark.color_at(pixel.position_2d(), @blur),
+  )
 }

@@ -1,6 +1,5 @@
 test "no tree or house stands in front of a lane" {
-  for figure in all.filter(figure => figure.kind is not :big_wheel) {
-    quad = figure.quad()
+  for quad in trees.map(tree => tree.quad()) + houses.map(house => house.quad()) {
     for point in map.lanes.flat_map(points => points) {
       expect box(point - quad.center, 0, 0, quad.across.x, quad.down.y) > 2
     }

@@ -3,7 +3,7 @@ import shading { Vec2, abs, srgb, vec2 }
 import ../rules/festival { Festival }
 import ../rules/paths { ForkId, Side, fork_count }
 import ./brush { Brush }
-import ./figures { Figure }
+import ./cast { Actor }
 import ./map
 import ./shapes { box, circle, line, taper }
 
@@ -24,14 +24,14 @@ pub fn marks(evening: Festival, fork: ForkId) -> List<Mark> {
   })
 }
 
-pub fn figures(evening: Festival) -> List<Figure> {
-  var found = List<Figure>()
+pub fn actors(evening: Festival) -> List<Actor> {
+  var found = List<Actor>()
   row_width = F32(evening.setup.sight) * mark_spacing
   for fork in 0..fork_count {
-    found.push(Figure { at: position(fork), kind: :signpost(row_width) })
+    found.push(Actor { at: position(fork), subject: :signpost(row_width) })
     for i, mark in marks(evening, fork) {
       at = position(fork) + vec2((F32(i) + 0.5) * mark_spacing - row_width / 2, 0)
-      found.push(Figure { at, lift: board_height, kind: :mark(mark) })
+      found.push(Actor { at, lift: board_height, subject: :mark(mark) })
     }
   }
 

@@ -4,14 +4,14 @@ import shading { Vec2, abs, cos, smoothstep, sqrt, srgb, vec2 }
 import ../rules/festival { Festival, ticks_to_walk }
 import ./brush { Brush }
 import ./crowd
-import ./figures { Figure }
+import ./cast { Actor }
 import ./footprints { blue, gold }
 import ./shapes { oval }
 
 const ticks_shown: F32 = 70
 
-pub fn figures(evening: Festival, now: F32) -> List<Figure> {
-  var found = List<Figure>()
+pub fn actors(evening: Festival, now: F32) -> List<Actor> {
+  var found = List<Actor>()
   for passage in reverse evening.passages {
     age = now - F32(passage.at)
     if age >= ticks_shown { break }
@@ -19,9 +19,13 @@ pub fn figures(evening: Festival, now: F32) -> List<Figure> {
     life = age / ticks_shown
     scale = smoothstep(-0.05, 0.15, life) * smoothstep(1.05, 0.8, life)
     match passage.choice.motive {
-      :hunch => found.push(Figure { at, lift: 5.2 + life, scale, kind: :spark })
-      :coin_toss =>
-        found.push(Figure { at, lift: 4.2 + life * (1 - life) * 13, scale, kind: :coin(age * 0.3) })
+      :hunch => found.push(Actor { at, lift: 5.2 + life, scale, subject: :spark })
+      :coin_toss => found.push(Actor {
+        at,
+        lift: 4.2 + life * (1 - life) * 13,
+        scale,
+        subject: :coin(age * 0.3),
+      })
       :imitation => {}
     }
   }

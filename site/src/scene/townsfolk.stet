@@ -1,4 +1,4 @@
-// How a person looks. Like every figure, one is painted with the origin at its feet and y going up.
+// How a person looks.
 import shading { Rgb, Vec2, abs, fract, random, sin, srgb, vec2 }
 import ./brush { Brush }
 import ./shapes { box, circle, line, oval, taper }

@@ -1,0 +1,48 @@
+// The figures that mingle. They're drawn together from the back of the map to the front, so that
+// any of them can pass behind any other. Scenery has shaders of its own, which keeps this one
+// small.
+import shading { Rgb, Vec2, vec2 }
+import ./brush { Brush }
+import ./figures { Figure, Subject }
+import ./gates
+import ./guests
+import ./signposts { Mark }
+import ./thoughts
+import ./townsfolk { Person }
+
+pub type Role =
+  | person(Person)
+  | cupcake(icing: Rgb)
+  | rain_cloud
+  | arch(color: Rgb)
+  | signpost(row_width: F32)
+  | mark(Mark)
+  | spark
+  | coin(spin: F32)
+
+pub type Actor = Figure<Role>
+
+pub Role is Subject {
+  fn reach(self) -> Vec2 {
+    match self {
+      :person(_) => vec2(1.6, 5)
+      :rain_cloud => vec2(1.5, 2.5)
+      :arch(_) => vec2(5.3, 8.6)
+      :signpost(row_width) => vec2(row_width / 2 + 1.5, 7.8)
+      :cupcake(_) | :mark(_) | :spark | :coin(_) => vec2(1.5, 1.7)
+    }
+  }
+
+  fn paint(self, edit brush: Brush, at: Vec2) {
+    match self {
+      :person(person) => person.paint(edit brush, at)
+      :cupcake(icing) => gates.paint_cupcake(edit brush, at, icing)
+      :rain_cloud => guests.paint_rain_cloud(edit brush, at)
+      :arch(color) => gates.paint_arch(edit brush, at, color)
+      :signpost(row_width) => signposts.paint_post(edit brush, at, row_width)
+      :mark(mark) => signposts.paint_mark(edit brush, at, mark)
+      :spark => thoughts.paint_spark(edit brush, at)
+      :coin(spin) => thoughts.paint_coin(edit brush, at, spin)
+    }
+  }
+}

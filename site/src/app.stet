@@ -2,10 +2,11 @@
 import browser
 import gpu
 import graphics
-import shading { vec2 }
+import ./camera
+import ./hand
 import ./play
 import ./scene/picture { Painter }
-import ./scene/viewport { Viewport }
+import ./views/spots { Spots }
 
 var screen: HTMLCanvasElement? = none
 var has_gpu: Bool? = none
@@ -27,29 +28,33 @@ task animate {
   run while @has_gpu == true and @screen is some(canvas)
 
   painter = Painter()
-  var last_frame = await Window.next_frame()
   loop {
-    frame = await Window.next_frame()
-
-    // A hidden tab gets no frames, so the gap is limited.
-    play.pass_time(min(frame - last_frame, 100.0) / 1000.0)
-    last_frame = frame
+    _ = await Window.next_frame()
     graphics.resize_to_display(canvas)
-    viewport = Viewport { size: vec2(F32(canvas.client_width), F32(canvas.client_height)) }
-    painter.draw(canvas, viewport, play.evening, play.now)
+    camera.resize(canvas.client_width, canvas.client_height)
+    painter.draw(canvas, camera.viewport, play.evening, play.now, hand.tray)
   }
 }
 
 view Page() {
-  <main>
-    <canvas
-      role="img"
-      aria-label="A festival at dusk. Lanes from the town fork three times on their way to eight gates."
-      on.mount={@screen = element}
-    ></canvas>
-    <button on.click={play.toggle_pause()}>
+  <main class="dark">
+    <div
+      class="map"
+      on.pointermove={hand.point(camera.point_of(event))}
+      on.pointerup={hand.end_drag(camera.point_of(event))}
+      on.pointercancel={hand.let_go()}
+    >
+      <canvas
+        role="img"
+        aria-label="A festival at dusk. Lanes from the town fork three times on their way to eight gates."
+        on.mount={@screen = element}
+        on.pointerdown={hand.let_go()}
+      ></canvas>
+      <Spots/>
+      if @has_gpu == false { <p role="alert">"This page needs a browser with WebGPU."</p> }
+    </div>
+    <button class="pause" on.click={play.toggle_pause()}>
       if play.is_paused { "Play" } else { "Pause" }
     </button>
-    if @has_gpu == false { <p role="alert">"This page needs a browser with WebGPU."</p> }
   </main>
 }

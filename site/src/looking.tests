@@ -36,7 +36,7 @@ pub fn evening_after(time: Duration) -> Festival {
 
 pub fn look(tab: BrowserTab) {
   tab.set_gpu_drawing(true)
-  wait(200ms)
+  wait(100ms)
   tab.set_gpu_drawing(false)
 }
 
@@ -70,4 +70,19 @@ pub fn is_blue(color: TestColor) -> Bool { color.b > 180 and color.r < 110 }
 // Whether the first cupcake on a stall's counter, which has pink icing, is in the picture.
 pub fn shows_cakes(tab: BrowserTab, gate: GateId) -> Bool {
   resembles(color_at(tab, gates.stall_position(gate) - vec2(4, 3.25)), gates.icing(0))
+}
+
+pub fn point_at(tab: BrowserTab, at: Vec2) {
+  (x, y) = on_screen(at)
+  tab.point_at(css(".map"), x, y)
+}
+
+// Opens the page with no GPU, paused, which is much quicker for a test that only reads its text.
+pub fn open_without_picture() -> BrowserTab {
+  tab = open_blank_tab()
+  tab.set_frame_rate(10)
+  tab.visit("/")
+  tab.click("Pause")
+  wait(100ms)
+  tab
 }

@@ -1,6 +1,7 @@
 // The state of the page: the evening that's being shown, and how its time passes.
 import ./rules/festival { Festival }
 import ./rules/forks { ticks_per_second }
+import ./rules/paths { GateId }
 import ./rules/setup { Setup }
 
 // On this evening the cakes are on the far right, and the first few walkers happen to go left.
@@ -26,11 +27,24 @@ pub fn opening() -> Festival {
 
 pub fn toggle_pause() { @is_paused = not @is_paused }
 
-pub fn pass_time(seconds: F64) {
+fn pass_time(seconds: F64) {
   if @is_paused { return }
   @spare_time += seconds * F64(ticks_per_second)
   while @spare_time >= 1.0 {
     @evening.step()
     @spare_time -= 1.0
+  }
+}
+
+pub fn move_cakes(from: GateId, to: GateId) { @evening.move_cakes(from, to) }
+
+task keep_time {
+  var last_frame = await Window.next_frame()
+  loop {
+    frame = await Window.next_frame()
+
+    // A hidden tab gets no frames, so the gap is limited.
+    pass_time(min(frame - last_frame, 100.0) / 1000.0)
+    last_frame = frame
   }
 }

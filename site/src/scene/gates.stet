@@ -19,6 +19,19 @@ const wood = srgb(0x8a5a40)
 
 pub fn stall_position(gate: GateId) -> Vec2 { vec2(map.gate_x(gate), stall_y) }
 
+// The gate whose stall or lawn is at this point.
+pub fn gate_under(at: Vec2) -> GateId? {
+  if at.y > wall_y + 3 { return none }
+  GateId.of(floor(at.x / gate_spacing).to_int_clamped(-99, 99) + gate_count / 2)
+}
+
+// Cakes that the viewer is carrying.
+pub data Tray { at: Vec2, stock: Int }
+
+pub fn Tray.actors(self) -> List<Actor> {
+  pile(@at + vec2(0, 3), @stock).map(cake => Actor { ..cake, opacity: 0.85 })
+}
+
 pub data Wall {}
 pub data Stall { color: Rgb, is_stocked: Bool }
 

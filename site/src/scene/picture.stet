@@ -10,7 +10,7 @@ import ./cast { Actor }
 import ./crowd
 import ./figures { Figure, Subject }
 import ./footprints { Print }
-import ./gates
+import ./gates { Tray }
 import ./ground
 import ./guests
 import ./light { Pool, Spark }
@@ -31,6 +31,7 @@ pub fn Painter.draw(
   viewport: Viewport,
   evening: Festival,
   now: F32,
+  tray: Tray?,
 ) {
   var frame = Frame.new(canvas)
   camera = viewport.camera()
@@ -47,6 +48,7 @@ pub fn Painter.draw(
     stage.draw_figures(edit pass, [scenery.big_wheel])
     stage.draw_figures(edit pass, gates.stalls(evening.cakes))
     stage.draw_figures(edit pass, actors(evening, now))
+    if tray is some(carried) { stage.draw_figures(edit pass, carried.actors()) }
     stage.draw_sparks(edit pass, light.festoons(seconds) + light.fireflies(seconds, dark))
   })
 }

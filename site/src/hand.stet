@@ -1,0 +1,41 @@
+// What the viewer is in the middle of doing. Cakes can be dragged from one stall to another, or
+// picked up with one press and put down with the next, which also works from a keyboard.
+import shading { Vec2 }
+import ./play
+import ./rules/paths { GateId }
+import ./scene/gates { Tray }
+
+var pointer = Vec2.zero()
+var dragged: GateId? = none
+pub var picked: GateId? = none
+
+// The cakes go on being handed out at their old stall until they're put down.
+pub live tray: Tray? = (if @picked is none { @dragged } else { @picked }).map(gate => Tray {
+  at: @pointer,
+  stock: play.evening.cakes.stalls[gate],
+})
+
+fn has_cakes(gate: GateId) -> Bool { play.evening.cakes.stalls[gate] > 0 }
+
+pub fn point(at: Vec2) { @pointer = at }
+
+pub fn start_drag(gate: GateId) {
+  @pointer = gates.stall_position(gate)
+  if @picked is none and has_cakes(gate) { @dragged = gate }
+}
+
+pub fn end_drag(at: Vec2) {
+  from = @dragged.take() else return
+  if gates.gate_under(at) is some(to) { play.move_cakes(from, to) }
+}
+
+pub fn press_stall(gate: GateId) {
+  if @picked.take() is some(from) {
+    play.move_cakes(from, gate)
+  } else if has_cakes(gate) {
+    @picked = gate
+    @pointer = gates.stall_position(gate)
+  }
+}
+
+pub fn let_go() { (@dragged, @picked) = (none, none) }

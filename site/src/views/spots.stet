@@ -1,0 +1,50 @@
+// The buttons that lie over the picture, wherever there's something to touch.
+import shading { Vec2, vec2 }
+import ../camera
+import ../hand
+import ../names
+import ../play
+import ../rules/paths { GateId, gate_count }
+import ../scene/gates
+
+// `at` is the middle of the button, and `size` is in the map's units too.
+view Spot(at: Vec2, size: Vec2, children: view(), ...button) {
+  live corner = camera.viewport.to_screen(at - size / 2)
+  live pixels = size * camera.viewport.pixels_per_unit()
+
+  <button
+    class="plain spot"
+    style.left="{@corner.x}px"
+    style.top="{@corner.y}px"
+    style.width="{@pixels.x}px"
+    style.height="{@pixels.y}px"
+    ...
+  >
+    children()
+  </button>
+}
+
+view Stall(gate: GateId) {
+  live stock = play.evening.cakes.stalls[gate]
+
+  <Spot
+    at={gates.stall_position(gate) - vec2(0, 6)}
+    size={vec2(16, 15)}
+    class="stall"
+    class.stocked={@stock > 0}
+    aria-label="{names.gates[gate]} stall, {@stock.with_noun("cake", "cakes")}"
+    aria-pressed={hand.picked == gate}
+    on.pointerdown={hand.start_drag(gate)}
+    on.click={hand.press_stall(gate)}
+  >
+    <span class="sign">
+      {names.gates[gate]} if @stock > 0 { <b>"{@stock}"</b> }
+    </span>
+  </Spot>
+}
+
+pub view Spots() {
+  <div class="spots" class.carrying={hand.tray is not none}>
+    for gate in 0..gate_count { <Stall gate={gate}/> }
+  </div>
+}

@@ -16,3 +16,24 @@ body { margin: 0; background: var(--night); color: var(--cream); }
 .map [role="alert"] { position: absolute; inset: 40% 1rem auto; text-align: center; }
 
 .pause { position: fixed; right: 1rem; bottom: 1rem; }
+
+/* The panels sit in the woods on either side of the high street, and shrink with the map. */
+.panel {
+  position: fixed;
+  bottom: 0.8em;
+  display: grid;
+  gap: 0.55em;
+  box-sizing: border-box;
+  width: 29em;
+  padding: 0.8em 1em;
+  border: 1px solid #fff1dc24;
+  border-radius: 1em;
+  background: #1c1628e0;
+  box-shadow: 0 0.3em 1.5em #0008;
+  font-size: clamp(11px, min(1vw, 1.6vh), 20px);
+  line-height: 1.35;
+}
+
+.panel p { margin: 0; }
+.panel button { min-height: 2.3em; padding: 0 0.7em; font-size: 1em; }
+.panel button[aria-pressed="true"] { border-color: var(--cream); background: var(--cream); color: var(--night); }

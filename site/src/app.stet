@@ -6,6 +6,7 @@ import ./camera
 import ./hand
 import ./play
 import ./scene/picture { Painter }
+import ./views/desk { Desk }
 import ./views/spots { Spots }
 
 var screen: HTMLCanvasElement? = none
@@ -27,9 +28,12 @@ task find_gpu {
 task animate {
   run while @has_gpu == true and @screen is some(canvas)
 
-  painter = Painter()
+  var painter = Painter()
+  var last_frame = await Window.next_frame()
   loop {
-    _ = await Window.next_frame()
+    frame = await Window.next_frame()
+    painter.grow_hedges(play.evening.setup, F32((frame - last_frame) / 1000.0))
+    last_frame = frame
     graphics.resize_to_display(canvas)
     camera.resize(canvas.client_width, canvas.client_height)
     painter.draw(canvas, camera.viewport, play.evening, play.now, hand.tray)
@@ -53,6 +57,7 @@ view Page() {
       <Spots/>
       if @has_gpu == false { <p role="alert">"This page needs a browser with WebGPU."</p> }
     </div>
+    <Desk/>
     <button class="pause" on.click={play.toggle_pause()}>
       if play.is_paused { "Play" } else { "Pause" }
     </button>

@@ -5,6 +5,12 @@ import ./play
 import ./rules/paths { GateId }
 import ./scene/gates { Tray }
 
+pub table Tool | label: Str | advice: Str {
+  cakes        | "Cakes"    | "Drag the cakes to another stall. Those already on the road keep their old hints."
+  hedges       | "Hedges"   | "Press a corner to hide everyone who turns round it. Hedge both for pure hunches."
+}
+
+pub var tool = Tool.cakes
 var pointer = Vec2.zero()
 var dragged: GateId? = none
 pub var picked: GateId? = none
@@ -14,6 +20,11 @@ pub live tray: Tray? = (if @picked is none { @dragged } else { @picked }).map(ga
   at: @pointer,
   stock: play.evening.cakes.stalls[gate],
 })
+
+pub fn pick_up(tool_wanted: Tool) {
+  @tool = tool_wanted
+  let_go()
+}
 
 fn has_cakes(gate: GateId) -> Bool { play.evening.cakes.stalls[gate] > 0 }
 

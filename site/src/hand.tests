@@ -1,7 +1,11 @@
 import shading { vec2 }
 import test_tabs { css }
+import ./rules/paths
+import ./scene/hedges
+import ./scene/map
 import ./looking {
-  color_at, look, open_festival, open_without_picture, point_at, resembles, shows_cakes,
+  is_gold, is_blue, is_green, run_for, color_at, look, open_festival, open_without_picture,
+  point_at, resembles, shows_cakes,
 }
 
 with test_tabs
@@ -36,4 +40,33 @@ test "dragged cakes follow the pointer, and land on a stall but not in the meado
   tab.pointer_up()
   look(tab)
   expect [1, 6, 7].map(gate => shows_cakes(tab, gate)) == [true, true, false]
+}
+
+test "hedges on both corners grow up, and turn a blue lane gold" {
+  set_time_limit(8m)
+  tab = open_festival()
+  tab.click("Hedges")
+  tab.click("Hedge the left corner of Market Cross")
+  tab.click("Hedge the right corner of Market Cross")
+
+  // It takes five more walkers to tread out the last blue trail, and few now go left.
+  run_for(tab, 20s)
+  look(tab)
+
+  // The top of a bush stands in front of the lane. This point is between its white flowers.
+  for side in [paths.Side.left, paths.Side.right] {
+    expect is_green(color_at(tab, hedges.bush_position(0, side, 5) - vec2(0.5, 3.3)))
+  }
+
+  lane = List.filled_by(40, k => color_at(tab, map.along(1, 0.35 + F32(k) * 0.005)))
+  expect lane.any(is_gold) and not lane.any(is_blue)
+}
+
+test "the slider sets how many turns the walkers see" {
+  tab = open_without_picture()
+  expect tab.is_visible("Walkers see the last 4 turns")
+  tab.type("Turns in sight", "1")
+  expect tab.is_visible("Walkers see the last 1 turn")
+  tab.type("Turns in sight", "0")
+  expect tab.is_visible("Walkers see nobody")
 }

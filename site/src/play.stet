@@ -1,7 +1,7 @@
 // The state of the page: the evening that's being shown, and how its time passes.
 import ./rules/festival { Festival }
-import ./rules/forks { ticks_per_second }
-import ./rules/paths { GateId }
+import ./rules/forks { Sight, ticks_per_second }
+import ./rules/paths { ForkId, GateId, Side }
 import ./rules/setup { Setup }
 
 // On this evening the cakes are on the far right, and the first few walkers happen to go left.
@@ -37,6 +37,10 @@ fn pass_time(seconds: F64) {
 }
 
 pub fn move_cakes(from: GateId, to: GateId) { @evening.move_cakes(from, to) }
+
+pub fn toggle_hedge(fork: ForkId, side: Side) { @evening.setup.hedges[fork].toggle(side) }
+
+pub fn set_sight(sight: Sight) { @evening.setup.sight = sight }
 
 task keep_time {
   var last_frame = await Window.next_frame()

@@ -6,6 +6,7 @@ import ./brush { Brush }
 import ./figures { Figure, Subject }
 import ./gates
 import ./guests
+import ./hedges
 import ./signposts { Mark }
 import ./thoughts
 import ./townsfolk { Person }
@@ -16,6 +17,7 @@ pub type Role =
   | rain_cloud
   | arch(color: Rgb)
   | signpost(row_width: F32)
+  | bush(variety: F32)
   | mark(Mark)
   | spark
   | coin(spin: F32)
@@ -27,6 +29,7 @@ pub Role is Subject {
     match self {
       :person(_) => vec2(1.6, 5)
       :rain_cloud => vec2(1.5, 2.5)
+      :bush(_) => vec2(2.4, 4.6)
       :arch(_) => vec2(5.3, 8.6)
       :signpost(row_width) => vec2(row_width / 2 + 1.5, 7.8)
       :cupcake(_) | :mark(_) | :spark | :coin(_) => vec2(1.5, 1.7)
@@ -40,6 +43,7 @@ pub Role is Subject {
       :rain_cloud => guests.paint_rain_cloud(edit brush, at)
       :arch(color) => gates.paint_arch(edit brush, at, color)
       :signpost(row_width) => signposts.paint_post(edit brush, at, row_width)
+      :bush(variety) => hedges.paint_bush(edit brush, at, variety)
       :mark(mark) => signposts.paint_mark(edit brush, at, mark)
       :spark => thoughts.paint_spark(edit brush, at)
       :coin(spin) => thoughts.paint_coin(edit brush, at, spin)

@@ -69,6 +69,10 @@ pub fn along(lane: Place, progress: F32) -> Vec2 {
   lanes[lane][k].mix(lanes[lane][k + 1], exact - F32(k))
 }
 
+pub fn length(lane: Place) -> F32 {
+  (lanes[lane][1] - lanes[lane][0]).length() * F32(points_per_lane - 1)
+}
+
 pub fn heading(lane: Place, progress: F32) -> Vec2 {
   (along(lane, progress + 0.02) - along(lane, progress - 0.02)).normalize_or_zero()
 }

@@ -6,6 +6,7 @@ import graphics { Frame, RenderPass, Texture }
 import shading { Camera2d, Rgb, Vec2 }
 import ../rules/festival { Festival }
 import ../rules/forks { ticks_per_second }
+import ../rules/setup { Setup }
 import ./cast { Actor }
 import ./crowd
 import ./figures { Figure, Subject }
@@ -13,16 +14,20 @@ import ./footprints { Print }
 import ./gates { Tray }
 import ./ground
 import ./guests
+import ./hedges { Growth }
 import ./light { Pool, Spark }
 import ./scenery
 import ./signposts
 import ./thoughts
 import ./viewport { Viewport }
 
-// The things that are made once for each GPU.
-pub type Painter { lanes: Texture }
+// All that the picture keeps from one frame to the next.
+pub type Painter { lanes: Texture, hedges: Growth = Growth() }
 
 pub fn Painter.new() -> Painter { Painter { lanes: ground.chart_lanes() } }
+
+// These are real seconds, so that a hedge grows even while the evening is paused.
+pub fn Painter.grow_hedges(edit self, setup: Setup, seconds: F32) { @hedges.follow(setup, seconds) }
 
 // `now` is in ticks.
 pub fn Painter.draw(
@@ -47,7 +52,7 @@ pub fn Painter.draw(
     stage.draw_figures(edit pass, scenery.houses)
     stage.draw_figures(edit pass, [scenery.big_wheel])
     stage.draw_figures(edit pass, gates.stalls(evening.cakes))
-    stage.draw_figures(edit pass, actors(evening, now))
+    stage.draw_figures(edit pass, actors(evening, now) + @hedges.actors())
     if tray is some(carried) { stage.draw_figures(edit pass, carried.actors()) }
     stage.draw_sparks(edit pass, light.festoons(seconds) + light.fireflies(seconds, dark))
   })

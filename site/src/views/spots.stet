@@ -1,11 +1,13 @@
 // The buttons that lie over the picture, wherever there's something to touch.
+import icons { Icon }
 import shading { Vec2, vec2 }
 import ../camera
 import ../hand
 import ../names
 import ../play
-import ../rules/paths { GateId, gate_count }
+import ../rules/paths { ForkId, GateId, Side, fork_count, gate_count }
 import ../scene/gates
+import ../scene/hedges
 
 // `at` is the middle of the button, and `size` is in the map's units too.
 view Spot(at: Vec2, size: Vec2, children: view(), ...button) {
@@ -43,8 +45,28 @@ view Stall(gate: GateId) {
   </Spot>
 }
 
+view HedgeCorner(fork: ForkId, side: Side) {
+  live is_hedged = play.evening.setup.hedges[fork].hide(side)
+
+  <Spot
+    at={hedges.bush_position(fork, side, 2) + vec2(F32(side.sign), 0)}
+    size={vec2(7, 7)}
+    class="corner"
+    aria-label="Hedge the {side.name} corner of {names.forks[fork]}"
+    aria-pressed={@is_hedged}
+    on.click={play.toggle_hedge(fork, side)}
+  >
+    <Icon name={if @is_hedged { icons.scissors } else { icons.sprout }}/>
+  </Spot>
+}
+
 pub view Spots() {
   <div class="spots" class.carrying={hand.tray is not none}>
     for gate in 0..gate_count { <Stall gate={gate}/> }
+    for fork in 0..fork_count {
+      for side in Side.all {
+        if hand.tool == :hedges { <HedgeCorner fork={fork} side={side}/> }
+      }
+    }
   </div>
 }

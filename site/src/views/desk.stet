@@ -1,0 +1,43 @@
+// The panel with the title and the viewer's tools.
+import icons { Icon }
+import ../hand { Tool }
+import ../play
+import ../rules/hints { longest_sight }
+
+table icon_of(tool: Tool) -> icons.Drawing {
+  :cakes  => icons.cake_slice
+  :hedges => icons.shrub
+}
+
+pub view Desk() {
+  live sight = play.evening.setup.sight
+
+  <section class="panel desk" aria-label="Tools">
+    <h1>"Everyone Else Went Left"</h1>
+    <div class="tools" role="group" aria-label="Tool">
+      for tool in Tool.all {
+        <button aria-pressed={hand.tool == tool} on.click={hand.pick_up(tool)}>
+          <Icon name={icon_of(tool)}/>{tool.label}
+        </button>
+      }
+    </div>
+    <p class="advice">{hand.tool.advice}</p>
+    <div class="sight">
+      <span>
+        if @sight == 0 {
+          "Walkers see nobody"
+        } else {
+          "Walkers see the last {@sight.with_noun("turn", "turns")}"
+        }
+      </span>
+      <input
+        type="range"
+        aria-label="Turns in sight"
+        min="0"
+        max={longest_sight}
+        value={@sight}
+        on.input={play.set_sight(value)}
+      />
+    </div>
+  </section>
+}

@@ -8,6 +8,7 @@ import ./scene/gates { Tray }
 pub table Tool | label: Str | advice: Str {
   cakes        | "Cakes"    | "Drag the cakes to another stall. Those already on the road keep their old hints."
   hedges       | "Hedges"   | "Press a corner to hide everyone who turns round it. Hedge both for pure hunches."
+  decoys       | "Decoys"   | "Press a lane to plant three decoys, who keep marching down it whatever they see."
 }
 
 pub var tool = Tool.cakes

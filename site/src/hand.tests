@@ -1,8 +1,11 @@
 import shading { vec2 }
 import test_tabs { css }
 import ./rules/paths
+import ./scene/crowd
 import ./scene/hedges
 import ./scene/map
+import ./scene/signposts
+import ./scene/troupes { scarlet }
 import ./looking {
   is_gold, is_blue, is_green, run_for, color_at, look, open_festival, open_without_picture,
   point_at, resembles, shows_cakes,
@@ -69,4 +72,20 @@ test "the slider sets how many turns the walkers see" {
   expect tab.is_visible("Walkers see the last 1 turn")
   tab.type("Turns in sight", "0")
   expect tab.is_visible("Walkers see nobody")
+}
+
+test "decoys in scarlet march round the corner where they're planted" {
+  set_time_limit(8m)
+  tab = open_festival()
+  tab.click("Decoys")
+  tab.click("Send decoys left at Chapel Fork")
+  tab.click("Send decoys right at Chapel Fork")
+  expect tab.attribute("Send decoys left at Chapel Fork", "aria-pressed") == "false"
+  run_for(tab, 3s)
+  look(tab)
+
+  // The leader reached the fork after 70 of those 180 ticks.
+  expect resembles(color_at(tab, crowd.on_lane(0, 6, 110.0 / 250) - vec2(0, 1.7)), scarlet)
+  expect resembles(color_at(tab, signposts.position(2) + vec2(0.8, -10.5)), scarlet)
+  expect not resembles(color_at(tab, signposts.position(2) + vec2(-0.8, -10.5)), scarlet)
 }

@@ -40,6 +40,10 @@ pub fn move_cakes(from: GateId, to: GateId) { @evening.move_cakes(from, to) }
 
 pub fn toggle_hedge(fork: ForkId, side: Side) { @evening.setup.hedges[fork].toggle(side) }
 
+pub fn toggle_decoys(fork: ForkId, side: Side) {
+  @evening.setup.toggle_decoys(fork, side, @evening.now)
+}
+
 pub fn set_sight(sight: Sight) { @evening.setup.sight = sight }
 
 task keep_time {

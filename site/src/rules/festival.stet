@@ -2,6 +2,7 @@
 // at three forks, and come to a stall that may have cakes.
 import random { Rng }
 import ./cakes { Cakes }
+import ./decoys { troupe_size }
 import ./forks { Fork }
 import ./hints { Choice, Hint }
 import ./paths { ForkId, GateId, Place, fork_count, gate_count }
@@ -25,8 +26,9 @@ pub type Walker {
   hint: Hint,
 }
 
-// The record of a choice, which is for the viewer. No walker reads it.
-pub data Passage { walker: Int, fork: ForkId, choice: Choice, at: Size }
+// The record of a choice, which is for the viewer. No walker reads it. For a decoy, `walker` is
+// their place in the troupe.
+pub data Passage { walker: Int, fork: ForkId, choice: Choice, at: Size, is_decoy: Bool = false }
 
 pub fn Passage.lane(self) -> Place { paths.after(@fork, @choice.side) }
 
@@ -71,6 +73,8 @@ pub fn Festival.step(edit self) {
   @now += 1
   if @at_home > 0 and @now >= @next_departure { @set_out() }
 
+  for fork in 0..fork_count { @march_decoys(fork) }
+
   var index = 0
   while index < @walking.size {
     (lane, since) = (@walking[index].lane, @walking[index].since)
@@ -95,12 +99,25 @@ fn Festival.set_out(edit self) {
 }
 
 fn Festival.turn(edit self, index: Int, fork: ForkId) {
-  coin = hints.toss_coin(edit @rng)
+  choice = @choose(copy @walking[index].hint, fork)
   edit walker = @walking[index]
-  choice = @forks[fork].pass(walker.hint, @now, @setup.sight, @setup.hedges[fork], coin)
   walker.lane = paths.after(fork, choice.side)
   walker.since = @now
   @passages.push(Passage { walker: walker.id, fork, choice, at: @now })
+}
+
+fn Festival.march_decoys(edit self, fork: ForkId) {
+  troupe = @setup.troupes[fork] else return
+  for member in 0..troupe_size {
+    if troupe.ticks_until_turn(member, @now) != 0 { continue }
+    choice = @choose(Hint.planted(troupe.side), fork)
+    @passages.push(Passage { walker: member, fork, choice, at: @now, is_decoy: true })
+  }
+}
+
+// Every choice is made here, by townspeople and decoys alike.
+fn Festival.choose(edit self, hint: Hint, fork: ForkId) -> Choice {
+  @forks[fork].pass(hint, @now, @setup.sight, @setup.hedges[fork], hints.toss_coin(edit @rng))
 }
 
 fn Festival.arrive(edit self, index: Int, gate: GateId) {

@@ -39,7 +39,13 @@ test "every choice is the tally of the walker's own hint and what they could see
 
   for i, passage in evening.passages {
     seen = visible_turns(evening.passages[..i], passage.fork, passage.at, setup)
-    hint = carried[passage.walker]
+    planted = setup.troupes[passage.fork].map(troupe => Hint.planted(troupe.side))
+    hint = if passage.is_decoy {
+      planted else panic("a decoy has a troupe")
+    } else {
+      carried[passage.walker]
+    }
+
     expect passage.choice == hint.choose(passage.fork, seen, passage.choice.side)
   }
 }
@@ -90,4 +96,29 @@ fn evenings_gone_wrong(sight: Sight) -> Int {
 test "a crowd that looks ahead sometimes goes wrong as a whole, and one that can't never does" {
   expect 6 <= evenings_gone_wrong(4) < 30
   expect evenings_gone_wrong(0) == 0
+}
+
+test "decoys take over a fork, whichever way the crowd was going, and eat no cake" {
+  (seed, side) = (each(0..8), each(Side.left, Side.right))
+  var evening = Festival(seed, Setup {})
+  for _ in 0..900 { evening.step() }
+  evening.setup.toggle_decoys(0, side, evening.now)
+  play_out(edit evening)
+
+  later = evening.passages.filter(passage => passage.fork == 0 and passage.at > 900)
+  decoys = later.filter(passage => passage.is_decoy)
+  expect decoys[..4].map(passage => passage.at) == [970, 977, 984, 1240]
+  expect decoys.all(passage => passage.choice.side == side)
+
+  followers = later.filter(passage => not passage.is_decoy)
+  expect followers.count(passage => passage.choice.side == side) * 4 > followers.size * 3
+  expect evening.arrivals.map(arrival => arrival.walker) == List.filled_by(200, id => id)
+}
+
+test "decoys behind a hedge fool nobody" {
+  var setup = Setup {}
+  setup.hedges[0] = Hedges { left: true, right: true }
+  setup.toggle_decoys(0, :left, 0)
+  evening = whole_evening(1, setup)
+  expect evening.passages.all(passage => passage.fork != 0 or passage.choice.motive == :hunch)
 }

@@ -1,6 +1,18 @@
 // What the viewer has arranged, which stays in place from one evening to the next.
+import ./decoys { Troupe }
 import ./forks { Hedges, Sight }
-import ./paths { fork_count }
+import ./paths { ForkId, Side, fork_count }
 
-// `hedges` has an item for each fork.
-pub data Setup { sight: Sight = 4, hedges: [Hedges; fork_count] = [Hedges {}; fork_count] }
+// `hedges` and `troupes` have an item for each fork.
+pub data Setup {
+  sight: Sight = 4,
+  hedges: [Hedges; fork_count] = [Hedges {}; fork_count],
+  troupes: [Troupe?; fork_count] = [none; fork_count],
+}
+
+pub fn Setup.has_decoys(self, fork: ForkId, side: Side) -> Bool { @troupes[fork]?.side == side }
+
+// A fork has room for one troupe, so decoys that go one way replace any that go the other.
+pub fn Setup.toggle_decoys(edit self, fork: ForkId, side: Side, now: Size) {
+  @troupes[fork] = if @has_decoys(fork, side) { none } else { Troupe(side, now) }
+}

@@ -2,6 +2,7 @@
 // any of them can pass behind any other. Scenery has shaders of its own, which keeps this one
 // small.
 import shading { Rgb, Vec2, vec2 }
+import ../rules/paths { Side }
 import ./brush { Brush }
 import ./figures { Figure, Subject }
 import ./gates
@@ -10,6 +11,7 @@ import ./hedges
 import ./signposts { Mark }
 import ./thoughts
 import ./townsfolk { Person }
+import ./troupes
 
 pub type Role =
   | person(Person)
@@ -18,6 +20,7 @@ pub type Role =
   | arch(color: Rgb)
   | signpost(row_width: F32)
   | bush(variety: F32)
+  | flag(Side)
   | mark(Mark)
   | spark
   | coin(spin: F32)
@@ -30,6 +33,7 @@ pub Role is Subject {
       :person(_) => vec2(1.6, 5)
       :rain_cloud => vec2(1.5, 2.5)
       :bush(_) => vec2(2.4, 4.6)
+      :flag(_) => vec2(3.2, 4.6)
       :arch(_) => vec2(5.3, 8.6)
       :signpost(row_width) => vec2(row_width / 2 + 1.5, 7.8)
       :cupcake(_) | :mark(_) | :spark | :coin(_) => vec2(1.5, 1.7)
@@ -44,6 +48,7 @@ pub Role is Subject {
       :arch(color) => gates.paint_arch(edit brush, at, color)
       :signpost(row_width) => signposts.paint_post(edit brush, at, row_width)
       :bush(variety) => hedges.paint_bush(edit brush, at, variety)
+      :flag(side) => troupes.paint_flag(edit brush, at, side)
       :mark(mark) => signposts.paint_mark(edit brush, at, mark)
       :spark => thoughts.paint_spark(edit brush, at)
       :coin(spin) => thoughts.paint_coin(edit brush, at, spin)

@@ -1,12 +1,15 @@
-// Footprints, in the color of the choice that brought each walker into a lane.
+// Footprints, in the color of the choice that brought each walker into a lane. A decoy's hunch
+// isn't knowledge, so decoys leave scarlet ones.
 import shading { Quad, Rgb, Rgba, Vec2, exp, smoothstep, srgb, vec2 }
 import ../rules/festival { Festival, Passage, ticks_to_walk }
+import ../rules/forks { ticks_in_view }
 import ../rules/hints { Motive }
 import ../rules/paths { Place }
 import ./crowd
 import ./map
 import ./shapes { oval }
 import ./townsfolk { quirk }
+import ./troupes { scarlet }
 
 pub const gold = srgb(0xffc233)
 pub const blue = srgb(0x3fa2ff)
@@ -52,7 +55,7 @@ fn add_trail(edit found: List<Print>, trail: Passage, lasts: Int, now: F32) {
     made = (F32(step) + quirk(trail.walker, 9)) * F32(ticks_per_step)
     age = walked - made
     strength = smoothstep(F32(lasts + ticks_to_fade), F32(lasts), age)
-    if age < 0 or strength == 0 { continue }
+    if age < 0 or strength == 0 or (trail.is_decoy and made > F32(ticks_in_view)) { continue }
 
     (progress, is_left_foot) = (made / F32(length), step % 2 == 0)
     heading = map.heading(lane, progress)
@@ -60,7 +63,7 @@ fn add_trail(edit found: List<Print>, trail: Passage, lasts: Int, now: F32) {
     found.push(Print {
       at: crowd.on_lane(trail.walker, lane, progress) + foot,
       heading,
-      color: color_of(trail.choice.motive, is_left_foot),
+      color: if trail.is_decoy { scarlet } else { color_of(trail.choice.motive, is_left_foot) },
       strength: strength * (0.7 + 0.3 * exp(-age / 240)),
     })
   }

@@ -19,6 +19,7 @@ import ./light { Pool, Spark }
 import ./scenery
 import ./signposts
 import ./thoughts
+import ./troupes
 import ./viewport { Viewport }
 
 // All that the picture keeps from one frame to the next.
@@ -63,6 +64,7 @@ fn actors(evening: Festival, now: F32) -> List<Actor> {
   found.append(signposts.actors(evening))
   found.append(crowd.actors(evening, now))
   found.append(guests.actors(evening, now))
+  found.append(troupes.actors(evening, now))
   found.append(thoughts.actors(evening, now))
   found
 }

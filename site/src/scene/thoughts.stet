@@ -15,6 +15,7 @@ pub fn actors(evening: Festival, now: F32) -> List<Actor> {
   for passage in reverse evening.passages {
     age = now - F32(passage.at)
     if age >= ticks_shown { break }
+    if passage.is_decoy { continue }
     at = crowd.on_lane(passage.walker, passage.lane(), age / F32(ticks_to_walk(passage.lane())))
     life = age / ticks_shown
     scale = smoothstep(-0.05, 0.15, life) * smoothstep(1.05, 0.8, life)

@@ -3,7 +3,7 @@ import shading { Rgb, Vec2, abs, fract, random, sin, srgb, vec2 }
 import ./brush { Brush }
 import ./shapes { box, circle, line, oval, taper }
 
-// No coat is gold or blue, since those colors mean something.
+// No coat is gold, blue or scarlet, since those colors mean something.
 const coats: [Rgb; 8] = [
   srgb(0xf28b82), srgb(0xf7efe0), srgb(0xb78be0), srgb(0x7fd1a8),
   srgb(0xf5a3c7), srgb(0xe8794a), srgb(0xa9c46c), srgb(0xc9577e),
@@ -19,7 +19,7 @@ pub data Person { looks: Looks, facing: F32 = 0, stride: F32 = 0, mood: Mood = :
 
 pub type Mood = hopeful | delighted | glum
 
-pub type Hat = bare | bun | straw | pointed
+pub type Hat = bare | bun | straw | pointed | top_hat
 
 pub data Looks { coat: Rgb, trim: Rgb, skin: Rgb, hair: Rgb, hat: Hat, girth: F32 }
 
@@ -36,7 +36,7 @@ pub fn Looks.of(walker: Int) -> Looks {
     trim: pick(coats, quirk(walker, 1)),
     skin: pick(skins, quirk(walker, 2)),
     hair: pick(hairs, quirk(walker, 3)),
-    hat: pick(Hat.all, quirk(walker, 4)),
+    hat: pick([Hat.bare, Hat.bun, Hat.straw, Hat.pointed], quirk(walker, 4)),
     girth: 0.6 + quirk(walker, 5) * 0.25,
   }
 }
@@ -88,6 +88,8 @@ fn Person.paint_head(self, edit brush: Brush, at: Vec2) {
 
   match @looks.hat {
     :bare => {}
+    :top_hat =>
+      brush.fill(min(oval(at, 0, 0.5, 0.9, 0.15), taper(at, 0.5, 1.7, 0.45, 0.58)), @looks.coat)
     :bun => brush.fill(circle(at, @facing * -0.3, 0.85, 0.32), @looks.hair)
     :straw =>
       brush.fill(min(oval(at, 0, 0.45, 1.05, 0.2), box(at, 0, 0.72, 0.52, 0.3, 0.22)), @looks.trim)

@@ -7,6 +7,7 @@ import ../rules/hints { longest_sight }
 table icon_of(tool: Tool) -> icons.Drawing {
   :cakes  => icons.cake_slice
   :hedges => icons.shrub
+  :decoys => icons.flag_triangle_right
 }
 
 pub view Desk() {

@@ -18,9 +18,9 @@
 .stocked .sign { background: var(--cream); color: var(--night); }
 .sign b { margin-left: 0.4em; font-variant-numeric: tabular-nums; }
 
-.corner { display: grid; grid-template: 100% / 100%; place-items: center; border-radius: 50%; color: var(--cream); cursor: pointer; }
+.round { display: grid; grid-template: 100% / 100%; place-items: center; border-radius: 50%; color: var(--cream); cursor: pointer; }
 
-.corner :global(svg) {
+.round :global(svg) {
   box-sizing: border-box;
   width: 60%;
   height: 60%;
@@ -32,5 +32,5 @@
   transition: scale 0.15s, opacity 0.15s;
 }
 
-.corner[aria-pressed="true"] :global(svg) { opacity: 0; }
-.corner:is(:hover, :focus-visible) :global(svg) { scale: 1.25; opacity: 1; }
+.round[aria-pressed="true"] :global(svg) { opacity: 0.6; outline-style: solid; }
+.round:is(:hover, :focus-visible) :global(svg) { scale: 1.25; opacity: 1; }

@@ -8,6 +8,7 @@ import ../play
 import ../rules/paths { ForkId, GateId, Side, fork_count, gate_count }
 import ../scene/gates
 import ../scene/hedges
+import ../scene/map
 
 // `at` is the middle of the button, and `size` is in the map's units too.
 view Spot(at: Vec2, size: Vec2, children: view(), ...button) {
@@ -51,12 +52,29 @@ view HedgeCorner(fork: ForkId, side: Side) {
   <Spot
     at={hedges.bush_position(fork, side, 2) + vec2(F32(side.sign), 0)}
     size={vec2(7, 7)}
-    class="corner"
+    class="round"
     aria-label="Hedge the {side.name} corner of {names.forks[fork]}"
     aria-pressed={@is_hedged}
     on.click={play.toggle_hedge(fork, side)}
   >
     <Icon name={if @is_hedged { icons.scissors } else { icons.sprout }}/>
+  </Spot>
+}
+
+view DecoyLane(fork: ForkId, side: Side) {
+  live lane = paths.after(fork, side)
+  live is_planted = play.evening.setup.has_decoys(fork, side)
+  live flag = if side == :left { icons.flag_triangle_left } else { icons.flag_triangle_right }
+
+  <Spot
+    at={map.along(@lane, 9 / map.length(@lane))}
+    size={vec2(7, 7)}
+    class="round"
+    aria-label="Send decoys {side.name} at {names.forks[fork]}"
+    aria-pressed={@is_planted}
+    on.click={play.toggle_decoys(fork, side)}
+  >
+    <Icon name={if @is_planted { icons.x } else { @flag }}/>
   </Spot>
 }
 
@@ -66,6 +84,7 @@ pub view Spots() {
     for fork in 0..fork_count {
       for side in Side.all {
         if hand.tool == :hedges { <HedgeCorner fork={fork} side={side}/> }
+        if hand.tool == :decoys { <DecoyLane fork={fork} side={side}/> }
       }
     }
   </div>

@@ -15,7 +15,7 @@ body { margin: 0; background: var(--night); color: var(--cream); }
 .map canvas { display: block; width: 100%; height: 100%; }
 .map [role="alert"] { position: absolute; inset: 40% 1rem auto; text-align: center; }
 
-.pause { position: fixed; right: 1rem; bottom: 1rem; }
+
 
 /* The panels sit in the woods on either side of the high street, and shrink with the map. */
 .panel {

@@ -2,11 +2,13 @@
 import browser
 import gpu
 import graphics
+import widgets/tooltips { Tooltips }
 import ./camera
 import ./hand
 import ./play
 import ./scene/picture { Painter }
 import ./views/desk { Desk }
+import ./views/ledger { Ledger }
 import ./views/spots { Spots }
 
 var screen: HTMLCanvasElement? = none
@@ -58,8 +60,7 @@ view Page() {
       if @has_gpu == false { <p role="alert">"This page needs a browser with WebGPU."</p> }
     </div>
     <Desk/>
-    <button class="pause" on.click={play.toggle_pause()}>
-      if play.is_paused { "Play" } else { "Pause" }
-    </button>
+    <Ledger/>
+    <Tooltips/>
   </main>
 }

@@ -2,7 +2,7 @@
 // picked up with one press and put down with the next, which also works from a keyboard.
 import shading { Vec2 }
 import ./play
-import ./rules/paths { GateId }
+import ./rules/paths { ForkId, GateId }
 import ./scene/gates { Tray }
 
 pub table Tool | label: Str | advice: Str {
@@ -12,6 +12,10 @@ pub table Tool | label: Str | advice: Str {
 }
 
 pub var tool = Tool.cakes
+
+// The fork whose turns are charted.
+pub var watched: ForkId = 0
+
 var pointer = Vec2.zero()
 var dragged: GateId? = none
 pub var picked: GateId? = none
@@ -26,6 +30,8 @@ pub fn pick_up(tool_wanted: Tool) {
   @tool = tool_wanted
   let_go()
 }
+
+pub fn watch(fork: ForkId) { @watched = fork }
 
 fn has_cakes(gate: GateId) -> Bool { play.evening.cakes.stalls[gate] > 0 }
 

@@ -10,8 +10,11 @@ const opening_seed = 136
 // The page opens once those few have had time to be followed.
 const opening_tick = 13 * ticks_per_second
 
+const hurried_pace = 4.0
+
 pub var evening = opening()
 pub var is_paused = false
+pub var is_hurried = false
 
 // The part of a tick that has passed since the last one.
 var spare_time = 0.0
@@ -27,9 +30,11 @@ pub fn opening() -> Festival {
 
 pub fn toggle_pause() { @is_paused = not @is_paused }
 
+pub fn toggle_hurry() { @is_hurried = not @is_hurried }
+
 fn pass_time(seconds: F64) {
   if @is_paused { return }
-  @spare_time += seconds * F64(ticks_per_second)
+  @spare_time += seconds * F64(ticks_per_second) * (if @is_hurried { hurried_pace } else { 1.0 })
   while @spare_time >= 1.0 {
     @evening.step()
     @spare_time -= 1.0

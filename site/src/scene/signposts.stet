@@ -10,7 +10,7 @@ import ./shapes { box, circle, line, taper }
 // One of the people ahead. No mark is gold or blue, since a walker can't tell why anyone turned.
 pub type Mark = turn(Side) | behind_hedge | nobody
 
-const mark_spacing: F32 = 1.7
+pub const mark_spacing: F32 = 1.7
 pub const board_height: F32 = 3.9
 
 pub fn position(fork: ForkId) -> Vec2 { map.position(fork) - vec2(0, 6.5) }

@@ -34,3 +34,6 @@
 
 .round[aria-pressed="true"] :global(svg) { opacity: 0.6; outline-style: solid; }
 .round:is(:hover, :focus-visible) :global(svg) { scale: 1.25; opacity: 1; }
+
+.signpost { border-radius: 0.6em; cursor: pointer; }
+.signpost:is(:hover, [aria-pressed="true"]) { background: none; box-shadow: 0 0 0 1.5px #fff1dc90; }

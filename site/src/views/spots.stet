@@ -9,6 +9,7 @@ import ../rules/paths { ForkId, GateId, Side, fork_count, gate_count }
 import ../scene/gates
 import ../scene/hedges
 import ../scene/map
+import ../scene/signposts
 
 // `at` is the middle of the button, and `size` is in the map's units too.
 view Spot(at: Vec2, size: Vec2, children: view(), ...button) {
@@ -44,6 +45,18 @@ view Stall(gate: GateId) {
       {names.gates[gate]} if @stock > 0 { <b>"{@stock}"</b> }
     </span>
   </Spot>
+}
+
+view Signpost(fork: ForkId) {
+  <Spot
+    at={signposts.position(fork) - vec2(0, signposts.board_height)}
+    size={vec2(F32(play.evening.setup.sight) * signposts.mark_spacing + 2.4, 3.8)}
+    class="signpost"
+    aria-label="Chart the turns at {names.forks[fork]}"
+    data-tip="What the next walker sees at {names.forks[fork]}. Press to chart its turns."
+    aria-pressed={hand.watched == fork}
+    on.click={hand.watch(fork)}
+  ></Spot>
 }
 
 view HedgeCorner(fork: ForkId, side: Side) {
@@ -82,6 +95,7 @@ pub view Spots() {
   <div class="spots" class.carrying={hand.tray is not none}>
     for gate in 0..gate_count { <Stall gate={gate}/> }
     for fork in 0..fork_count {
+      <Signpost fork={fork}/>
       for side in Side.all {
         if hand.tool == :hedges { <HedgeCorner fork={fork} side={side}/> }
         if hand.tool == :decoys { <DecoyLane fork={fork} side={side}/> }

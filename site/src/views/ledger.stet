@@ -1,0 +1,68 @@
+// The panel that keeps count of the cakes and the choices, with the buttons that control time.
+import icons { Icon }
+import ../chart { Ink }
+import ../hand
+import ../names
+import ../play
+import ../rules/cakes { supply }
+
+pub view Ledger() {
+  <section class="panel ledger" aria-label="Ledger">
+    <header>
+      <h2>"This evening"</h2>
+      <IconButton
+        label={if play.is_paused { "Play" } else { "Pause" }}
+        icon={if play.is_paused { icons.play } else { icons.pause }}
+        on.click={play.toggle_pause()}
+      />
+      <IconButton
+        label="Hurry"
+        icon={icons.fast_forward}
+        aria-pressed={play.is_hurried}
+        on.click={play.toggle_hurry()}
+      />
+    </header>
+    <CakeCount/>
+    <Turns/>
+  </section>
+}
+
+view IconButton(label: Str, icon: icons.Drawing, ...button) {
+  <button aria-label={label} data-tip={label} ...><Icon name={icon}/></button>
+}
+
+view CakeCount() {
+  live handed_out = play.evening.cakes.handed_out
+  live hungry = play.evening.arrivals.size - @handed_out
+
+  <div class="figures">
+    <p class="cakes">
+      <b>"{@handed_out}"</b>
+      " handed out + "
+      <b>"{play.evening.cakes.remaining()}"</b>
+      " left = {supply} cakes"
+    </p>
+    <p class="hungry"><b>"{@hungry}"</b>" got none"</p>
+  </div>
+}
+
+view Turns() {
+  live turns = play.evening.passages.filter(passage => passage.fork == hand.watched)
+
+  <figure>
+    <figcaption>"Every turn at {names.forks[hand.watched]}"</figcaption>
+    <div class="axis" aria-hidden="true"><span>"left"</span><span>"right"</span></div>
+    <svg viewBox="0 -1 {chart.width(@turns)} 2" preserveAspectRatio="none" aria-hidden="true">
+      for ink in Ink.all {
+        <path class="ink-{ink.name}" d={chart.strokes(@turns, ink)}/>
+      }
+    </svg>
+    <ul>
+      for ink in Ink.all {
+        <li class="ink-{ink.name}">
+          "{ink.label} "<b>"{@turns.count(turn => chart.ink_of(turn) == ink)}"</b>
+        </li>
+      }
+    </ul>
+  </figure>
+}

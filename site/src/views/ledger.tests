@@ -1,0 +1,32 @@
+import test_tabs { css }
+import ../looking { open_without_picture, run_for }
+
+with test_tabs
+
+test "the ledger accounts for every cake and every guest" {
+  tab = open_without_picture()
+  expect tab.texts(css(".figures p")) == ["0 handed out + 200 left = 200 cakes", "0 got none"]
+
+  tab.click("Hurry")
+  run_for(tab, 10s)
+  evening = looking.evening_after(40s)
+  (fed, hungry) = (
+    evening.arrivals.count(guest => guest.has_cake),
+    evening.arrivals.count(guest => not guest.has_cake),
+  )
+  expect 0 < fed < hungry
+  expect tab.texts(css(".figures p"))
+    == ["{fed} handed out + {200 - fed} left = 200 cakes", "{hungry} got none"]
+}
+
+test "the chart is of the fork whose signpost was pressed" {
+  tab = open_without_picture()
+  expect tab.is_visible("Every turn at Market Cross")
+  expect tab.texts(css("figure li")) == ["hunch 5", "imitation 22", "coin toss 1", "decoy 0"]
+
+  // Only the very first walker has been this way.
+  tab.click("Chart the turns at Chapel Fork")
+  expect tab.is_visible("Every turn at Chapel Fork")
+  expect tab.texts(css("figure li")) == ["hunch 1", "imitation 0", "coin toss 0", "decoy 0"]
+  expect tab.attribute(css("path.ink-hunch"), "d") == "M0.5 0v-1"
+}

@@ -9,9 +9,10 @@
   --font-heading: "Iowan Old Style", "Palatino Linotype", Palatino, Georgia, serif;
 }
 
-body { margin: 0; background: var(--night); color: var(--cream); }
+body { margin: 0; }
+main { min-height: 100dvh; background: var(--night); color: var(--cream); }
 
-.map { position: fixed; inset: 0; overflow: hidden; touch-action: none; user-select: none; }
+.map { position: fixed; inset: 0; overflow: clip; touch-action: none; user-select: none; }
 .map canvas { display: block; width: 100%; height: 100%; }
 .map [role="alert"] { position: absolute; inset: 40% 1rem auto; text-align: center; }
 
@@ -37,3 +38,15 @@ body { margin: 0; background: var(--night); color: var(--cream); }
 .panel p { margin: 0; }
 .panel button { min-height: 2.3em; padding: 0 0.7em; font-size: 1em; }
 .panel button[aria-pressed="true"] { border-color: var(--cream); background: var(--cream); color: var(--night); }
+
+/* A small window has no room for panels over the map, so they go below it, or else beside it. */
+@media (max-width: 959px), (max-height: 599px) {
+  .map { position: sticky; z-index: 1; height: min(84vw, 60vh); }
+  .panel { position: static; width: auto; border-width: 0 0 1px; border-radius: 0; box-shadow: none; font-size: 13px; }
+  .panel button { min-height: 2.8em; }
+
+  @media (orientation: landscape) {
+    .map { position: fixed; right: 340px; height: auto; }
+    .panel { width: 340px; margin-left: auto; font-size: 12px; }
+  }
+}

@@ -49,12 +49,19 @@ view Page() {
       on.pointermove={hand.point(camera.point_of(event))}
       on.pointerup={hand.end_drag(camera.point_of(event))}
       on.pointercancel={hand.let_go()}
+      on.wheel.prevent={camera.turn_wheel(event)}
     >
       <canvas
         role="img"
         aria-label="A festival at dusk. Lanes from the town fork three times on their way to eight gates."
         on.mount={@screen = element}
-        on.pointerdown={hand.let_go()}
+        on.pointerdown={
+          hand.let_go()
+          camera.press(event)
+        }
+        on.pointermove={camera.move(event)}
+        on.pointerup={camera.lift(event)}
+        on.pointercancel={camera.lift(event)}
       ></canvas>
       <Spots/>
       if @has_gpu == false { <p role="alert">"This page needs a browser with WebGPU."</p> }

@@ -5,6 +5,7 @@ import ./looking {
   run_for, shows_cakes,
 }
 import ./scene/crowd
+import ./scene/finale
 import ./scene/footprints
 import ./scene/gates
 import ./scene/guests
@@ -119,4 +120,15 @@ test "a signpost has an arrow for each turn in view, and a hunch shows as a spar
       .first_where(figure => figure.subject == :spark and figure.scale > 0.9)
     else panic("someone has just had a hunch")
   expect resembles(color_at(tab, spark.at - vec2(0, spark.lift)), shading.srgb(0xffe07a))
+}
+
+test "fireworks burst over the meadow when the evening ends" {
+  set_time_limit(8m)
+  tab = open_festival()
+  tab.click("Hurry")
+  run_for(tab, 22s)
+  look(tab)
+  stars = finale.fireworks(evening_after(88s), 101 * 60)
+    .filter(star => star.radius > 0.3 and star.color.g > 0.5)
+  expect stars.size > 10 and stars[..10].all(star => color_at(tab, star.at).g > 170)
 }

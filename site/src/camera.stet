@@ -1,8 +1,10 @@
 // Which part of the map is on the screen. The picture and the buttons over it both go by this.
 import shading { Vec2, vec2 }
+import extra/gestures { Motion }
 import ./scene/viewport { Viewport }
 
 pub var viewport = Viewport {}
+var pointers = gestures.Pointers.new()
 
 pub fn resize(width: Int, height: Int) {
   size = vec2(F32(max(width, 1)), F32(max(height, 1)))
@@ -11,3 +13,18 @@ pub fn resize(width: Int, height: Int) {
 
 // The point on the map that's under the pointer.
 pub fn point_of(event: PointerEvent) -> Vec2 { @viewport.to_map(vec2(F32(event.x), F32(event.y))) }
+
+pub fn press(event: PointerEvent) { @pointers.press(event) }
+
+pub fn move(event: PointerEvent) {
+  if @pointers.move(event) is some(motion) { follow(motion) }
+}
+
+pub fn lift(event: PointerEvent) { @pointers.lift(event) }
+
+pub fn turn_wheel(event: PointerEvent) { follow(gestures.wheel(event, always_zooms: true)) }
+
+fn follow(motion: Motion) {
+  to = vec2(F32(motion.x), F32(motion.y))
+  @viewport.drag(to - vec2(F32(motion.dx), F32(motion.dy)), to, F32(motion.scale))
+}

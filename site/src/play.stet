@@ -3,6 +3,7 @@ import ./rules/festival { Festival }
 import ./rules/forks { Sight, ticks_per_second }
 import ./rules/paths { ForkId, GateId, Side }
 import ./rules/setup { Setup }
+import ./scene/finale
 
 // On this evening the cakes are on the far right, and the first few walkers happen to go left.
 const opening_seed = 136
@@ -13,6 +14,7 @@ const opening_tick = 13 * ticks_per_second
 const hurried_pace = 4.0
 
 pub var evening = opening()
+pub var evening_number = 1
 pub var is_paused = false
 pub var is_hurried = false
 
@@ -28,6 +30,13 @@ pub fn opening() -> Festival {
   first
 }
 
+// The bakers bring a new supply, and the hedges and decoys stay where they are.
+pub fn start_next_evening() {
+  @evening = Festival(Random.below(1_000_000_000), @evening.setup)
+  @evening_number += 1
+  @is_paused = false
+}
+
 pub fn toggle_pause() { @is_paused = not @is_paused }
 
 pub fn toggle_hurry() { @is_hurried = not @is_hurried }
@@ -38,6 +47,10 @@ fn pass_time(seconds: F64) {
   while @spare_time >= 1.0 {
     @evening.step()
     @spare_time -= 1.0
+  }
+
+  if @evening.ended_at() is some(ended) and @evening.now >= ended + finale.ticks {
+    start_next_evening()
   }
 }
 

@@ -66,6 +66,11 @@ pub fn Festival.new(seed: Int, setup: Setup) -> Festival {
 
 pub fn Festival.is_over(self) -> Bool { @arrivals.size == population }
 
+// When the last guest arrived, once everyone has.
+pub fn Festival.ended_at(self) -> Size? {
+  if @is_over() { @arrivals.last()?.at } else { none }
+}
+
 pub fn Festival.move_cakes(edit self, from: GateId, to: GateId) { @cakes.move(from, to) }
 
 // Moves the evening on by one tick.

@@ -10,6 +10,7 @@ import ../rules/setup { Setup }
 import ./cast { Actor }
 import ./crowd
 import ./figures { Figure, Subject }
+import ./finale
 import ./footprints { Print }
 import ./gates { Tray }
 import ./ground
@@ -56,6 +57,8 @@ pub fn Painter.draw(
     stage.draw_figures(edit pass, actors(evening, now) + @hedges.actors())
     if tray is some(carried) { stage.draw_figures(edit pass, carried.actors()) }
     stage.draw_sparks(edit pass, light.festoons(seconds) + light.fireflies(seconds, dark))
+    stage.draw_sparks(edit pass, finale.fireworks(evening, now))
+    dim(edit pass, finale.brightness(evening, now))
   })
 }
 
@@ -67,6 +70,12 @@ fn actors(evening: Festival, now: F32) -> List<Actor> {
   found.append(troupes.actors(evening, now))
   found.append(thoughts.actors(evening, now))
   found
+}
+
+fn dim(edit pass: RenderPass, brightness: F32) {
+  if brightness < 1 {
+    pass.fill_with_alpha(:alpha, _ => shading.black.with_alpha(1 - brightness))
+  }
 }
 
 // How much light falls on each part of the picture. It changes gently, so a small texture will do.

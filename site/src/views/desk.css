@@ -7,3 +7,4 @@ h1 { margin: 0; font: italic 600 1.75em / 1.1 var(--font-heading); letter-spacin
 
 .sight { display: grid; grid-template-columns: 13.5em 1fr; align-items: center;  }
 .sight input { width: 100%; min-height: 0; margin: 0; accent-color: var(--cream); }
+.news { min-height: 2.6em; color: #ffd9a8; font: 1.12em / 1.3 var(--font-heading); }

@@ -1,5 +1,6 @@
 // The panel with the title and the viewer's tools.
 import icons { Icon }
+import ../crier
 import ../hand { Tool }
 import ../play
 import ../rules/hints { longest_sight }
@@ -15,6 +16,7 @@ pub view Desk() {
 
   <section class="panel desk" aria-label="Tools">
     <h1>"Everyone Else Went Left"</h1>
+    <p class="news">{crier.news(play.evening)}</p>
     <div class="tools" role="group" aria-label="Tool">
       for tool in Tool.all {
         <button aria-pressed={hand.tool == tool} on.click={hand.pick_up(tool)}>

@@ -19,6 +19,7 @@ figure svg {
 }
 
 path { stroke: var(--ink); stroke-width: 0.8; }
+.crowded path { stroke-width: 1; }
 
 ul { grid-column: 1 / -1; display: flex; justify-content: space-between; margin: 0; padding: 0; list-style: none; }
 li { margin: 0; color: var(--ink); }

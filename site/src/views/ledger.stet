@@ -9,7 +9,7 @@ import ../rules/cakes { supply }
 pub view Ledger() {
   <section class="panel ledger" aria-label="Ledger">
     <header>
-      <h2>"This evening"</h2>
+      <h2>"Evening {play.evening_number}"</h2>
       <IconButton
         label={if play.is_paused { "Play" } else { "Pause" }}
         icon={if play.is_paused { icons.play } else { icons.pause }}
@@ -20,6 +20,11 @@ pub view Ledger() {
         icon={icons.fast_forward}
         aria-pressed={play.is_hurried}
         on.click={play.toggle_hurry()}
+      />
+      <IconButton
+        label="Next evening"
+        icon={icons.skip_forward}
+        on.click={play.start_next_evening()}
       />
     </header>
     <CakeCount/>
@@ -40,7 +45,7 @@ view CakeCount() {
       <b>"{@handed_out}"</b>
       " handed out + "
       <b>"{play.evening.cakes.remaining()}"</b>
-      " left = {supply} cakes"
+      " remaining = {supply} cakes"
     </p>
     <p class="hungry"><b>"{@hungry}"</b>" got none"</p>
   </div>
@@ -52,7 +57,12 @@ view Turns() {
   <figure>
     <figcaption>"Every turn at {names.forks[hand.watched]}"</figcaption>
     <div class="axis" aria-hidden="true"><span>"left"</span><span>"right"</span></div>
-    <svg viewBox="0 -1 {chart.width(@turns)} 2" preserveAspectRatio="none" aria-hidden="true">
+    <svg
+      viewBox="0 -1 {chart.width(@turns)} 2"
+      preserveAspectRatio="none"
+      class.crowded={@turns.size > 70}
+      aria-hidden="true"
+    >
       for ink in Ink.all {
         <path class="ink-{ink.name}" d={chart.strokes(@turns, ink)}/>
       }

@@ -5,7 +5,7 @@ with test_tabs
 
 test "the ledger accounts for every cake and every guest" {
   tab = open_without_picture()
-  expect tab.texts(css(".figures p")) == ["0 handed out + 200 left = 200 cakes", "0 got none"]
+  expect tab.texts(css(".figures p")) == ["0 handed out + 200 remaining = 200 cakes", "0 got none"]
 
   tab.click("Hurry")
   run_for(tab, 10s)
@@ -16,7 +16,7 @@ test "the ledger accounts for every cake and every guest" {
   )
   expect 0 < fed < hungry
   expect tab.texts(css(".figures p"))
-    == ["{fed} handed out + {200 - fed} left = 200 cakes", "{hungry} got none"]
+    == ["{fed} handed out + {200 - fed} remaining = 200 cakes", "{hungry} got none"]
 }
 
 test "the chart is of the fork whose signpost was pressed" {

@@ -1,0 +1,41 @@
+import test_tabs { css, wait }
+import ./looking { look, open_festival, point_at }
+import ./scene/gates
+
+with test_tabs
+
+test "the picture and its buttons zoom and pan together" {
+  set_time_limit(8m)
+  tab = open_festival()
+  before = tab.bounding_box("Plum stall, 0 cakes")
+
+  tab.scroll_by(css(".map"), 0.0, -300.0)
+
+  // That takes the stalls off the top of the window, and a drag brings them back.
+  point_at(tab, shading.vec2(0, 40))
+  tab.pointer_down()
+  point_at(tab, shading.vec2(0, 70))
+  tab.pointer_up()
+  look(tab)
+
+  stall = tab.bounding_box("Plum stall, 0 cakes")
+  expect stall.width > before.width * 1.2
+
+  // The awning's middle stripe is a fifth of the way down the button.
+  awning = tab.color_at(css("canvas"), stall.x + stall.width / 2.0, stall.y + stall.height * 0.22)
+  expect looking.resembles(awning, gates.colors[2])
+}
+
+test "no panel covers the lanes, on a phone or on a desk" {
+  set_time_limit(8m)
+  tab = open_festival()
+  tab.click("Hedges")
+  for (width, height) in [(390, 800), (844, 390), (960, 600), (1024, 768), (1920, 1080)] {
+    tab.resize(width, height)
+    wait(200ms)
+    expect not tab.overflows_horizontally(css("html"))
+    for panel in tab.bounding_boxes(css(".panel")) {
+      expect tab.bounding_boxes(css(".spot")).all(spot => not spot.overlaps(panel))
+    }
+  }
+}

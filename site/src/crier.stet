@@ -1,0 +1,50 @@
+// The town crier, who says in a sentence what the crowd is up to.
+import ./names
+import ./rules/festival { Festival, population }
+import ./rules/forks { ticks_in_view }
+import ./rules/paths { ForkId, Side, fork_count }
+
+// This many townspeople in a row are a herd.
+const herd_size = 6
+
+data Herd { fork: ForkId, side: Side, size: Int }
+
+// The unbroken line of townspeople that's turning the same way at a fork, if there's one now.
+fn herd_at(evening: Festival, fork: ForkId) -> Herd? {
+  turns = evening.passages.filter(passage => passage.fork == fork and not passage.is_decoy)
+  latest = try turns.last()
+  side = latest.choice.side
+  size = turns.size - 1 - (turns.find_last_where(turn => turn.choice.side != side) else -1)
+  is_current = evening.now - latest.at < ticks_in_view
+  if not is_current or size < herd_size { return none }
+
+  // People who all happen to have the same hunch aren't a herd.
+  is_copying = turns[turns.size - herd_size..].any(turn => turn.choice.motive == :imitation)
+  if is_copying { Herd { fork, side, size } } else { none }
+}
+
+fn Herd.is_astray(self, evening: Festival) -> Bool {
+  evening.cakes.beyond(@fork) > 0 and evening.cakes.beyond(paths.after(@fork, @side)) == 0
+}
+
+fn Herd.description(self) -> Text {
+  "{@size} in a row have gone {@side.name} at {names.forks[@fork]}"
+}
+
+pub fn news(evening: Festival) -> Text {
+  if evening.is_over() {
+    return "The evening is over. {evening.cakes.handed_out} of {population} found a cake."
+  }
+
+  herds = List.filled_by(fork_count, fork => fork).filter_map(fork => herd_at(evening, fork))
+  if herds.first_where(herd => herd.is_astray(evening)) is some(herd) {
+    return "{herd.description()}. The cakes are to the {herd.side.other().name}."
+  }
+
+  if herds.first() is some(herd) {
+    return "{herd.description()}, and the line is following itself."
+  }
+
+  if evening.at_home == 0 { return "The last of the town is on its way." }
+  "There's no herd just now. A hunch or two could start one."
+}

@@ -39,6 +39,11 @@ main { min-height: 100dvh; background: var(--night); color: var(--cream); }
 .panel button { min-height: 2.3em; padding: 0 0.7em; font-size: 1em; }
 .panel button[aria-pressed="true"] { border-color: var(--cream); background: var(--cream); color: var(--night); }
 
+.toasts { --toasts-inset: auto auto 1rem 50%; translate: -50%; }
+
+dialog.sheet { width: min(36rem, 92vw); background: var(--night); color: var(--cream); font-size: 15px; }
+dialog.sheet h2 { font: italic 600 1.6em / 1.2 var(--font-heading); }
+
 /* A small window has no room for panels over the map, so they go below it, or else beside it. */
 @media (max-width: 959px), (max-height: 599px) {
   .map { position: sticky; z-index: 1; height: min(84vw, 60vh); }

@@ -2,6 +2,7 @@
 import browser
 import gpu
 import graphics
+import widgets/toasts { ToastList }
 import widgets/tooltips { Tooltips }
 import ./camera
 import ./hand
@@ -68,6 +69,7 @@ view Page() {
     </div>
     <Desk/>
     <Ledger/>
+    <ToastList/>
     <Tooltips/>
   </main>
 }

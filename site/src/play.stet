@@ -1,4 +1,6 @@
 // The state of the page: the evening that's being shown, and how its time passes.
+import widgets/toasts
+import ./rules/dares { Dare }
 import ./rules/festival { Festival }
 import ./rules/forks { Sight, ticks_per_second }
 import ./rules/paths { ForkId, GateId, Side }
@@ -15,6 +17,7 @@ const hurried_pace = 4.0
 
 pub var evening = opening()
 pub var evening_number = 1
+pub var dares_won = Set<Dare>()
 pub var is_paused = false
 pub var is_hurried = false
 
@@ -49,8 +52,16 @@ fn pass_time(seconds: F64) {
     @spare_time -= 1.0
   }
 
-  if @evening.ended_at() is some(ended) and @evening.now >= ended + finale.ticks {
-    start_next_evening()
+  ended = @evening.ended_at() else return
+  award_dares()
+  if @evening.now >= ended + finale.ticks { start_next_evening() }
+}
+
+fn award_dares() {
+  for dare in Dare.all {
+    if @dares_won.has(dare) or not dare.is_met(@evening) { continue }
+    @dares_won.add(dare)
+    toasts.show("You won a dare: {dare.title}", kind: :success, duration: 8s)
   }
 }
 

@@ -20,3 +20,22 @@ test "after the fireworks comes a new evening, with a new supply and the same he
   tab.click("Next evening")
   expect tab.is_visible("Evening 3")
 }
+
+test "a dare is won when an evening that meets it ends" {
+  tab = open_without_picture()
+  expect tab.texts("Dares") == ["0/4"]
+
+  // The cakes are on the right, and this keeps the crowd going left.
+  tab.click("Decoys")
+  tab.click("Send decoys left at Market Cross")
+  tab.click("Hedges")
+  tab.click("Hedge the right corner of Market Cross")
+  tab.type("Turns in sight", "6")
+  tab.click("Hurry")
+  run_for(tab, 22s)
+  expect tab.is_visible("You won a dare: The goose chase")
+  expect tab.texts("Dares") == ["1/4"]
+
+  tab.click("Dares")
+  expect tab.texts(css("li:has(.badge) small")) == ["Let nobody at all find a cake."]
+}

@@ -5,6 +5,7 @@ import ../hand
 import ../names
 import ../play
 import ../rules/cakes { supply }
+import ./dares { DaresButton }
 
 pub view Ledger() {
   <section class="panel ledger" aria-label="Ledger">
@@ -26,6 +27,7 @@ pub view Ledger() {
         icon={icons.skip_forward}
         on.click={play.start_next_evening()}
       />
+      <DaresButton/>
     </header>
     <CakeCount/>
     <Turns/>

@@ -1,0 +1,33 @@
+// Things for the viewer to try to bring about. Each is judged on a whole evening.
+import ./festival { Festival }
+import ./paths { gate_count }
+
+pub table Dare | title: Str           | goal: Str {
+  feast        | "The feast"          | "Get a cake to at least 195 people."
+  goose_chase  | "The goose chase"    | "Let nobody at all find a cake."
+  grand_tour   | "The grand tour"     | "Bring at least 15 people through every gate."
+  own_minds    | "Minds of their own" | "Feed 100 people while most choices are hunches."
+}
+
+pub fn Dare.is_met(self, evening: Festival) -> Bool {
+  if not evening.is_over() { return false }
+
+  fed = evening.cakes.handed_out
+  match self {
+    :feast => fed >= 195
+    :goose_chase => fed == 0
+    :grand_tour => fewest_guests(evening) >= 15
+    :own_minds => fed >= 100 and is_mostly_hunches(evening)
+  }
+}
+
+fn fewest_guests(evening: Festival) -> Int {
+  var guests = List.filled(gate_count, 0)
+  for arrival in evening.arrivals { guests[arrival.gate] += 1 }
+  guests.min() else panic("there are gates")
+}
+
+fn is_mostly_hunches(evening: Festival) -> Bool {
+  choices = evening.passages.filter(passage => not passage.is_decoy)
+  choices.count(passage => passage.choice.motive == :hunch) * 2 > choices.size
+}

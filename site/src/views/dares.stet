@@ -1,0 +1,28 @@
+// The list of dares, and which of them the viewer has won.
+import icons { Icon }
+import widgets/dialog { Dialog }
+import ../play
+import ../rules/dares { Dare }
+
+pub view DaresButton() {
+  var is_open = false
+
+  <button aria-label="Dares" data-tip="Dares" on.click={@is_open = true}>
+    <Icon name={icons.trophy}/>"{play.dares_won.size}/{Dare.all.size}"
+  </button>
+  if @is_open {
+    <Dialog class="dark sheet" aria-label="Dares to try" on.close={@is_open = false}>
+      <h2>"Dares"</h2>
+      <p>"Each is judged when an evening ends. Hedges and decoys stay for the next one."</p>
+      <ul class="list">
+        for dare in Dare.all {
+          <li>
+            <div>{dare.title}<small>{dare.goal}</small></div>
+            if play.dares_won.has(dare) { <span class="badge success">"Won"</span> }
+          </li>
+        }
+      </ul>
+      <button on.click={@is_open = false}>"Close"</button>
+    </Dialog>
+  }
+}

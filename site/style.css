@@ -4,6 +4,7 @@
 :root {
   --gold: #ffc233;
   --blue: #4da9ff;
+  --scarlet: #ff6070;
   --cream: #fff1dc;
   --night: #1c1628;
   --font-heading: "Iowan Old Style", "Palatino Linotype", Palatino, Georgia, serif;
@@ -41,8 +42,8 @@ main { min-height: 100dvh; background: var(--night); color: var(--cream); }
 
 .toasts { --toasts-inset: auto auto 1rem 50%; translate: -50%; }
 
-dialog.sheet { width: min(36rem, 92vw); background: var(--night); color: var(--cream); font-size: 15px; }
-dialog.sheet h2 { font: italic 600 1.6em / 1.2 var(--font-heading); }
+dialog.notice { width: min(36rem, 92vw); background: var(--night); color: var(--cream); font-size: 15px; }
+dialog.notice h2 { font: italic 600 1.6em / 1.2 var(--font-heading); }
 
 /* A small window has no room for panels over the map, so they go below it, or else beside it. */
 @media (max-width: 959px), (max-height: 599px) {

@@ -5,10 +5,12 @@ import graphics
 import widgets/toasts { ToastList }
 import widgets/tooltips { Tooltips }
 import ./camera
+import ./commands
 import ./hand
 import ./play
 import ./scene/picture { Painter }
 import ./views/desk { Desk }
+import ./views/help { Help }
 import ./views/ledger { Ledger }
 import ./views/spots { Spots }
 
@@ -44,7 +46,7 @@ task animate {
 }
 
 view Page() {
-  <main class="dark">
+  <main class="dark" on.keydown={commands.press(event)}>
     <div
       class="map"
       on.pointermove={hand.point(camera.point_of(event))}
@@ -69,6 +71,7 @@ view Page() {
     </div>
     <Desk/>
     <Ledger/>
+    if commands.shows_help { <Help/> }
     <ToastList/>
     <Tooltips/>
   </main>

@@ -11,7 +11,7 @@ pub view DaresButton() {
     <Icon name={icons.trophy}/>"{play.dares_won.size}/{Dare.all.size}"
   </button>
   if @is_open {
-    <Dialog class="dark sheet" aria-label="Dares to try" on.close={@is_open = false}>
+    <Dialog class="dark notice" aria-label="Dares to try" on.close={@is_open = false}>
       <h2>"Dares"</h2>
       <p>"Each is judged when an evening ends. Hedges and decoys stay for the next one."</p>
       <ul class="list">

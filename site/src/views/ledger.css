@@ -27,4 +27,4 @@ li { margin: 0; color: var(--ink); }
 .ink-hunch { --ink: var(--gold); }
 .ink-imitation { --ink: var(--blue); }
 .ink-coin_toss { --ink: var(--cream); }
-.ink-decoy { --ink: #ff6070; }
+.ink-decoy { --ink: var(--scarlet); }

@@ -1,6 +1,7 @@
 // The panel that keeps count of the cakes and the choices, with the buttons that control time.
 import icons { Icon }
 import ../chart { Ink }
+import ../commands
 import ../hand
 import ../names
 import ../play
@@ -28,6 +29,7 @@ pub view Ledger() {
         on.click={play.start_next_evening()}
       />
       <DaresButton/>
+      <IconButton label="How it works" icon={icons.info} on.click={commands.set_help(true)}/>
     </header>
     <CakeCount/>
     <Turns/>

@@ -1,0 +1,34 @@
+// The keyboard's shortcuts.
+import widgets/shortcuts { Command }
+import ./hand { Tool }
+import ./play
+
+pub type Action = use(Tool) | let_go | pause | hurry | next_evening | help
+
+pub live all = [
+  Command { id: Action.use(:cakes), label: "Cakes", keys: "1" },
+  Command { id: Action.use(:hedges), label: "Hedges", keys: "2" },
+  Command { id: Action.use(:decoys), label: "Decoys", keys: "3" },
+  Command { id: Action.let_go, label: "Put the cakes back", keys: "escape" },
+  Command { id: Action.pause, label: "Pause or play", keys: "p" },
+  Command { id: Action.hurry, label: "Hurry", keys: "h" },
+  Command { id: Action.next_evening, label: "Next evening", keys: "n" },
+  Command { id: Action.help, label: "How it works", keys: "?" },
+]
+
+pub var shows_help = false
+var listener = shortcuts.Listener()
+
+pub fn set_help(is_shown: Bool) { @shows_help = is_shown }
+
+pub fn press(key: KeyEvent) {
+  wanted = @listener.press(key, @all) else return
+  match wanted {
+    :use(tool) => hand.pick_up(tool)
+    :let_go => hand.let_go()
+    :pause => play.toggle_pause()
+    :hurry => play.toggle_hurry()
+    :next_evening => play.start_next_evening()
+    :help => set_help(true)
+  }
+}

@@ -1,0 +1,26 @@
+import test_tabs { css }
+import ./looking { open_without_picture }
+
+with test_tabs
+
+test "keys choose a tool, control time and open the explanation" {
+  tab = open_without_picture()
+  tab.press("3")
+  expect tab.texts(css(".tools [aria-pressed=true]")) == ["Decoys"]
+  tab.press("p")
+  expect tab.is_visible("Pause")
+  tab.press("n")
+  expect tab.is_visible("Evening 2")
+  tab.press("?")
+  expect tab.texts(css("dialog li b")) == ["Gold", "Blue", "One foot of each", "Scarlet"]
+  tab.click("Close")
+  expect tab.count(css("dialog")) == 0
+}
+
+test "escape puts back cakes that were picked up" {
+  tab = open_without_picture()
+  tab.click("Poppy stall, 100 cakes")
+  tab.press("escape")
+  tab.click("Mint stall, 0 cakes")
+  expect tab.texts(css(".stocked")) == ["Violet100", "Poppy100"]
+}

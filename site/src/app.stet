@@ -37,7 +37,7 @@ task animate {
   var last_frame = await Window.next_frame()
   loop {
     frame = await Window.next_frame()
-    painter.grow_hedges(play.evening.setup, F32((frame - last_frame) / 1000.0))
+    painter.catch_up(play.evening, F32((frame - last_frame) / 1000.0))
     last_frame = frame
     graphics.resize_to_display(canvas)
     camera.resize(canvas.client_width, canvas.client_height)

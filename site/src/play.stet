@@ -37,7 +37,6 @@ pub fn opening() -> Festival {
 pub fn start_next_evening() {
   @evening = Festival(Random.below(1_000_000_000), @evening.setup)
   @evening_number += 1
-  @is_paused = false
 }
 
 pub fn toggle_pause() { @is_paused = not @is_paused }

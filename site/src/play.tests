@@ -18,7 +18,7 @@ test "after the fireworks comes a new evening, with a new supply and the same he
   expect tab.attribute("Hedge the left corner of Owl Corner", "aria-pressed") == "true"
 
   tab.click("Next evening")
-  expect tab.is_visible("Evening 3")
+  expect tab.is_visible("Evening 3") and tab.is_visible("Play")
 }
 
 test "a dare is won when an evening that meets it ends" {

@@ -40,8 +40,7 @@ fn burst(rocket: Int, life: F32) -> List<Spark> {
   })
 }
 
-// How bright the whole picture is, from 0 to 1.
-pub fn brightness(evening: Festival, now: F32) -> F32 {
-  closing = if evening.ended_at() is some(ended) { F32(ended + ticks) - now } else { 60 }
-  0.15 + 0.85 * smoothstep(0, 40, min(now, closing))
+// The lights go down just before the next evening begins.
+pub fn is_closing(evening: Festival) -> Bool {
+  evening.ended_at() is some(ended) and evening.now > ended + ticks - 40
 }

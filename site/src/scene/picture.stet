@@ -24,12 +24,16 @@ import ./troupes
 import ./viewport { Viewport }
 
 // All that the picture keeps from one frame to the next.
-pub type Painter { lanes: Texture, hedges: Growth = Growth() }
+pub type Painter { lanes: Texture, hedges: Growth = Growth(), brightness: F32 = 1 }
 
 pub fn Painter.new() -> Painter { Painter { lanes: ground.chart_lanes() } }
 
-// These are real seconds, so that a hedge grows even while the evening is paused.
-pub fn Painter.grow_hedges(edit self, setup: Setup, seconds: F32) { @hedges.follow(setup, seconds) }
+// These are real seconds, so that hedges grow and the lights come up even during a pause.
+pub fn Painter.catch_up(edit self, evening: Festival, seconds: F32) {
+  @hedges.follow(evening.setup, seconds)
+  change = if finale.is_closing(evening) { -seconds } else { seconds }
+  @brightness = shading.clamp(@brightness + change * 1.5, 0.05, 1)
+}
 
 // `now` is in ticks.
 pub fn Painter.draw(
@@ -58,7 +62,7 @@ pub fn Painter.draw(
     if tray is some(carried) { stage.draw_figures(edit pass, carried.actors()) }
     stage.draw_sparks(edit pass, light.festoons(seconds) + light.fireflies(seconds, dark))
     stage.draw_sparks(edit pass, finale.fireworks(evening, now))
-    dim(edit pass, finale.brightness(evening, now))
+    dim(edit pass, @brightness)
   })
 }
 

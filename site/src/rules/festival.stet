@@ -5,7 +5,7 @@ import ./cakes { Cakes }
 import ./decoys { troupe_size }
 import ./forks { Fork }
 import ./hints { Choice, Hint }
-import ./paths { ForkId, GateId, Place, fork_count, gate_count }
+import ./paths { ForkId, GateId, Place, Side, fork_count, gate_count }
 import ./setup { Setup }
 
 // There's a cake for everyone, if only they'd go the right way.
@@ -46,6 +46,7 @@ pub type Festival {
   next_departure: Int = 0,
   rng: Rng,
 } where forks.size == fork_count
+  claim every id, fork in @forks { fork.id == id }
   // Everyone is at home, on the way or through a gate.
   claim @at_home + @walking.size + @arrivals.size == population
   // The cakes that were handed out are the ones that people are holding.
@@ -122,6 +123,11 @@ fn Festival.march_decoys(edit self, fork: ForkId) {
 
 // Every choice is made here, by townspeople and decoys alike.
 fn Festival.choose(edit self, hint: Hint, fork: ForkId) -> Choice {
+  claim any coin: Side {
+    result
+      == hint.choose(fork, old @forks[fork].seen(@now, @setup.sight, @setup.hedges[fork]), coin)
+  }
+
   @forks[fork].pass(hint, @now, @setup.sight, @setup.hedges[fork], hints.toss_coin(edit @rng))
 }
 

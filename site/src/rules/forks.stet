@@ -26,7 +26,7 @@ pub fn Hedges.toggle(edit self, side: Side) {
 pub data Turn { side: Side, at: Size }
 
 // `turns` has the latest first.
-pub type Fork { id: ForkId, pub readonly turns: List<Turn> = [] }
+pub type Fork { pub readonly id: ForkId, pub readonly turns: List<Turn> = [] }
 
 pub fn Fork.new(id: ForkId) -> Fork { Fork { id } }
 
@@ -42,7 +42,15 @@ pub fn Fork.seen(self, now: Size, sight: Sight, hedges: Hedges) -> List<Side> {
   claim result.size <= sight
   claim if hedges.left { not result.has(:left) }
   claim if hedges.right { not result.has(:right) }
-  claim if not hedges.left and not hedges.right { result == @ahead(now, sight) }
+
+  // Every recent turn that isn't behind a hedge is seen, and nothing else is.
+  claim every side: Side {
+    spec is_hedged = if side == :left { hedges.left } else { hedges.right }
+    spec recent = @turns[..min(sight, @turns.size)].count(
+      turn => turn.side == side and now - turn.at < ticks_in_view
+    )
+    result.count(other => other == side) == (if is_hedged { 0 } else { recent })
+  }
 
   @ahead(now, sight).filter(side => not hedges.hide(side))
 }

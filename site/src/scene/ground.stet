@@ -45,7 +45,7 @@ pub fn chart_lanes() -> Texture {
 pub fn color_at(at: Vec2, chart: Texture, blur: F32) -> Rgb {
   from_middle = reach - chart.sample((at - charted.top_left) / charted.size).r
   outside = from_middle - lane_radius + (noise(at * 1.1) - 0.5) * 0.3
-  verge = grass(at) * (0.72 + 0.28 * smoothstep(0.2, 1.8, outside))
+  verge = with_daisies(grass(at), at, blur) * (0.72 + 0.28 * smoothstep(0.2, 1.8, outside))
   verge
     .mix(srgb(0x8d7f86), smoothstep(blur, -blur, outside - 0.35))
     .mix(cobbles(at), smoothstep(blur, -blur, outside))
@@ -57,6 +57,17 @@ fn grass(at: Vec2) -> Rgb {
   blades = noise(at * vec2(3.2, 1.3))
   srgb(0x2f6f58).mix(srgb(0x4a8c5c), smoothstep(0.1, 0.95, patches))
     * (0.86 + mown * 0.1 + blades * 0.16)
+}
+
+// Each cell of a grid may hold one flower, and they grow in drifts.
+fn with_daisies(under: Rgb, at: Vec2, blur: F32) -> Rgb {
+  cell = (at / 1.7).map(floor)
+  luck = noise(cell * 13)
+  if luck + noise(cell * 0.16) * 0.8 < 1.42 { return under }
+
+  middle = (cell + vec2(0.2, 0.2) + vec2(fract(luck * 37), fract(luck * 91)) * 0.6) * 1.7
+  petals = if fract(luck * 211) < 0.6 { srgb(0xe8ecd8) } else { srgb(0xf0a0c0) }
+  under.mix(petals, smoothstep(blur, -blur, (at - middle).length() - 0.2) * 0.8)
 }
 
 // The stones are dark and even, so that footprints stand out on them.

@@ -4,6 +4,7 @@ import ./looking {
   color_at, evening_after, is_blue, is_cobble, is_gold, is_green, look, open_festival, resembles,
   run_for, shows_cakes,
 }
+import ./scene/cast { Actor }
 import ./scene/crowd
 import ./scene/finale
 import ./scene/footprints
@@ -30,6 +31,16 @@ test "cobbled lanes cross a green meadow, between the town and the big wheel" {
   look(tab)
   expect is_green(color_at(tab, vec2(8, 87)))
   expect resembles(color_at(tab, scenery.wheel_at - vec2(0, scenery.wheel_hub)), gates.colors[0])
+
+  // This is the nearest one, so no other tree is in front of it.
+  blossom = scenery.trees
+      .filter(tree => tree.subject.variety > 0.86 and 20 < tree.at.x < 70)
+      .max_by(tree => tree.at.y)
+    else panic("a tree by the town is in blossom")
+  expect resembles(
+    color_at(tab, blossom.at + vec2(-0.9, -8) * blossom.scale),
+    shading.srgb(0xd98aa8),
+  )
   house = scenery.houses[1]
   expect resembles(color_at(tab, house.at + vec2(2.92, -3.4) * house.scale), shading.srgb(0xffd9a0))
   for lane in [6, 11, 14] { expect is_cobble(color_at(tab, map.along(lane, 0.3))) }
@@ -131,4 +142,35 @@ test "fireworks burst over the meadow when the evening ends" {
   stars = finale.fireworks(evening_after(88s), 101 * 60)
     .filter(star => star.radius > 0.3 and star.color.g > 0.5)
   expect stars.size > 10 and stars[..10].all(star => color_at(tab, star.at).g > 170)
+}
+
+test "a tie is shown by a spinning coin" {
+  set_time_limit(8m)
+  tab = open_festival()
+  time = List.filled_by(250, k => 100ms * k).first_where(time => coin_at(time) is not none)
+    else panic("there's a tie soon after the page opens")
+  run_for(tab, time)
+  look(tab)
+  coin = coin_at(time) else panic("it was found above")
+  expect is_gold(color_at(tab, coin.at - vec2(0, coin.lift)))
+}
+
+// A coin that's high in the air after this long, with its gold face showing.
+fn coin_at(time: Duration) -> Actor? {
+  evening = evening_after(time)
+  thoughts.actors(evening, F32(evening.now))
+    .first_where(actor => actor.lift > 7 and actor.subject is :coin(spin) and spin.cos() > 0.5)
+}
+
+test "the picture comes back, with the same evening, after the GPU is lost" {
+  set_time_limit(8m)
+  tab = open_festival()
+  tab.click("Poppy stall, 100 cakes")
+  tab.click("Lime stall, 0 cakes")
+  tab.set_frame_rate(1)
+  tab.set_gpu_drawing(true)
+  tab.lose_gpu(missing_for: 1s)
+  wait(5s)
+  expect shows_cakes(tab, 1) and not shows_cakes(tab, 7)
+  expect is_cobble(color_at(tab, map.along(14, 0.3)))
 }

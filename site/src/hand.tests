@@ -89,3 +89,21 @@ test "decoys in scarlet march round the corner where they're planted" {
   expect resembles(color_at(tab, signposts.position(2) + vec2(0.8, -10.5)), scarlet)
   expect not resembles(color_at(tab, signposts.position(2) + vec2(-0.8, -10.5)), scarlet)
 }
+
+test "a finger can drag cakes too" {
+  set_time_limit(8m)
+  tab = test_tabs.open_blank_tab()
+  tab.add_gpu()
+  tab.add_touch_screen()
+  tab.set_gpu_drawing(false)
+  tab.resize(1120, 700)
+  tab.visit("/")
+  test_tabs.wait(100ms)
+
+  (from, to) = (looking.on_screen(vec2(66, 6)), looking.on_screen(vec2(-10, 6)))
+  tab.finger_down(css(".map"), from.0, from.1)
+  tab.finger_move(css(".map"), to.0, to.1)
+  tab.finger_up()
+  expect tab.texts(css(".stocked")) == ["Peach100", "Violet100"]
+  expect tab.count(css(".carrying")) == 0
+}

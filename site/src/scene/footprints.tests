@@ -27,3 +27,10 @@ test "a coin toss leaves a print of each color in turn" {
 test "old trails are trodden out, so the prints never pile up" {
   expect prints(evening_at(5000, Setup { sight: 0 }), 5000).size < 5000
 }
+
+test "decoys leave scarlet prints, and never gold ones" {
+  var setup = Setup {}
+  setup.toggle_decoys(6, :left, 0)
+  found = prints(evening_at(200, setup), 200)
+  expect found.size > 20 and found.all(print => print.color == scarlet)
+}

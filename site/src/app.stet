@@ -46,7 +46,7 @@ task animate {
 }
 
 view Page() {
-  <main class="dark" on.keydown={commands.press(event)}>
+  <main class="dark" on.keydown={commands.press(event)} on.pointerup={hand.cancel_drag()}>
     <div
       class="map"
       on.pointermove={hand.point(camera.point_of(event))}

@@ -47,6 +47,9 @@ pub fn end_drag(at: Vec2) {
   if gates.gate_under(at) is some(to) { play.move_cakes(from, to) }
 }
 
+// A drag that ends over a panel never reaches the map.
+pub fn cancel_drag() { @dragged = none }
+
 pub fn press_stall(gate: GateId) {
   if @picked.take() is some(from) {
     play.move_cakes(from, gate)

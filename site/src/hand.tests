@@ -107,3 +107,15 @@ test "a finger can drag cakes too" {
   expect tab.texts(css(".stocked")) == ["Peach100", "Violet100"]
   expect tab.count(css(".carrying")) == 0
 }
+
+test "cakes that are let go over a panel go back to their stall" {
+  set_time_limit(8m)
+  tab = open_festival()
+  point_at(tab, gates.stall_position(7))
+  tab.pointer_down()
+  expect tab.count(css(".carrying")) == 1
+  tab.point_at(css(".news"), 5.0, 5.0)
+  tab.pointer_up()
+  expect tab.count(css(".carrying")) == 0
+  expect tab.texts(css(".stocked")) == ["Violet100", "Poppy100"]
+}

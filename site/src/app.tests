@@ -93,7 +93,8 @@ test "a guest at a bare stall gets a rain cloud, and one at a stocked stall hold
     else panic("the first guests find nothing")
   expect resembles(color_at(tab, cloud.at - vec2(0, cloud.lift + 1.6)), shading.srgb(0x8c8ca4))
 
-  run_for(tab, 26s)
+  tab.click("Hurry")
+  run_for(tab, 6.5s)
   look(tab)
   cake = guests.actors(evening_after(34s), 47 * 60)
       .first_where(figure => figure.subject is :cupcake(_))
@@ -107,7 +108,8 @@ test "night falls on the meadow, but the bulbs and the footprints stay bright" {
   tab = open_festival()
   look(tab)
   at_sunset = color_at(tab, vec2(-22, 86))
-  run_for(tab, 70s)
+  tab.click("Hurry")
+  run_for(tab, 17.5s)
   look(tab)
   expect 10 < color_at(tab, vec2(-22, 86)).g < at_sunset.g * 2 / 3
   expect color_at(tab, light.festoons(0)[3].at).r > 200

@@ -28,6 +28,11 @@ isn't behind a hedge. A hint is picked up on leaving town, and points at each fo
 that then has more cakes, from 58% of the time for the faintest to 86% for the strongest. A decoy
 is simply someone whose hint counts 7, and takes no cake.
 
+| A hint that counts | 1 | 2 | 3 | 4 | 5 |
+|-|-|-|-|-|-|
+| is carried by | 48% | 31% | 16% | 4% | 1% |
+| and is right | 58% | 65% | 72% | 79% | 86% |
+
 **Proved**
 - The cakes handed out and the cakes remaining always add up to the supply, and the remaining ones
   are never behind more than two gates. A stall gives a cake exactly when it has one.

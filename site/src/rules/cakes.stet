@@ -58,8 +58,14 @@ pub fn Cakes.move(edit self, from: GateId, to: GateId) {
 
 // How many cakes can still be reached from a place.
 pub fn Cakes.beyond(self, place: Place) -> Int {
+  spec first = paths.gates_beyond(place).0
+  spec end = paths.gates_beyond(place).1
+  claim result == @stalls[first..end].sum()
+
   var total = 0
   for gate, stock in @stalls {
+    invariant total == @stalls[first..gate.clamp(first, end)].sum()
+
     if paths.leads_to(place, gate) { total += stock }
   }
 
@@ -68,6 +74,11 @@ pub fn Cakes.beyond(self, place: Place) -> Int {
 
 // The turn that has more cakes beyond it, or none if it makes no difference.
 pub fn Cakes.better_side(self, fork: ForkId) -> Side? {
+  spec to_the_left = @beyond(2 * fork + 1)
+  spec to_the_right = @beyond(2 * fork + 2)
+  claim (result == :left) == (to_the_left > to_the_right)
+  claim (result == :right) == (to_the_right > to_the_left)
+
   (left, right) = (@beyond(paths.after(fork, :left)), @beyond(paths.after(fork, :right)))
   if left == right { none } else if left > right { :left } else { :right }
 }

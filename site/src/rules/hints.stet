@@ -38,6 +38,8 @@ pub fn toss_coin(edit rng: Rng) -> Side {
 
 // What someone picks up in town about where the cakes are now. It isn't updated if they move.
 pub fn Hint.overheard(cakes: Cakes, edit rng: Rng) -> Hint {
+  claim 1 <= result.weight <= 5
+
   source = pick_source(edit rng)
   var ways = List<Side>()
   for fork in 0..fork_count {
@@ -50,6 +52,8 @@ pub fn Hint.overheard(cakes: Cakes, edit rng: Rng) -> Hint {
 
 // A decoy's hint, which outweighs the longest line of people that anyone can see.
 pub fn Hint.planted(side: Side) -> Hint {
+  claim result.weight == 7 and every way in result.ways { way == side }
+
   Hint { ways: List.filled(fork_count, side), weight: longest_sight + 1 }
 }
 

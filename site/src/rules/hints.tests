@@ -13,18 +13,44 @@ test "agreeing with a crowd that would have won anyway is imitation" {
   expect hint_for(:left, 2).choose(0, [:left, :left, :left], :right).motive == :imitation
 }
 
-test "hints are imperfect, and weightier ones are right more often" {
+// README.md's figures: what a hint counts for, how many in 100 are like it, and how many in 100 of
+// those are right.
+const promised = [(1, 48, 58), (2, 31, 65), (3, 16, 72), (4, 4, 79), (5, 1, 86)]
+
+// Whether the hits are within four standard errors of this percentage.
+pub fn is_about(percent: Int, hits: Int, tries: Int) -> Bool {
+  (100 * hits - percent * tries).pow(2) <= 16 * tries * percent * (100 - percent) and tries > 0
+}
+
+test "the sources of hints are the ones that README.md lists" {
+  expect Source.all.map(source => (Int(source.weight), source.share, source.percent_right))
+    == promised
+}
+
+test "hints are as common as promised, and right from 58% to 86% of the time" {
   var rng = random.new(1)
   hints = List.filled_by(200_000, _ => Hint.overheard(Cakes(5, 5), edit rng))
-  for source in Source.all {
-    alike = hints.filter(hint => hint.weight == source.weight)
-    expect (alike.size / 2000 - source.share).abs() <= 1
+  for (weight, share, percent_right) in promised {
+    alike = hints.filter(hint => hint.weight == weight)
+    expect is_about(share, alike.size, hints.size)
     for (fork, better) in [(0, Side.right), (2, Side.left), (5, Side.right)] {
-      percent = alike.count(hint => hint.ways[fork] == better) * 100 / alike.size
-      expect 50 < percent < 100 and (percent - source.percent_right).abs() <= 2
+      right = alike.count(hint => hint.ways[fork] == better)
+      expect is_about(percent_right, right, alike.size)
+      expect (right * 100 / alike.size - percent_right).abs() <= 2
     }
   }
 
   // There are no cakes either way at fork 1.
   expect 99_000 < hints.count(hint => hint.ways[1] == :left) < 101_000
+}
+
+test "one more cake on a side is enough for hints to point there, and equal sides get even odds" {
+  var rng = random.new(2), cakes = Cakes(2, 5)
+  even = List.filled_by(20_000, _ => Hint.overheard(cakes, edit rng))
+  expect is_about(50, even.count(hint => hint.ways[0] == :left), even.size)
+
+  _ = cakes.hand_out(5)
+  faint =
+    List.filled_by(20_000, _ => Hint.overheard(cakes, edit rng)).filter(hint => hint.weight == 1)
+  expect is_about(58, faint.count(hint => hint.ways[0] == :left), faint.size)
 }

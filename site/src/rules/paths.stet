@@ -35,10 +35,28 @@ pub fn gate_at(place: Place) -> GateId? { GateId.of(place - fork_count) }
 
 pub fn place_of(gate: GateId) -> Place { gate + fork_count }
 
+// The first gate that's above a place in the picture, and the one after the last.
+pub spec fn gates_beyond(place: Place) -> (Int, Int) {
+  match place {
+    0 => (0, 8)
+    1..=2 => (4 * (place - 1), 4 * place)
+    3..=6 => (2 * (place - 3), 2 * (place - 2))
+    else => (place - 7, place - 6)
+  }
+}
+
 // Whether someone who has got to this place can still reach the gate.
 pub fn leads_to(place: Place, gate: GateId) -> Bool {
+  claim result == (gates_beyond(place).0 <= gate < gates_beyond(place).1)
+
   var behind: Int = place_of(gate)
-  while behind > place { behind = (behind - 1) / 2 }
+  while behind > place {
+    invariant 0 <= behind < place_count and gates_beyond(behind).0 <= gate < gates_beyond(behind).1
+    invariant if gates_beyond(place).0 <= gate < gates_beyond(place).1 { behind >= place }
+
+    behind = (behind - 1) / 2
+  }
+
   behind == place
 }
 

@@ -66,13 +66,11 @@ fn award_dares() {
 
 pub fn move_cakes(from: GateId, to: GateId) { @evening.move_cakes(from, to) }
 
-pub fn toggle_hedge(fork: ForkId, side: Side) { @evening.setup.hedges[fork].toggle(side) }
+pub fn toggle_hedge(fork: ForkId, side: Side) { @evening.toggle_hedge(fork, side) }
 
-pub fn toggle_decoys(fork: ForkId, side: Side) {
-  @evening.setup.toggle_decoys(fork, side, @evening.now)
-}
+pub fn toggle_decoys(fork: ForkId, side: Side) { @evening.toggle_decoys(fork, side) }
 
-pub fn set_sight(sight: Sight) { @evening.setup.sight = sight }
+pub fn set_sight(sight: Sight) { @evening.set_sight(sight) }
 
 task keep_time {
   var last_frame = await Window.next_frame()

@@ -3,7 +3,7 @@
 import random { Rng }
 import ./cakes { Cakes }
 import ./decoys { troupe_size }
-import ./forks { Fork }
+import ./forks { Fork, Sight }
 import ./hints { Choice, Hint }
 import ./paths { ForkId, GateId, Place, Side, fork_count, gate_count }
 import ./setup { Setup }
@@ -35,7 +35,7 @@ pub fn Passage.lane(self) -> Place { paths.after(@fork, @choice.side) }
 pub data Arrival { walker: Int, gate: GateId, has_cake: Bool, at: Size }
 
 pub type Festival {
-  pub setup: Setup,
+  pub readonly setup: Setup,
   pub readonly cakes: Cakes,
   pub readonly forks: List<Fork>,
   pub readonly now: Size = 0,
@@ -72,7 +72,18 @@ pub fn Festival.ended_at(self) -> Size? {
   if @is_over() { @arrivals.last()?.at } else { none }
 }
 
+// These four are all that the viewer can do to an evening.
 pub fn Festival.move_cakes(edit self, from: GateId, to: GateId) { @cakes.move(from, to) }
+
+pub fn Festival.toggle_hedge(edit self, fork: ForkId, side: Side) {
+  @setup.hedges[fork].toggle(side)
+}
+
+pub fn Festival.toggle_decoys(edit self, fork: ForkId, side: Side) {
+  @setup.toggle_decoys(fork, side, @now)
+}
+
+pub fn Festival.set_sight(edit self, sight: Sight) { @setup.sight = sight }
 
 // Moves the evening on by one tick.
 pub fn Festival.step(edit self) {

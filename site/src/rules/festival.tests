@@ -1,4 +1,5 @@
 import ./forks { Hedges, Sight }
+import ./hints { is_about }
 import ./paths { Side }
 
 pub fn play_out(edit evening: Festival) {
@@ -11,44 +12,8 @@ pub fn whole_evening(seed: Int, setup: Setup) -> Festival {
   evening
 }
 
-// What someone could see at a fork, worked out the slow way from the record of earlier choices.
-fn visible_turns(earlier: [Passage], fork: ForkId, now: Int, setup: Setup) -> List<Side> {
-  var seen = List<Side>(), looked_at = 0
-  for passage in reverse earlier {
-    if passage.fork != fork or looked_at == setup.sight { continue }
-    looked_at += 1
-    hedges = setup.hedges[fork]
-    is_hidden = if passage.choice.side == :left { hedges.left } else { hedges.right }
-    if now - passage.at < 180 and not is_hidden { seen.push(passage.choice.side) }
-  }
-
-  seen
-}
-
-test "every choice is the tally of the walker's own hint and what they could see" (
-  seed: u16,
-  setup: Setup,
-) {
-  var evening = Festival(seed, setup), carried = List<Hint>()
-  while evening.arrivals.size < 30 {
-    evening.step()
-    if evening.walking.last() is some(newest) and newest.id == carried.size {
-      carried.push(newest.hint)
-    }
-  }
-
-  for i, passage in evening.passages {
-    seen = visible_turns(evening.passages[..i], passage.fork, passage.at, setup)
-    planted = setup.troupes[passage.fork].map(troupe => Hint.planted(troupe.side))
-    hint = if passage.is_decoy {
-      planted else panic("a decoy has a troupe")
-    } else {
-      carried[passage.walker]
-    }
-
-    expect passage.choice == hint.choose(passage.fork, seen, passage.choice.side)
-  }
-}
+// Other files' tests get a walker's hint through this, as the program itself can't.
+pub fn hint_of(walker: Walker) -> Hint { walker.hint }
 
 test "everyone comes once to the gate that their three turns lead to" {
   seed = each(0..5)
@@ -102,7 +67,7 @@ test "decoys take over a fork, whichever way the crowd was going, and eat no cak
   (seed, side) = (each(0..8), each(Side.left, Side.right))
   var evening = Festival(seed, Setup {})
   for _ in 0..900 { evening.step() }
-  evening.setup.toggle_decoys(0, side, evening.now)
+  evening.toggle_decoys(0, side)
   play_out(edit evening)
 
   later = evening.passages.filter(passage => passage.fork == 0 and passage.at > 900)
@@ -121,4 +86,20 @@ test "decoys behind a hedge fool nobody" {
   setup.toggle_decoys(0, :left, 0)
   evening = whole_evening(1, setup)
   expect evening.passages.all(passage => passage.fork != 0 or passage.choice.motive == :hunch)
+}
+
+test "those who leave town after the cakes are moved hear where they are now" {
+  var heard = List<Hint>()
+  for seed in 0..200 {
+    var evening = Festival(seed, Setup {})
+    for gate in 0..gate_count { evening.move_cakes(gate, 0) }
+    for _ in 0..1000 { evening.step() }
+    evening.move_cakes(0, 7)
+    gone = population - evening.at_home
+    for _ in 0..300 { evening.step() }
+    heard.extend(evening.walking.filter(walker => walker.id >= gone).map(hint_of))
+  }
+
+  // Over all their weights, a little more than 63% of hints are right.
+  expect is_about(63, heard.count(hint => hints.peek(hint, 0).0 == :right), heard.size)
 }

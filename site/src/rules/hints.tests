@@ -13,6 +13,9 @@ test "agreeing with a crowd that would have won anyway is imitation" {
   expect hint_for(:left, 2).choose(0, [:left, :left, :left], :right).motive == :imitation
 }
 
+// Other files' tests read a hint's way and weight through this, as the program itself can't.
+pub fn peek(hint: Hint, fork: ForkId) -> (Side, Int) { (hint.ways[fork], hint.weight) }
+
 // README.md's figures: what a hint counts for, how many in 100 are like it, and how many in 100 of
 // those are right.
 const promised = [(1, 48, 58), (2, 31, 65), (3, 16, 72), (4, 4, 79), (5, 1, 86)]

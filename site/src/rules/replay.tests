@@ -1,0 +1,206 @@
+// Whole evenings, replayed against a slow model while a viewer meddles. The model is written from
+// README.md, and calls none of the rules. It copies only the luck from the real evening: when each
+// walker leaves town and with what hint, and how each coin lands.
+import random { Rng }
+import ./festival { Arrival, Festival, Passage, hint_of }
+import ./forks { Sight }
+import ./hints { Choice, Hint, Motive, peek }
+import ./paths { ForkId, GateId, Side }
+import ./setup { Setup }
+
+pub type Meddling =
+  | move_cakes(GateId, GateId)
+  | hedge(ForkId, Side)
+  | decoys(ForkId, Side)
+  | sight(Sight)
+
+pub fn any_meddling(edit rng: Rng) -> Meddling {
+  (fork, side) = (rng.below(7), Side.all[rng.below(2)])
+  match rng.below(4) {
+    0 => :move_cakes(rng.below(8), rng.below(8))
+    1 => :hedge(fork, side)
+    2 => :decoys(fork, side)
+    else => :sight(rng.below(7))
+  }
+}
+
+pub fn meddle(edit evening: Festival, meddling: Meddling) {
+  match meddling {
+    :move_cakes(from, to) => evening.move_cakes(from, to)
+    :hedge(fork, side) => evening.toggle_hedge(fork, side)
+    :decoys(fork, side) => evening.toggle_decoys(fork, side)
+    :sight(sight) => evening.set_sight(sight)
+  }
+}
+
+// `due` is when they reach the place that they're bound for.
+data Traveler { id: Int, hint: Hint, bound_for: Int, due: Int }
+
+// `leader_due` is any time at which the first of the three reaches the fork.
+data March { side: Side, leader_due: Int }
+
+type Model {
+  now: Int = 0,
+  stalls: List<Int>,
+  sight: Int,
+  hedged: Set<(Int, Side)> = Set(),
+  marches: Map<Int, March> = Map(),
+  travelers: List<Traveler> = [],
+  passages: List<Passage> = [],
+  arrivals: List<Arrival> = [],
+}
+
+fn Model.new(evening: Festival) -> Model {
+  var model = Model {
+    stalls: evening.cakes.stalls.map(stock => Int(stock)),
+    sight: evening.setup.sight,
+  }
+
+  for fork in 0..7 {
+    if evening.setup.hedges[fork].left { model.hedged.add((fork, :left)) }
+    if evening.setup.hedges[fork].right { model.hedged.add((fork, :right)) }
+
+    // A troupe that's left from an earlier evening may be anywhere in its round.
+    if evening.setup.troupes[fork] is some(troupe) {
+      model.marches[fork] = March { side: troupe.side, leader_due: troupe.ticks_until_turn(0, 0) }
+    }
+  }
+
+  model
+}
+
+fn Model.meddle(edit self, meddling: Meddling) {
+  match meddling {
+    :move_cakes(from, to) => if from != to {
+      @stalls[to] += @stalls[from]
+      @stalls[from] = 0
+    }
+    :hedge(fork, side) => if @hedged.has((fork, side)) {
+      _ = @hedged.swap_remove((fork, side))
+    } else {
+      @hedged.add((fork, side))
+    }
+    :decoys(fork, side) => if @marches.get(fork)?.side == side {
+      _ = @marches.swap_remove(fork)
+    } else {
+      @marches[fork] = March { side, leader_due: @now + 70 }
+    }
+    :sight(sight) => @sight = sight
+  }
+}
+
+// How many people can be seen going this way, by the record of earlier choices.
+fn Model.in_view(self, fork: Int, side: Side) -> Int {
+  var seen = 0, looked_at = 0
+  for passage in reverse @passages {
+    if looked_at == @sight or @now - passage.at >= 180 { break }
+    if passage.fork != fork { continue }
+    looked_at += 1
+    if passage.choice.side == side and not @hedged.has((fork, side)) { seen += 1 }
+  }
+
+  seen
+}
+
+fn Model.choose(self, fork: Int, way: Side, weight: Int, real: Festival) -> Choice {
+  (agree, disagree) = (@in_view(fork, way), @in_view(fork, opposite(way)))
+  if agree + weight == disagree {
+    coin = real.passages.get(@passages.size)?.choice.side else way
+    return Choice { side: coin, motive: :coin_toss }
+  }
+
+  is_outweighed = agree > disagree + weight or disagree > agree + weight
+  Choice {
+    side: if agree + weight > disagree { way } else { opposite(way) },
+    motive: if is_outweighed { Motive.imitation } else { Motive.hunch },
+  }
+}
+
+fn opposite(side: Side) -> Side {
+  if side == :left { :right } else { :left }
+}
+
+// `real` has already taken this step.
+fn Model.step(edit self, real: Festival) {
+  @now += 1
+  gone = @travelers.size + @arrivals.size
+  if real.walking.last() is some(newest) and newest.id == gone {
+    @travelers.push(Traveler { id: gone, hint: hint_of(newest), bound_for: 0, due: @now + 210 })
+  }
+
+  for fork in 0..7 {
+    march = @marches.get(fork) else continue
+    for member in 0..3 {
+      if (@now - march.leader_due - 7 * member) % 270 != 0 { continue }
+      choice = @choose(fork, march.side, 7, real)
+      @passages.push(Passage { walker: member, fork, choice, at: @now, is_decoy: true })
+    }
+  }
+
+  for i in 0..@travelers.size {
+    if @travelers[i].due == @now { @move_on(i, real) }
+  }
+
+  @travelers.retain(traveler => traveler.due > @now)
+}
+
+fn Model.move_on(edit self, index: Int, real: Festival) {
+  (walker, place) = (@travelers[index].id, @travelers[index].bound_for)
+  if place >= 7 {
+    has_cake = @stalls[place - 7] > 0
+    if has_cake { @stalls[place - 7] -= 1 }
+    @arrivals.push(Arrival { walker, gate: place - 7, has_cake, at: @now })
+    return
+  }
+
+  (way, weight) = peek(@travelers[index].hint, place)
+  choice = @choose(place, way, weight, real)
+  @passages.push(Passage { walker, fork: place, choice, at: @now })
+  @travelers[index].bound_for = 2 * place + (if choice.side == :left { 1 } else { 2 })
+  @travelers[index].due = @now + (if place == 0 { 390 } else { 250 })
+}
+
+fn expect_alike(evening: Festival, model: Model) {
+  expect evening.passages.size == model.passages.size
+  expect evening.passages.last() == model.passages.last()
+  expect evening.arrivals.last() == model.arrivals.last()
+  expect evening.cakes.stalls.map(stock => Int(stock)) == model.stalls
+  expect evening.walking.size == model.travelers.size
+  for i, traveler in model.travelers {
+    walker = evening.walking[i]
+    expect walker.id == traveler.id and walker.lane == traveler.bound_for
+    expect hint_of(walker) == traveler.hint
+  }
+}
+
+// The chance that the viewer meddles, each time that they might.
+table Viewer | chance: F64 {
+  busy       | 0.1
+  patient    | 0.004
+  absent     | 0.0
+}
+
+test "a whole evening goes as the model says, whatever the viewer does" (
+  seed: u16,
+  setup: Setup,
+  viewer: Viewer,
+) {
+  set_time_limit(5m)
+  var evening = Festival(seed, setup), model = Model(evening), rng = random.stream(seed, 1)
+
+  // Every evening is over by then, and decoys go on marching under the fireworks.
+  for _ in 0..7000 {
+    while rng.chance(viewer.chance) {
+      meddling = any_meddling(edit rng)
+      meddle(edit evening, meddling)
+      model.meddle(meddling)
+    }
+
+    evening.step()
+    model.step(evening)
+    expect_alike(evening, model)
+  }
+
+  expect evening.passages == model.passages and evening.arrivals == model.arrivals
+  expect evening.is_over() and model.arrivals.size == 200
+}

@@ -10,6 +10,18 @@ pub table Dare | title: Str           | goal: Str {
 }
 
 pub fn Dare.is_met(self, evening: Festival) -> Bool {
+  spec guests = evening.arrivals
+  spec with_cake = guests.count(guest => guest.has_cake)
+  spec choices = evening.passages.filter(passage => not passage.is_decoy)
+  spec hunches = choices.count(passage => passage.choice.motive == :hunch)
+  claim result
+    == (guests.size == 200 and match self {
+      :feast => with_cake >= 195
+      :goose_chase => every guest in guests { not guest.has_cake }
+      :grand_tour => every gate in 0..8 { guests.count(guest => guest.gate == gate) >= 15 }
+      :own_minds => with_cake >= 100 and hunches > choices.size - hunches
+    })
+
   if not evening.is_over() { return false }
 
   fed = evening.cakes.handed_out
@@ -22,8 +34,15 @@ pub fn Dare.is_met(self, evening: Festival) -> Bool {
 }
 
 fn fewest_guests(evening: Festival) -> Int {
-  var guests = List.filled(gate_count, 0)
-  for arrival in evening.arrivals { guests[arrival.gate] += 1 }
+  claim every gate in 0..8 {
+    result <= evening.arrivals.count(guest => guest.gate == gate)
+  }
+
+  claim any gate in 0..8 {
+    result == evening.arrivals.count(guest => guest.gate == gate)
+  }
+
+  guests = List.filled_by(gate_count, gate => evening.arrivals.count(guest => guest.gate == gate))
   guests.min() else panic("there are gates")
 }
 

@@ -45,12 +45,26 @@ pub type Festival {
   pub readonly passages: List<Passage> = [],
   next_departure: Int = 0,
   rng: Rng,
+  // The hint that each walker left town with, by their number. Only claims can read it.
+  first_hints: ProofOnly<List<Hint>> = proof_only([]),
 } where forks.size == fork_count
   claim every id, fork in @forks { fork.id == id }
   // Everyone is at home, on the way or through a gate.
   claim @at_home + @walking.size + @arrivals.size == population
   // The cakes that were handed out are the ones that people are holding.
   claim @cakes.handed_out == @arrivals.count(arrival => arrival.has_cake)
+  // Everyone on the road carries the hint that they left town with, whatever has happened since.
+  claim @first_hints.size == population - @at_home
+  claim every walker in @walking { @first_hints.get(walker.id) == walker.hint }
+  claim every method { @first_hints.starts_with(old @first_hints) }
+  // Whoever leaves town picks up a fresh hint, about where the cakes are at that moment.
+  claim every pub method {
+    before Hint.overheard(cakes) { cakes == old @cakes }
+  }
+  claim every pub method {
+    @first_hints == old @first_hints
+      or (last Hint.overheard returned hint and @first_hints == old @first_hints + [hint])
+  }
 
 // The seed decides where the bakers leave the cakes, and all of the evening's luck.
 pub fn Festival.new(seed: Int, setup: Setup) -> Festival {
@@ -110,6 +124,7 @@ fn Festival.set_out(edit self) {
   require @at_home > 0
 
   hint = Hint.overheard(@cakes, edit @rng)
+  @first_hints = proof_only(@first_hints + [hint])
   @walking.push(Walker { id: population - @at_home, since: @now, hint })
   @at_home -= 1
   @next_departure = @now + @rng.between(12, 36)

@@ -6,6 +6,7 @@ import ./decoys { troupe_size }
 import ./forks { Fork, Sight }
 import ./hints { Choice, Hint }
 import ./paths { ForkId, GateId, Place, Side, fork_count, gate_count }
+import ./record
 import ./setup { Setup }
 
 // There's a cake for everyone, if only they'd go the right way.
@@ -65,6 +66,18 @@ pub type Festival {
     @first_hints == old @first_hints
       or (last Hint.overheard returned hint and @first_hints == old @first_hints + [hint])
   }
+  // A fork remembers the last six turns that were made there, and the record is never rewritten.
+  claim every id, fork in @forks { fork.turns == record.last_few(@passages, id, 6) }
+  claim every method { @passages.starts_with(old @passages) }
+  // Every choice is the tally of the chooser's own hint and the turns that are in view just then.
+  claim every method { @has_chosen_fairly_since(old @passages.size) }
+
+spec fn Festival.has_chosen_fairly_since(self, first: Size) -> Bool {
+  every i in first..@passages.size {
+    @passages[i].at == @now
+      and record.is_own_tally(@passages[i], @passages[..i], @setup, @first_hints)
+  }
+}
 
 // The seed decides where the bakers leave the cakes, and all of the evening's luck.
 pub fn Festival.new(seed: Int, setup: Setup) -> Festival {
@@ -131,8 +144,10 @@ fn Festival.set_out(edit self) {
 }
 
 fn Festival.turn(edit self, index: Int, fork: ForkId) {
-  choice = @choose(copy @walking[index].hint, fork)
+  proof record.six_turns_are_enough(@forks[fork], @passages, @now, @setup)
+
   edit walker = @walking[index]
+  choice = choose(edit @forks[fork], walker.hint, @now, @setup, edit @rng)
   walker.lane = paths.after(fork, choice.side)
   walker.since = @now
   @passages.push(Passage { walker: walker.id, fork, choice, at: @now })
@@ -142,19 +157,18 @@ fn Festival.march_decoys(edit self, fork: ForkId) {
   troupe = @setup.troupes[fork] else return
   for member in 0..troupe_size {
     if troupe.ticks_until_turn(member, @now) != 0 { continue }
-    choice = @choose(Hint.planted(troupe.side), fork)
+    choice = choose(edit @forks[fork], Hint.planted(troupe.side), @now, @setup, edit @rng)
     @passages.push(Passage { walker: member, fork, choice, at: @now, is_decoy: true })
   }
 }
 
-// Every choice is made here, by townspeople and decoys alike.
-fn Festival.choose(edit self, hint: Hint, fork: ForkId) -> Choice {
+// Every choice is made here, by townspeople and decoys alike. No other hint is within its reach.
+fn choose(edit fork: Fork, hint: Hint, now: Size, setup: Setup, edit rng: Rng) -> Choice {
   claim any coin: Side {
-    result
-      == hint.choose(fork, old @forks[fork].seen(@now, @setup.sight, @setup.hedges[fork]), coin)
+    result == hint.choose(fork.id, old fork.seen(now, setup.sight, setup.hedges[fork.id]), coin)
   }
 
-  @forks[fork].pass(hint, @now, @setup.sight, @setup.hedges[fork], hints.toss_coin(edit @rng))
+  fork.pass(hint, now, setup.sight, setup.hedges[fork.id], hints.toss_coin(edit rng))
 }
 
 fn Festival.arrive(edit self, index: Int, gate: GateId) {

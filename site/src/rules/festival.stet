@@ -71,6 +71,25 @@ pub type Festival {
   claim every method { @passages.starts_with(old @passages) }
   // Every choice is the tally of the chooser's own hint and the turns that are in view just then.
   claim every method { @has_chosen_fairly_since(old @passages.size) }
+  // Nobody is in two places, so nobody comes through a gate twice or gets two cakes.
+  claim every later in 0..@walking.size {
+    every earlier in 0..later { @walking[earlier].id < @walking[later].id }
+  }
+  claim every later in 0..@arrivals.size {
+    every earlier in 0..later { @arrivals[earlier].walker != @arrivals[later].walker }
+  }
+  claim every guest in @arrivals {
+    0 <= guest.walker < population - @at_home
+      and every walker in @walking { walker.id != guest.walker }
+  }
+  // People only choose at the fork that their own turns led to, and come to the gate that they lead
+  // to.
+  claim every i, passage in @passages {
+    passage.is_decoy or passage.fork == record.bound_for(@passages[..i], passage.walker)
+  }
+  claim every id in population - @at_home..population { record.bound_for(@passages, id) == 0 }
+  claim every walker in @walking { walker.lane == record.bound_for(@passages, walker.id) }
+  claim every guest in @arrivals { guest.gate + 7 == record.bound_for(@passages, guest.walker) }
 
 spec fn Festival.has_chosen_fairly_since(self, first: Size) -> Bool {
   every i in first..@passages.size {
@@ -144,6 +163,8 @@ fn Festival.set_out(edit self) {
 }
 
 fn Festival.turn(edit self, index: Int, fork: ForkId) {
+  proved require 0 <= index < @walking.size and @walking[index].lane == fork
+
   proof record.six_turns_are_enough(@forks[fork], @passages, @now, @setup)
 
   edit walker = @walking[index]
@@ -172,6 +193,8 @@ fn choose(edit fork: Fork, hint: Hint, now: Size, setup: Setup, edit rng: Rng) -
 }
 
 fn Festival.arrive(edit self, index: Int, gate: GateId) {
+  proved require 0 <= index < @walking.size and @walking[index].lane == paths.place_of(gate)
+
   walker = @walking.remove(index)
   has_cake = @cakes.hand_out(gate)
   @arrivals.push(Arrival { walker: walker.id, gate, has_cake, at: @now })

@@ -61,3 +61,14 @@ pub spec fn is_own_tally(
   seen = in_view(earlier, passage.fork, passage.at, setup)
   passage.choice == hint.choose(passage.fork, seen, passage.choice.side)
 }
+
+// The place that a walker's turns so far have sent them toward. It's the first fork if they have
+// none.
+pub spec fn bound_for(record: [Passage], walker: Int) -> Int {
+  latest = record.last() else return 0
+  if latest.is_decoy or latest.walker != walker {
+    return bound_for(record[..record.size - 1], walker)
+  }
+
+  2 * latest.fork + (if latest.choice.side == :left { 1 } else { 2 })
+}

@@ -54,6 +54,11 @@ pub type Festival {
   claim @at_home + @walking.size + @arrivals.size == population
   // The cakes that were handed out are the ones that people are holding.
   claim @cakes.handed_out == @arrivals.count(arrival => arrival.has_cake)
+  // The record only grows, so what's proved of a choice or an arrival stays true.
+  claim every method {
+    @passages.starts_with(old @passages) and @arrivals.starts_with(old @arrivals)
+  }
+
   // Everyone on the road carries the hint that they left town with, whatever has happened since.
   claim @first_hints.size == population - @at_home
   claim every walker in @walking { @first_hints.get(walker.id) == walker.hint }
@@ -66,11 +71,16 @@ pub type Festival {
     @first_hints == old @first_hints
       or (last Hint.overheard returned hint and @first_hints == old @first_hints + [hint])
   }
-  // A fork remembers the last six turns that were made there, and the record is never rewritten.
+
+  // A fork remembers the last six turns that were made there.
   claim every id, fork in @forks { fork.turns == record.last_few(@passages, id, 6) }
-  claim every method { @passages.starts_with(old @passages) }
   // Every choice is the tally of the chooser's own hint and the turns that are in view just then.
   claim every method { @has_chosen_fairly_since(old @passages.size) }
+  // A tie is settled by a coin that's tossed for it, and not by anything that anyone knows.
+  claim every pub method {
+    before Fork.pass(coin: coin) { last hints.toss_coin returned coin }
+  }
+
   // Nobody is in two places, so nobody comes through a gate twice or gets two cakes.
   claim every later in 0..@walking.size {
     every earlier in 0..later { @walking[earlier].id < @walking[later].id }
@@ -82,8 +92,8 @@ pub type Festival {
     0 <= guest.walker < population - @at_home
       and every walker in @walking { walker.id != guest.walker }
   }
-  // People only choose at the fork that their own turns led to, and come to the gate that they lead
-  // to.
+
+  // Everyone goes where their own turns lead, from the first fork to a gate.
   claim every i, passage in @passages {
     passage.is_decoy or passage.fork == record.bound_for(@passages[..i], passage.walker)
   }
@@ -96,6 +106,11 @@ spec fn Festival.has_chosen_fairly_since(self, first: Size) -> Bool {
     @passages[i].at == @now
       and record.is_own_tally(@passages[i], @passages[..i], @setup, @first_hints)
   }
+}
+
+// The cakes that are at a gate, on its stall or in its guests' hands.
+spec fn Festival.cakes_at(self, gate: GateId) -> Int {
+  @cakes.stalls[gate] + @arrivals.count(guest => guest.gate == gate and guest.has_cake)
 }
 
 // The seed decides where the bakers leave the cakes, and all of the evening's luck.
@@ -118,21 +133,43 @@ pub fn Festival.ended_at(self) -> Size? {
   if @is_over() { @arrivals.last()?.at } else { none }
 }
 
-// These four are all that the viewer can do to an evening.
-pub fn Festival.move_cakes(edit self, from: GateId, to: GateId) { @cakes.move(from, to) }
+// These four are all that the viewer can do to an evening. None of them touches a walker.
+pub fn Festival.move_cakes(edit self, from: GateId, to: GateId) {
+  claim identical(self, Festival { ..old self, cakes: @cakes })
+
+  @cakes.move(from, to)
+}
 
 pub fn Festival.toggle_hedge(edit self, fork: ForkId, side: Side) {
+  claim identical(self, Festival { ..old self, setup: @setup })
+
   @setup.hedges[fork].toggle(side)
 }
 
 pub fn Festival.toggle_decoys(edit self, fork: ForkId, side: Side) {
+  claim identical(self, Festival { ..old self, setup: @setup })
+
   @setup.toggle_decoys(fork, side, @now)
 }
 
-pub fn Festival.set_sight(edit self, sight: Sight) { @setup.sight = sight }
+pub fn Festival.set_sight(edit self, sight: Sight) {
+  claim identical(self, Festival { ..old self, setup: @setup })
+
+  @setup.sight = sight
+}
 
 // Moves the evening on by one tick.
 pub fn Festival.step(edit self) {
+  spec earlier = old @arrivals.size
+  claim @now == old @now + 1 and @setup == old @setup
+
+  // Nobody waits at the end of a lane.
+  claim every walker in @walking { @now - walker.since < ticks_to_walk(walker.lane) }
+
+  // A cake only leaves a stall with a guest at that gate, and only a bare stall turns anyone away.
+  claim every gate in 0..gate_count { @cakes_at(gate) == old @cakes_at(gate) }
+  claim every guest in @arrivals[earlier..] { guest.has_cake or @cakes.stalls[guest.gate] == 0 }
+
   @now += 1
   if @at_home > 0 and @now >= @next_departure { @set_out() }
 
@@ -140,6 +177,10 @@ pub fn Festival.step(edit self) {
 
   var index = 0
   while index < @walking.size {
+    invariant 0 <= index <= @walking.size
+    invariant every i in 0..index { @now - @walking[i].since < ticks_to_walk(@walking[i].lane) }
+    invariant every gate in 0..gate_count { @cakes_at(gate) == old @cakes_at(gate) }
+
     (lane, since) = (@walking[index].lane, @walking[index].since)
     if @now - since < ticks_to_walk(lane) {
       index += 1
@@ -194,6 +235,7 @@ fn choose(edit fork: Fork, hint: Hint, now: Size, setup: Setup, edit rng: Rng) -
 
 fn Festival.arrive(edit self, index: Int, gate: GateId) {
   proved require 0 <= index < @walking.size and @walking[index].lane == paths.place_of(gate)
+  claim every other in 0..gate_count { @cakes_at(other) == old @cakes_at(other) }
 
   walker = @walking.remove(index)
   has_cake = @cakes.hand_out(gate)

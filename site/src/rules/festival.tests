@@ -1,6 +1,7 @@
 import ./forks { Hedges, Sight }
 import ./hints { is_about }
 import ./paths { Side }
+import ./replay { any_meddling, meddle }
 
 pub fn play_out(edit evening: Festival) {
   while not evening.is_over() { evening.step() }
@@ -102,4 +103,37 @@ test "those who leave town after the cakes are moved hear where they are now" {
 
   // Over all their weights, a little more than 63% of hints are right.
   expect is_about(63, heard.count(hint => hints.peek(hint, 0).0 == :right), heard.size)
+}
+
+// A hint could also leak through who sets out when, or through how a coin lands.
+test "an evening goes just the same if every hint is forged except while its owner chooses" (
+  seed: u16,
+  setup: Setup,
+) {
+  set_time_limit(5m)
+  var honest = Festival(seed, setup), forged = copy honest
+  var meddler = random.stream(seed, 1), forger = random.stream(seed, 2)
+  forgeries = List.filled_by(50, _ => Hint.overheard(honest.cakes, edit forger))
+  while not honest.is_over() {
+    earlier = honest.passages.size
+    honest.step()
+    choosers = honest.passages[earlier..].filter(turn => not turn.is_decoy).map(turn => turn.walker)
+    for edit walker in forged.walking {
+      if choosers.has(walker.id) {
+        owner = honest.walking.first_where(other => other.id == walker.id)
+        walker.hint = owner?.hint else panic("someone who has just chosen is still on the road")
+      } else if walker.since == forged.now {
+        walker.hint = copy forgeries[forger.below(forgeries.size)]
+      }
+    }
+
+    forged.step()
+    if meddler.chance(0.01) {
+      meddling = any_meddling(edit meddler)
+      meddle(edit honest, meddling)
+      meddle(edit forged, meddling)
+    }
+  }
+
+  expect forged.passages == honest.passages and forged.arrivals == honest.arrivals
 }

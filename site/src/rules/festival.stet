@@ -115,6 +115,9 @@ spec fn Festival.cakes_at(self, gate: GateId) -> Int {
 
 // The seed decides where the bakers leave the cakes, and all of the evening's luck.
 pub fn Festival.new(seed: Int, setup: Setup) -> Festival {
+  claim result.at_home == 200 and result.cakes.remaining() == 200 and result.setup == setup
+  claim result.cakes.stalls.count(stock => stock > 0) == 2
+
   var rng = random.new(seed)
   one = rng.below(gate_count)
   another = (one + 1 + rng.below(gate_count - 1)) % gate_count

@@ -1,5 +1,7 @@
 import test_tabs { css }
 import ./looking { open_without_picture, run_for }
+import ./names
+import ./rules/hints { Motive }
 
 with test_tabs
 
@@ -38,4 +40,67 @@ test "a dare is won when an evening that meets it ends" {
 
   tab.click("Dares")
   expect tab.texts(css("li:has(.badge) small")) == ["Let nobody at all find a cake."]
+}
+
+test "the decoys and the sight stay for the next evening too" {
+  tab = open_without_picture()
+  tab.click("Decoys")
+  tab.click("Send decoys right at Wren Corner")
+  tab.type("Turns in sight", "2")
+  tab.click("Next evening")
+  expect tab.is_visible("Evening 2") and tab.is_visible("Walkers see the last 2 turns")
+  expect tab.count(css(".round[aria-pressed=true]")) == 1
+
+  // Each of the three turns once in four and a half seconds, and no walker gets that far so soon.
+  tab.click("Chart the turns at Wren Corner")
+  run_for(tab, 9s)
+  expect tab.texts(css("figure li")) == ["hunch 0", "imitation 0", "coin toss 0", "decoy 6"]
+}
+
+test "what the viewer does on the page is what happens to the evening, and nothing else does" {
+  tab = open_without_picture()
+  var twin = opening()
+  tab.click("Hurry")
+
+  tab.click("Poppy stall, 100 cakes")
+  tab.click("Lime stall, 0 cakes")
+  twin.move_cakes(7, 1)
+  tab.click("Hedges")
+  tab.click("Hedge the left corner of Market Cross")
+  twin.toggle_hedge(0, :left)
+  run_both(tab, edit twin)
+
+  tab.click("Decoys")
+  tab.click("Send decoys right at Mill Fork")
+  twin.toggle_decoys(1, :right)
+  tab.type("Turns in sight", "6")
+  twin.set_sight(6)
+  run_both(tab, edit twin)
+
+  tab.click("Send decoys right at Mill Fork")
+  twin.toggle_decoys(1, :right)
+  tab.click("Hedges")
+  tab.click("Hedge the left corner of Market Cross")
+  twin.toggle_hedge(0, :left)
+  run_both(tab, edit twin)
+
+  for gate, stock in twin.cakes.stalls {
+    expect tab.is_visible("{names.gates[gate]} stall, {stock.with_noun("cake", "cakes")}")
+  }
+
+  for fork, name in names.forks {
+    turns = twin.passages.filter(turn => turn.fork == fork)
+    counts =
+      Motive.all.map(why => turns.count(turn => not turn.is_decoy and turn.choice.motive == why))
+    decoys = turns.count(turn => turn.is_decoy)
+    tab.click("Chart the turns at {name}")
+    expect tab.texts(css("figure li"))
+      == ["hunch {counts[0]}", "imitation {counts[1]}", "coin toss {counts[2]}", "decoy {decoys}"]
+  }
+}
+
+// The page is hurrying, so four of its seconds are sixteen of the evening's.
+fn run_both(tab: test_tabs.BrowserTab, edit twin: Festival) {
+  run_for(tab, 4s)
+  for _ in 0..16 * 60 { twin.step() }
 }

@@ -34,3 +34,12 @@ test "decoys leave scarlet prints, and never gold ones" {
   found = prints(evening_at(200, setup), 200)
   expect found.size > 20 and found.all(print => print.color == scarlet)
 }
+
+test "a hunch leaves only gold prints and imitation only blue, whichever way they lead" {
+  (motive, color) = each((Motive.hunch, gold), (Motive.imitation, blue))
+  (fork, side) = (each(0..7), each(paths.Side.left, paths.Side.right))
+  var found = List<Print>()
+  passage = Passage { walker: 9, fork, choice: hints.Choice { side, motive }, at: 100 }
+  add_trail(edit found, passage, 250, 350)
+  expect found.size >= 19 and found.all(print => print.color == color)
+}

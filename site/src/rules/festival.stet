@@ -76,6 +76,8 @@ pub type Festival {
   claim every id, fork in @forks { fork.turns == record.last_few(@passages, id, 6) }
   // Every choice is the tally of the chooser's own hint and the turns that are in view just then.
   claim every method { @has_chosen_fairly_since(old @passages.size) }
+  // A hint is only ever asked for a choice that goes on the record.
+  claim every pub method { Fork.pass.calls.size == @passages.size - old @passages.size }
   // A tie is settled by a coin that's tossed for it, and not by anything that anyone knows.
   claim every pub method {
     before Fork.pass(coin: coin) { last hints.toss_coin returned coin }

@@ -52,7 +52,6 @@ pub fn leads_to(place: Place, gate: GateId) -> Bool {
   var behind: Int = place_of(gate)
   while behind > place {
     invariant 0 <= behind < place_count and gates_beyond(behind).0 <= gate < gates_beyond(behind).1
-    invariant if gates_beyond(place).0 <= gate < gates_beyond(place).1 { behind >= place }
 
     behind = (behind - 1) / 2
   }

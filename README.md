@@ -33,28 +33,57 @@ is simply someone whose hint counts 7, and takes no cake.
 | is carried by | 48% | 31% | 16% | 4% | 1% |
 | and is right | 58% | 65% | 72% | 79% | 86% |
 
-**Proved**
-- The cakes handed out and the cakes remaining always add up to the supply, and the remaining ones
-  are never behind more than two gates. A stall gives a cake exactly when it has one.
-- As many guests have a cake as were handed out. The numbers at home, on the way and through a gate
-  always add up to 200.
-- A choice goes to the larger side of the tally, and the coin decides it only if the sides are equal.
-- The tally counts exactly those of the fork's remembered turns that are in view. With both corners
-  hedged, every choice is a hunch.
-- A walker leaves nothing at a fork but which way they turned and when.
-- A choice is called imitation exactly when the opposite hint would have led the same way, however
-  a coin fell.
-- No line of people that can be seen will turn a decoy.
+**Proved,** for any evening, whatever the viewer does and whenever they do it
 
-**Checked by the compiler:** no file but rules/hints.stet can read a hint's fields.
+*Hints and choices*
+- Whoever leaves town gets a hint of their own, made from the cakes as they then stand, that counts
+  from 1 to 5. They carry it unchanged until they arrive.
+- Every choice is the tally of the chooser's own hint and exactly the turns that are in view at that
+  fork, by the hedges and the sight of that moment. It goes to the larger side, and a tossed coin
+  decides it only if the sides are equal. So nobody else's hint enters into a tally.
+- A hint is only asked for a choice that's really made, and a walker leaves nothing at a fork but
+  which way they turned and when.
+- A choice is called imitation exactly when the opposite hint would have led the same way, however
+  a coin fell. With both corners hedged, every choice is a hunch.
+- A decoy's hint counts 7, and no line of people that can be seen will turn them.
+
+*People and cakes*
+- An evening starts with 200 people at home, and 200 cakes behind two gates. The numbers at home, on
+  the way and through a gate always add up to 200.
+- Everyone chooses at the fork that their own turns led to, and comes to the gate that they lead to.
+  Nobody waits at the end of a lane, and nobody arrives twice.
+- The cakes handed out and the cakes remaining always add up to the supply, and the remaining ones
+  are never behind more than two gates. As many guests have a cake as were handed out.
+- A guest's cake comes from the stall at their own gate, and only a bare stall turns anyone away.
+- Moving cakes changes only the stalls. Hedges, decoys and the slider change only the setup.
+- The side of a fork that's taken as better is the one with more cakes beyond it.
+
+*Dares.* A dare is met exactly when all 200 have arrived and: at least 195 have a cake (the feast);
+nobody has (the goose chase); every gate has at least 15 guests (the grand tour); or at least 100
+have a cake, and more than half of the townspeople's choices were hunches (minds of their own).
+
+**Where the proofs stop.** They're all about rules/, and not about what the page asks of it or draws.
+Those that compare one moment with the next cover every method of Festival, or for the stalls and the
+lanes just `step`, so a plain function added to festival.stet could go round them. They don't say
+how the luck falls, or that an evening ends.
+
+**Checked by the compiler:** no file but rules/hints.stet can read a hint's fields, only a fork can
+ask a hint for a choice, and only the festival can bring anyone to a fork (package.stet).
+
+**Checked as it runs:** any index, sum or range that the compiler can't prove safe. Nothing proves
+that those checks never fail.
 
 **Only tested**
-- That each walker is asked with their own hint at the right fork, and ends up at the gate that their
-  turns lead to. Evenings with random hedges, decoys and sight are replayed against a slow model of
-  who could see whom.
-- That hints are right as often as is said above, and that coins are fair.
+- That each of the viewer's changes is the one that was asked for, that walkers and decoys keep their
+  pace, and that the evening ends. Whole evenings are replayed, tick by tick, against a slow model
+  that shares only their luck, while cakes, hedges, decoys and sight are changed at random.
+- That a hint can't leak in some other way, such as through when people set out. An evening goes
+  just the same if each hint is forged whenever its owner isn't choosing.
+- That hints are as common and as often right as the table above says, and that coins are fair.
 - That a crowd sometimes goes wrong as a whole, that decoys take over a fork, and that each dare can
   be won.
+- That the page's controls make the same evening as the rules do, that the setup stays for the next
+  one, and that a dare that's met is awarded.
 - Everything on the screen. The tests open the page with a software GPU, look in the picture for
   walkers, footprints, cakes, hedges, decoys and the rest, and read the panels' text. It hasn't been
   run on a real GPU, and pinching hasn't been tested.
@@ -62,6 +91,7 @@ is simply someone whose hint counts 7, and takes no cake.
 ## The code
 It's all in site/src.
 - **rules/** is the festival, in whole numbers. Start with hints.stet, forks.stet and festival.stet.
+  record.stet has the words that the festival's claims use, and replay.tests has the slow model.
 - **scene/** draws a festival, and can't change it. picture.stet has the layers. There are no images,
   since each figure is cut out of a quad by a shader.
 - **views/** has the panels, and the buttons that lie over the picture. play.stet, hand.stet and

@@ -167,6 +167,7 @@ pub fn Festival.set_sight(edit self, sight: Sight) {
 pub fn Festival.step(edit self) {
   spec earlier = old @arrivals.size
   claim @now == old @now + 1 and @setup == old @setup
+  claim never uses Hint.choose except [Fork.pass]
 
   // Nobody waits at the end of a lane.
   claim every walker in @walking { @now - walker.since < ticks_to_walk(walker.lane) }

@@ -39,3 +39,15 @@ test "no panel covers the lanes, on a phone or on a desk" {
     }
   }
 }
+
+test "the buttons fit the window even while there's no GPU" {
+  tab = looking.open_without_picture()
+  for (width, height) in [(1120, 700), (1920, 1080)] {
+    tab.resize(width, height)
+    wait(200ms)
+    (first, last) =
+      (tab.bounding_box("Cherry stall, 0 cakes"), tab.bounding_box("Poppy stall, 100 cakes"))
+    expect (first.x + last.x + last.width - F64(width)).abs() < 1.0
+    expect last.x - first.x > F64(width) / 2.0
+  }
+}

@@ -40,7 +40,6 @@ task animate {
     painter.catch_up(play.evening, F32((frame - last_frame) / 1000.0))
     last_frame = frame
     graphics.resize_to_display(canvas)
-    camera.resize(canvas.client_width, canvas.client_height)
     painter.draw(canvas, camera.viewport, play.evening, play.now, hand.tray)
   }
 }
@@ -57,7 +56,10 @@ view Page() {
       <canvas
         role="img"
         aria-label="A festival at dusk. Lanes from the town fork three times on their way to eight gates."
-        on.mount={@screen = element}
+        on.mount={
+          @screen = element
+          camera.fit(element)
+        }
         on.pointerdown={
           hand.let_go()
           camera.press(event)

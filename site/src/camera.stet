@@ -1,4 +1,5 @@
 // Which part of the map is on the screen. The picture and the buttons over it both go by this.
+import browser
 import shading { Vec2, vec2 }
 import extra/gestures { Motion }
 import ./scene/viewport { Viewport }
@@ -6,7 +7,12 @@ import ./scene/viewport { Viewport }
 pub var viewport = Viewport {}
 var pointers = gestures.Pointers.new()
 
-pub fn resize(width: Int, height: Int) {
+// Keeps the view the same size as the canvas, whether or not anything is being drawn on it.
+pub fn fit(canvas: HTMLCanvasElement) {
+  ResizeObserver(_ => resize(canvas.client_width, canvas.client_height)).observe(canvas)
+}
+
+fn resize(width: Int, height: Int) {
   size = vec2(F32(max(width, 1)), F32(max(height, 1)))
   if size != @viewport.size { @viewport.size = size }
 }

@@ -119,3 +119,12 @@ test "cakes that are let go over a panel go back to their stall" {
   expect tab.count(css(".carrying")) == 0
   expect tab.texts(css(".stocked")) == ["Violet100", "Poppy100"]
 }
+
+test "cakes that were picked up on one evening don't move the next one's" {
+  tab = open_without_picture()
+  tab.click("Poppy stall, 100 cakes")
+  tab.click("Next evening")
+  expect tab.texts(css(".stocked")) == ["Lime100", "Poppy100"]
+  tab.click("Cherry stall, 0 cakes")
+  expect tab.texts(css(".stocked")) == ["Lime100", "Poppy100"]
+}

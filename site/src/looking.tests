@@ -80,6 +80,7 @@ pub fn point_at(tab: BrowserTab, at: Vec2) {
 // Opens the page with no GPU, paused, which is much quicker for a test that only reads its text.
 pub fn open_without_picture() -> BrowserTab {
   tab = open_blank_tab()
+  tab.resize(1120, 700)
   tab.set_frame_rate(10)
   tab.visit("/")
   tab.click("Pause")

@@ -16,9 +16,28 @@ pub var tool = Tool.cakes
 // The fork whose turns are charted.
 pub var watched: ForkId = 0
 
+// A stall's cakes on one evening. They may be eaten, or the evening may end, while they're in hand.
+data Pile { evening: Int, gate: GateId }
+
+fn pile_at(gate: GateId) -> Pile? {
+  if play.evening.cakes.stalls[gate] > 0 {
+    Pile { evening: play.evening_number, gate }
+  } else {
+    none
+  }
+}
+
+// The gate that a pile is behind, if it's still there.
+fn gate_of(held: Pile?) -> GateId? {
+  pile = try held
+  if pile_at(pile.gate) == pile { pile.gate } else { none }
+}
+
 var pointer = Vec2.zero()
-var dragged: GateId? = none
-pub var picked: GateId? = none
+var dragged_pile: Pile? = none
+var picked_pile: Pile? = none
+live dragged = gate_of(@dragged_pile)
+pub live picked = gate_of(@picked_pile)
 
 // The cakes go on being handed out at their old stall until they're put down.
 pub live tray: Tray? = (if @picked is none { @dragged } else { @picked }).map(gate => Tray {
@@ -33,30 +52,28 @@ pub fn pick_up(tool_wanted: Tool) {
 
 pub fn watch(fork: ForkId) { @watched = fork }
 
-fn has_cakes(gate: GateId) -> Bool { play.evening.cakes.stalls[gate] > 0 }
-
 pub fn point(at: Vec2) { @pointer = at }
 
 pub fn start_drag(gate: GateId) {
   @pointer = gates.stall_position(gate)
-  if @picked is none and has_cakes(gate) { @dragged = gate }
+  if @picked is none and pile_at(gate) is some(pile) { @dragged_pile = pile }
 }
 
 pub fn end_drag(at: Vec2) {
-  from = @dragged.take() else return
+  from = gate_of(@dragged_pile.take()) else return
   if gates.gate_under(at) is some(to) { play.move_cakes(from, to) }
 }
 
 // A drag that ends over a panel never reaches the map.
-pub fn cancel_drag() { @dragged = none }
+pub fn cancel_drag() { @dragged_pile = none }
 
 pub fn press_stall(gate: GateId) {
-  if @picked.take() is some(from) {
+  if gate_of(@picked_pile.take()) is some(from) {
     play.move_cakes(from, gate)
-  } else if has_cakes(gate) {
-    @picked = gate
+  } else {
+    @picked_pile = pile_at(gate)
     @pointer = gates.stall_position(gate)
   }
 }
 
-pub fn let_go() { (@dragged, @picked) = (none, none) }
+pub fn let_go() { (@dragged_pile, @picked_pile) = (none, none) }

@@ -168,3 +168,31 @@ fn play_by_keys(tab: test_tabs.BrowserTab, time: Duration) {
   test_tabs.wait(time)
   tab.press("p")
 }
+
+// The page hears no release if it's outside the window, or if the press opened a menu.
+fn press_without_release(tab: test_tabs.BrowserTab, stall: Str) {
+  tab.fire_event(stall, "pointerdown")
+}
+
+test "a press on a bare stall doesn't finish a drag whose release was never heard" {
+  tab = open_without_picture()
+  press_without_release(tab, "Poppy stall, 100 cakes")
+  tab.click("Lime stall, 0 cakes")
+  expect tab.texts(css(".stocked")) == ["Violet100", "Poppy100"]
+}
+
+test "cakes that have been picked up can still be dragged" {
+  tab = open_without_picture()
+  tab.click("Poppy stall, 100 cakes")
+  tab.drag("Poppy stall, 100 cakes", "Lime stall, 0 cakes")
+  expect tab.texts(css(".stocked")) == ["Lime100", "Violet100"]
+}
+
+test "cakes that a finger lets go over a panel don't land on a lawn that's behind it" {
+  tab = open_without_picture()
+  looking.zoom_in_on(tab, "Violet stall, 100 cakes")
+  tab.finger_down("Violet stall, 100 cakes", 200.0, 250.0)
+  tab.finger_move(css(".news"), 5.0, 5.0)
+  tab.finger_up()
+  expect tab.texts(css(".stocked")) == ["Violet100", "Poppy100"]
+}

@@ -77,6 +77,11 @@ pub fn point_at(tab: BrowserTab, at: Vec2) {
   tab.point_at(css(".map"), x, y)
 }
 
+// Zooms in as far as the view goes, and leaves the target's middle where it is on the screen.
+pub fn zoom_in_on(tab: BrowserTab, target: Str) {
+  for _ in 0..8 { tab.scroll_by(target, 0.0, -300.0) }
+}
+
 // Opens the page with no GPU, paused, which is much quicker for a test that only reads its text.
 pub fn open_without_picture() -> BrowserTab {
   tab = open_blank_tab()

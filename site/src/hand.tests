@@ -196,3 +196,53 @@ test "cakes that a finger lets go over a panel don't land on a lawn that's behin
   tab.finger_up()
   expect tab.texts(css(".stocked")) == ["Violet100", "Poppy100"]
 }
+
+type Device = mouse | finger
+type Earlier = nothing | picked_these | picked_others | unheard_release
+type Ending = stall | lawn | meadow | panel
+
+test "a drag takes its own stall's cakes to the gate in sight where it ends, or else nowhere" {
+  set_time_limit(8m)
+  (device, earlier, ending) = (each(Device.all), each(Earlier.all), each(Ending.all))
+  (violet, poppy) = ("Violet stall, 100 cakes", "Poppy stall, 100 cakes")
+  tab = open_without_picture()
+  match earlier {
+    :nothing => {}
+    :picked_these => tab.click(violet)
+    :picked_others => tab.click(poppy)
+    :unheard_release => press_without_release(tab, poppy)
+  }
+
+  // This brings Rose's lawn behind the panel.
+  if ending == :panel { looking.zoom_in_on(tab, violet) }
+  (x, y) = match ending {
+    :stall => looking.on_screen(gates.stall_position(5))
+    :lawn => looking.on_screen(gates.stall_position(5) + vec2(0, 10))
+    :meadow => looking.on_screen(vec2(28, 50))
+    :panel => (100.0, 600.0)
+  }
+
+  if device == :mouse {
+    tab.hover(violet)
+    tab.pointer_down()
+    tab.point_at(css(".map"), x, y)
+    tab.pointer_up()
+  } else {
+    box = tab.bounding_box(violet)
+    tab.finger_down(violet, box.width / 2.0, box.height / 2.0)
+    tab.finger_move(css(".map"), x, y)
+    tab.finger_up()
+  }
+
+  expect tab.texts(css(".stocked"))
+    == [if ending is :stall | :lawn { "Rose100" } else { "Violet100" }, "Poppy100"]
+  expect tab.count(css(".carrying")) == 0
+}
+
+test "a drag ends when it's let go outside the window" {
+  tab = open_without_picture()
+  press_without_release(tab, "Poppy stall, 100 cakes")
+  expect tab.count(css(".carrying")) == 1
+  tab.fire_event(css("html"), "pointerup")
+  expect tab.count(css(".carrying")) == 0
+}

@@ -8,6 +8,7 @@ import ./camera
 import ./commands
 import ./hand
 import ./play
+import ./pointing
 import ./scene/picture { Painter }
 import ./views/desk { Desk }
 import ./views/help { Help }
@@ -45,11 +46,12 @@ task animate {
 }
 
 view Page() {
-  <main class="dark" on.keydown={commands.press(event)} on.pointerup={hand.cancel_drag()}>
+  <main class="dark" on.keydown={commands.press(event)}>
     <div
       class="map"
+      on.mount={pointing.hear_every_release()}
       on.pointermove={hand.point(camera.point_of(event))}
-      on.pointerup={hand.end_drag(camera.point_of(event))}
+      on.pointerup={pointing.lift(event)}
       on.pointercancel={hand.let_go()}
       on.wheel.prevent={camera.turn_wheel(event)}
     >
@@ -60,10 +62,7 @@ view Page() {
           @screen = element
           camera.fit(element)
         }
-        on.pointerdown={
-          hand.let_go()
-          camera.press(event)
-        }
+        on.pointerdown={pointing.press_meadow(event)}
         on.pointermove={camera.move(event)}
         on.pointerup={camera.lift(event)}
         on.pointercancel={camera.lift(event)}

@@ -40,7 +40,7 @@ live dragged = gate_of(@dragged_pile)
 pub live picked = gate_of(@picked_pile)
 
 // The cakes go on being handed out at their old stall until they're put down.
-pub live tray: Tray? = (if @picked is none { @dragged } else { @picked }).map(gate => Tray {
+pub live tray: Tray? = (if @dragged is none { @picked } else { @dragged }).map(gate => Tray {
   at: @pointer,
   stock: play.evening.cakes.stalls[gate],
 })
@@ -56,16 +56,19 @@ pub fn point(at: Vec2) { @pointer = at }
 
 pub fn start_drag(gate: GateId) {
   @pointer = gates.stall_position(gate)
-  if @picked is none and pile_at(gate) is some(pile) { @dragged_pile = pile }
+  @dragged_pile = pile_at(gate)
 }
 
-pub fn end_drag(at: Vec2) {
+// `at` is none if the drag didn't end on the map.
+pub fn end_drag(at: Vec2?) {
   from = gate_of(@dragged_pile.take()) else return
-  if gates.gate_under(at) is some(to) { play.move_cakes(from, to) }
-}
+  to = if at is some(point) { gates.gate_under(point) } else { none }
 
-// A drag that ends over a panel never reaches the map.
-pub fn cancel_drag() { @dragged_pile = none }
+  // One that ends where it began is only a press, and its click comes next.
+  if to == from { return }
+  let_go()
+  if to is some(gate) { play.move_cakes(from, gate) }
+}
 
 pub fn press_stall(gate: GateId) {
   if gate_of(@picked_pile.take()) is some(from) {

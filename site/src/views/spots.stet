@@ -5,6 +5,7 @@ import ../camera
 import ../hand
 import ../names
 import ../play
+import ../pointing
 import ../rules/paths { ForkId, GateId, Side, fork_count, gate_count }
 import ../scene/gates
 import ../scene/hedges
@@ -38,7 +39,7 @@ view Stall(gate: GateId) {
     class.stocked={@stock > 0}
     aria-label="{names.gates[gate]} stall, {@stock.with_noun("cake", "cakes")}"
     aria-pressed={hand.picked == gate}
-    on.pointerdown={hand.start_drag(gate)}
+    on.pointerdown={pointing.press_stall(gate, event)}
     on.click={hand.press_stall(gate)}
   >
     <span class="sign">

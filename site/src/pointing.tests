@@ -1,6 +1,8 @@
 import shading { vec2 }
 import test_tabs { BrowserTab, css }
 import ./looking { on_screen, open_without_picture }
+import ./scene/hedges
+import ./scene/signposts
 
 with test_tabs
 
@@ -25,4 +27,44 @@ test "a pinch whose second finger lands on the cakes zooms in, and doesn't move 
   pinch(tab, vec2(20, 22), vec2(47, 6), [1, 2])
   expect tab.texts(css(".stocked")) == ["Violet100", "Poppy100"]
   expect stall_width(tab) > before * 1.2
+}
+
+test "a pinch zooms in and changes nothing else, wherever the fingers land and whichever lifts first" {
+  set_time_limit(8m)
+  lifts = each([1, 2], [2, 1])
+  tab = open_without_picture()
+  tab.click("Hedges")
+  (page, width) = (tab.screen(), stall_width(tab))
+
+  // These are the meadow, both piles of cakes, a bare stall, a signpost and a hedge's button.
+  places = [
+    vec2(10, 55),
+    vec2(47, 6),
+    vec2(66, 6),
+    vec2(-10, 6),
+    signposts.position(2) - vec2(0, signposts.board_height),
+    hedges.bush_position(0, :left, 2),
+  ]
+
+  for first in places {
+    for second in places.filter(place => place != first) {
+      pinch(tab, first, second, lifts)
+      expect tab.screen() == page and tab.count(css(".carrying")) == 0
+      expect stall_width(tab) > width * 1.2
+      for _ in 0..8 { tab.scroll_by(css(".map"), 0.0, 300.0) }
+      expect stall_width(tab) == width
+    }
+  }
+}
+
+test "a finger that's dragging cakes doesn't move the view, or drop them when another taps a panel" {
+  tab = open_without_picture()
+  tab.scroll_by("Violet stall, 100 cakes", 0.0, -300.0)
+  rose = tab.bounding_box("Rose stall, 0 cakes")
+  tab.finger_down("Violet stall, 100 cakes", 50.0, 80.0)
+  tab.finger_move("Rose stall, 0 cakes", 50.0, 80.0)
+  tab.finger_down(css(".news"), 5.0, 5.0, finger: 2)
+  tab.finger_up(finger: 2)
+  tab.finger_up()
+  expect tab.bounding_box("Rose stall, 100 cakes") == rose
 }

@@ -46,15 +46,16 @@ task animate {
 }
 
 view Page() {
-  <main class="dark" on.keydown={commands.press(event)}>
+  <main class="dark" on.keydown={commands.press(event)} on.pointerup={camera.lift(event)} on.pointercancel={camera.lift(event)}>
     <div
       class="map"
       on.mount={pointing.hear_every_release()}
-      on.pointermove={hand.point(camera.point_of(event))}
+      on.pointermove={pointing.move(event)}
       on.pointerup={pointing.lift(event)}
       on.pointercancel={hand.let_go()}
       on.wheel.prevent={camera.turn_wheel(event)}
     >
+      // The empty handler makes the canvas follow a drag beyond its edges.
       <canvas
         role="img"
         aria-label="A festival at dusk. Lanes from the town fork three times on their way to eight gates."
@@ -63,9 +64,7 @@ view Page() {
           camera.fit(element)
         }
         on.pointerdown={pointing.press_meadow(event)}
-        on.pointermove={camera.move(event)}
-        on.pointerup={camera.lift(event)}
-        on.pointercancel={camera.lift(event)}
+        on.pointermove={}
       ></canvas>
       <Spots/>
       if @has_gpu == false { <p role="alert">"This page needs a browser with WebGPU."</p> }

@@ -22,8 +22,10 @@ pub fn point_of(event: PointerEvent) -> Vec2 { @viewport.to_map(vec2(F32(event.x
 
 pub fn press(event: PointerEvent) { @pointers.press(event) }
 
-pub fn move(event: PointerEvent) {
-  if @pointers.move(event) is some(motion) { follow(motion) }
+pub fn is_pinching() -> Bool { @pointers.count() > 1 }
+
+pub fn move(event: PointerEvent, holds_still: Bool) {
+  if @pointers.move(event) is some(motion) and not holds_still { follow(motion) }
 }
 
 pub fn lift(event: PointerEvent) { @pointers.lift(event) }

@@ -36,7 +36,7 @@ fn gate_of(held: Pile?) -> GateId? {
 var pointer = Vec2.zero()
 var dragged_pile: Pile? = none
 var picked_pile: Pile? = none
-live dragged = gate_of(@dragged_pile)
+pub live dragged = gate_of(@dragged_pile)
 pub live picked = gate_of(@picked_pile)
 
 // The cakes go on being handed out at their old stall until they're put down.

@@ -1,3 +1,6 @@
+/* It starts at the map's corner, so that a press on a button is measured as one on the map is. */
+.spots { position: absolute; top: 0; left: 0; }
+
 .spot { position: absolute; min-width: 0; min-height: 0; padding: 0; background: none; touch-action: none; }
 
 .stall { display: grid; place-items: end center; container-type: inline-size; border-radius: 12%; cursor: default; }

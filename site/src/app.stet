@@ -46,7 +46,12 @@ task animate {
 }
 
 view Page() {
-  <main class="dark" on.keydown={commands.press(event)} on.pointerup={camera.lift(event)} on.pointercancel={camera.lift(event)}>
+  <main
+    class="dark"
+    on.keydown={commands.press(event)}
+    on.pointerup={camera.lift(event)}
+    on.pointercancel={camera.lift(event)}
+  >
     <div
       class="map"
       on.mount={pointing.hear_every_release()}

@@ -176,3 +176,18 @@ test "the picture comes back, with the same evening, after the GPU is lost" {
   expect shows_cakes(tab, 1) and not shows_cakes(tab, 7)
   expect is_cobble(color_at(tab, map.along(14, 0.3)))
 }
+
+test "a pause in an evening's last moment doesn't leave the picture dark" {
+  set_time_limit(8m)
+  tab = open_festival()
+  var evening = evening_after(0s)
+  while not evening.is_over() { evening.step() }
+
+  // A hurried frame takes 24 ticks, and this is the last one before the next evening.
+  tab.click("Hurry")
+  run_for(tab, 100ms * ((evening.now + finale.ticks - 781) / 24))
+  expect tab.is_visible("Evening 1")
+  wait(1s)
+  look(tab)
+  expect color_at(tab, light.festoons(0)[3].at).r > 200
+}

@@ -177,17 +177,20 @@ test "the picture comes back, with the same evening, after the GPU is lost" {
   expect is_cobble(color_at(tab, map.along(14, 0.3)))
 }
 
-test "a pause in an evening's last moment doesn't leave the picture dark" {
+test "a paused picture is lit, at any moment from the fireworks to the next evening" {
   set_time_limit(8m)
   tab = open_festival()
   var evening = evening_after(0s)
   while not evening.is_over() { evening.step() }
 
-  // A hurried frame takes 24 ticks, and this is the last one before the next evening.
+  // A hurried frame takes 24 ticks, and this stops two short of the evening's last one.
   tab.click("Hurry")
-  run_for(tab, 100ms * ((evening.now + finale.ticks - 781) / 24))
-  expect tab.is_visible("Evening 1")
-  wait(1s)
-  look(tab)
-  expect color_at(tab, light.festoons(0)[3].at).r > 200
+  run_for(tab, 100ms * ((evening.now + finale.ticks - 781) / 24 - 2))
+  for number in [1, 1, 1, 2] {
+    expect tab.is_visible("Evening {number}")
+    wait(1s)
+    look(tab)
+    expect color_at(tab, light.festoons(0)[3].at).r > 200
+    run_for(tab, 100ms)
+  }
 }

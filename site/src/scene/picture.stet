@@ -29,9 +29,9 @@ pub type Painter { lanes: Texture, hedges: Growth = Growth(), brightness: F32 = 
 pub fn Painter.new() -> Painter { Painter { lanes: ground.chart_lanes() } }
 
 // These are real seconds, so that hedges grow and the lights come up even during a pause.
-pub fn Painter.catch_up(edit self, evening: Festival, seconds: F32) {
+pub fn Painter.catch_up(edit self, evening: Festival, is_paused: Bool, seconds: F32) {
   @hedges.follow(evening.setup, seconds)
-  change = if finale.is_closing(evening) { -seconds } else { seconds }
+  change = if finale.is_closing(evening) and not is_paused { -seconds } else { seconds }
   @brightness = shading.clamp(@brightness + change * 1.5, 0.05, 1)
 }
 

@@ -51,3 +51,22 @@ test "the buttons fit the window even while there's no GPU" {
     expect last.x - first.x > F64(width) / 2.0
   }
 }
+
+test "a keyboard can zoom in, look around and zoom out again" {
+  tab = looking.open_without_picture()
+  whole = tab.bounding_box("Plum stall, 0 cakes")
+  tab.focus(css("canvas"))
+  expect tab.is_focused(css("canvas"))
+
+  tab.press("+")
+  closer = tab.bounding_box("Plum stall, 0 cakes")
+  expect closer.width > whole.width * 1.1
+
+  tab.press("left")
+  tab.press("up")
+  moved = tab.bounding_box("Plum stall, 0 cakes")
+  expect moved.x > closer.x and moved.y > closer.y
+
+  tab.press("0")
+  expect tab.bounding_box("Plum stall, 0 cakes") == whole
+}

@@ -14,7 +14,7 @@ body { margin: 0; }
 main { min-height: 100dvh; background: var(--night); color: var(--cream); }
 
 .map { position: fixed; inset: 0; overflow: clip; touch-action: none; user-select: none; }
-.map canvas { display: block; width: 100%; height: 100%; }
+.map canvas { display: block; width: 100%; height: 100%; outline-offset: -3px; }
 .map [role="alert"] { position: absolute; inset: 40% 1rem auto; text-align: center; }
 
 

@@ -63,11 +63,13 @@ view Page() {
       // The empty handler makes the canvas follow a drag beyond its edges.
       <canvas
         role="img"
+        tabindex="0"
         aria-label="A festival at dusk. Lanes from the town fork three times on their way to eight gates."
         on.mount={
           @screen = element
           camera.fit(element)
         }
+        on.keydown={camera.press_key(event)}
         on.pointerdown={pointing.press_meadow(event)}
         on.pointermove={}
       ></canvas>

@@ -32,6 +32,12 @@ pub fn lift(event: PointerEvent) { @pointers.lift(event) }
 
 pub fn turn_wheel(event: PointerEvent) { follow(gestures.wheel(event, always_zooms: true)) }
 
+pub fn press_key(key: KeyEvent) {
+  motion = gestures.key(key, F64(@viewport.size.x), F64(@viewport.size.y)) else return
+  key.prevent_default()
+  follow(motion)
+}
+
 fn follow(motion: Motion) {
   to = vec2(F32(motion.x), F32(motion.y))
   @viewport.drag(to - vec2(F32(motion.dx), F32(motion.dy)), to, F32(motion.scale))

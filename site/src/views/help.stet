@@ -27,7 +27,10 @@ pub view Help() {
       <li><b>"One foot of each"</b>" is a tie, settled by a coin."</li>
       <li><b class="scarlet">"Scarlet"</b>" is a decoy, whose hint outweighs any crowd."</li>
     </ul>
-    <p>"Scroll or pinch to look closer, and drag to look around."</p>
+    <p>
+      "Scroll or pinch to look closer, and drag to look around. Or tab to the map, and use + and - "
+      "and the arrows. 0 shows it all again."
+    </p>
     <details><summary>"Keys"</summary><shortcuts.Sheet commands={commands.all}/></details>
     <button on.click={commands.set_help(false)}>"Close"</button>
   </Dialog>

@@ -103,6 +103,36 @@ pub type Festival {
   claim every walker in @walking { walker.lane == record.bound_for(@passages, walker.id) }
   claim every guest in @arrivals { guest.gate + 7 == record.bound_for(@passages, guest.walker) }
 
+  // An evening starts on time, and nothing can make it late, so it always ends.
+  claim every pub method {
+    if old @is_on_time() { @is_on_time() }
+  }
+
+// The last walker has left town by tick 7165, and the whole walk takes 1100 more.
+const closing_time = 8265
+
+// Those at home are leaving at least every 36 ticks, and those on the road will be in by closing.
+spec fn Festival.is_on_time(self) -> Bool {
+  (@at_home == 0 or max(@now + 1, @next_departure) <= 1 + 36 * (population - @at_home))
+    and every walker in @walking {
+      @now - walker.since < ticks_to_walk(walker.lane) and walker.due_at_gate() <= closing_time
+    }
+}
+
+spec fn Walker.due_at_gate(self) -> Int {
+  @since + match @lane {
+    0 => 1100
+    1..=2 => 890
+    3..=6 => 500
+    else => 250
+  }
+}
+
+pub proof fn every_evening_ends(evening: Festival) {
+  require evening.is_on_time() and evening.now >= closing_time
+  claim evening.arrivals.size == 200
+}
+
 spec fn Festival.has_chosen_fairly_since(self, first: Size) -> Bool {
   every i in first..@passages.size {
     @passages[i].at == @now
@@ -119,6 +149,7 @@ spec fn Festival.cakes_at(self, gate: GateId) -> Int {
 pub fn Festival.new(seed: Int, setup: Setup) -> Festival {
   claim result.at_home == 200 and result.cakes.remaining() == 200 and result.setup == setup
   claim result.cakes.stalls.count(stock => stock > 0) == 2
+  claim result.is_on_time()
 
   var rng = random.new(seed)
   one = rng.below(gate_count)
@@ -168,6 +199,7 @@ pub fn Festival.step(edit self) {
   spec earlier = old @arrivals.size
   claim @now == old @now + 1 and @setup == old @setup
   claim never uses Hint.choose except [Fork.pass]
+  claim terminates
 
   // Nobody waits at the end of a lane.
   claim every walker in @walking { @now - walker.since < ticks_to_walk(walker.lane) }
@@ -186,6 +218,13 @@ pub fn Festival.step(edit self) {
     invariant 0 <= index <= @walking.size
     invariant every i in 0..index { @now - @walking[i].since < ticks_to_walk(@walking[i].lane) }
     invariant every gate in 0..gate_count { @cakes_at(gate) == old @cakes_at(gate) }
+    invariant if old @is_on_time() {
+      every walker in @walking {
+        @now - walker.since <= ticks_to_walk(walker.lane) and walker.due_at_gate() <= closing_time
+      }
+    }
+
+    decreases @walking.size - index
 
     (lane, since) = (@walking[index].lane, @walking[index].since)
     if @now - since < ticks_to_walk(lane) {

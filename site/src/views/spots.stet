@@ -93,7 +93,11 @@ view DecoyLane(fork: ForkId, side: Side) {
 }
 
 pub view Spots() {
-  <div class="spots" class.carrying={hand.tray is not none} on.pointerdown={pointing.press_button(event)}>
+  <div
+    class="spots"
+    class.carrying={hand.tray is not none}
+    on.pointerdown={pointing.press_button(event)}
+  >
     for gate in 0..gate_count { <Stall gate={gate}/> }
     for fork in 0..fork_count {
       <Signpost fork={fork}/>

@@ -200,6 +200,7 @@ pub fn Festival.step(edit self) {
   claim @now == old @now + 1 and @setup == old @setup
   claim never uses Hint.choose except [Fork.pass]
   claim terminates
+  claim never panics except [run_out_of_ticks]
 
   // Nobody waits at the end of a lane.
   claim every walker in @walking { @now - walker.since < ticks_to_walk(walker.lane) }
@@ -208,7 +209,7 @@ pub fn Festival.step(edit self) {
   claim every gate in 0..gate_count { @cakes_at(gate) == old @cakes_at(gate) }
   claim every guest in @arrivals[earlier..] { guest.has_cake or @cakes.stalls[guest.gate] == 0 }
 
-  @now += 1
+  @now = Size.of(@now + 1) else run_out_of_ticks()
   if @at_home > 0 and @now >= @next_departure { @set_out() }
 
   for fork in 0..fork_count { @march_decoys(fork) }
@@ -237,6 +238,8 @@ pub fn Festival.step(edit self) {
     }
   }
 }
+
+fn run_out_of_ticks() -> never { panic("no evening lasts for millions of years") }
 
 fn Festival.set_out(edit self) {
   require @at_home > 0

@@ -9,11 +9,16 @@ import ./commands
 import ./hand
 import ./play
 import ./pointing
+import ./rules/festival { Festival }
+import ./rules/forks { Fork }
 import ./scene/picture { Painter }
 import ./views/desk { Desk }
 import ./views/help { Help }
 import ./views/ledger { Ledger }
 import ./views/spots { Spots }
+
+// Bringing someone to a fork that's made for the purpose would give their hint away.
+claim never uses Fork.pass except [Festival.step]
 
 var screen: HTMLCanvasElement? = none
 var has_gpu: Bool? = none

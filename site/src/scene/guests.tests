@@ -17,3 +17,11 @@ test "a cake is drawn for each guest who was handed one, and for nobody else" {
   expect drawn.count(figure => figure.subject is :cupcake(_)) == evening.cakes.handed_out
   expect 0 < evening.cakes.handed_out < 24
 }
+
+test "only a guest who got no cake is glum, and has a rain cloud" {
+  has_cake = each(true, false)
+  var drawn = List<Actor>()
+  add_guest(edit drawn, Arrival { walker: 0, gate: 2, has_cake, at: 0 }, Vec2.zero(), 1, 100)
+  expect drawn.any(figure => figure.subject is :rain_cloud) != has_cake
+  expect drawn.any(figure => figure.subject is :person(person) and person.mood == :glum) != has_cake
+}

@@ -10,13 +10,22 @@ gone that way whatever their hint said. A tie leaves one foot of each.
     stet prove   # proves the claims
     stet test    # runs the tests, some of them in Chromium
 
+## Open questions for the owner
+- Should a reload keep the dares that were won, and the hedges, decoys and sight? Nothing is saved.
+- Should two piles of cakes be able to part again? Once joined, they stay so for that evening.
+- Should the crier stop saying that a hunch or two could start a herd when none can start, as when
+  walkers see fewer than two turns?
+
 ## What you can do
 - **Move the cakes** by dragging them to another stall, or by pressing one stall and then another.
+  They're handed out at their old stall until they're put down, and leave your hand if they run out
+  or the evening ends. Cakes that are let go anywhere but behind a gate go back.
 - **Hedge a corner** to hide everyone who turns round it. One hedge skews what people see, and two
   leave them nothing but their hints.
 - **Plant decoys**: three scarlet figures who keep marching round the same corner.
 - Set how many turns the walkers see, from none to six. Press a signpost to chart its fork.
-- Pause, hurry, zoom in, or try the four dares. `?` explains it all and lists the keys.
+- Zoom and look around by mouse, by fingers, or by keys once you've tabbed to the map.
+- Pause, hurry, or try the four dares. `?` explains it all and lists the keys.
 
 An evening lasts about a minute and a half, and then the bakers bring a new supply to new gates.
 Hedges and decoys stay. The first evening is always the same one, and goes wrong.
@@ -36,8 +45,8 @@ is simply someone whose hint counts 7, and takes no cake.
 **Proved,** for any evening, whatever the viewer does and whenever they do it
 
 *Hints and choices*
-- Whoever leaves town gets a hint of their own, made from the cakes as they then stand, that counts
-  from 1 to 5. They carry it unchanged until they arrive.
+- Whoever leaves town gets a fresh hint of their own, which counts from 1 to 5. They carry it
+  unchanged until they arrive. That it tends to point to the cakes is only tested.
 - Every choice is the tally of the chooser's own hint and exactly the turns that are in view at that
   fork, by the hedges and the sight of that moment. It goes to the larger side, and a tossed coin
   decides it only if the sides are equal. So nobody else's hint enters into a tally.
@@ -52,11 +61,13 @@ is simply someone whose hint counts 7, and takes no cake.
   the way and through a gate always add up to 200.
 - Everyone chooses at the fork that their own turns led to, and comes to the gate that they lead to.
   Nobody waits at the end of a lane, and nobody arrives twice.
+- Everyone has arrived within 138 seconds of the evening's own time. Each tick finishes, and none
+  panics, short of an evening that's left running for millions of years.
 - The cakes handed out and the cakes remaining always add up to the supply, and the remaining ones
   are never behind more than two gates. As many guests have a cake as were handed out.
 - A guest's cake comes from the stall at their own gate, and only a bare stall turns anyone away.
 - Moving cakes changes only the stalls. Hedges, decoys and the slider change only the setup.
-- The side of a fork that's taken as better is the one with more cakes beyond it.
+- The side of a fork that's called better is the one with more cakes beyond it.
 
 *Dares.* A dare is met exactly when all 200 have arrived and: at least 195 have a cake (the feast);
 nobody has (the goose chase); every gate has at least 15 guests (the grand tour); or at least 100
@@ -65,18 +76,19 @@ have a cake, and more than half of the townspeople's choices were hunches (minds
 **Where the proofs stop.** They're all about rules/, and not about what the page asks of it or draws.
 Those that compare one moment with the next cover every method of Festival, or for the stalls and the
 lanes just `step`, so a plain function added to festival.stet could go round them. They don't say
-how the luck falls, or that an evening ends.
+how the luck falls.
 
 **Checked by the compiler:** no file but rules/hints.stet can read a hint's fields, only a fork can
-ask a hint for a choice, and only the festival can bring anyone to a fork (package.stet).
+ask a hint for a choice, and only a step of the festival can bring anyone to a fork (package.stet and
+app.stet).
 
-**Checked as it runs:** any index, sum or range that the compiler can't prove safe. Nothing proves
-that those checks never fail.
+**Checked as it runs:** any index, sum or range that the compiler can't prove safe. Outside a step
+of the festival, nothing proves that those checks never fail.
 
 **Only tested**
-- That each of the viewer's changes is the one that was asked for, that walkers and decoys keep their
-  pace, and that the evening ends. Whole evenings are replayed, tick by tick, against a slow model
-  that shares only their luck, while cakes, hedges, decoys and sight are changed at random.
+- That each of the viewer's changes is the one that was asked for, and that walkers and decoys keep
+  their pace. Whole evenings are replayed, tick by tick, against a slow model that shares only their
+  luck, while cakes, hedges, decoys and sight are changed at random.
 - That a hint can't leak in some other way, such as through when people set out. An evening goes
   just the same if each hint is forged whenever its owner isn't choosing.
 - That hints are as common and as often right as the table above says, and that coins are fair.
@@ -84,9 +96,10 @@ that those checks never fail.
   be won.
 - That the page's controls make the same evening as the rules do, that the setup stays for the next
   one, and that a dare that's met is awarded.
+- That a drag moves just the cakes that it began on, and that a pinch moves none.
 - Everything on the screen. The tests open the page with a software GPU, look in the picture for
   walkers, footprints, cakes, hedges, decoys and the rest, and read the panels' text. It hasn't been
-  run on a real GPU, and pinching hasn't been tested.
+  run on a real GPU or a real touch screen.
 
 ## The code
 It's all in site/src.
@@ -95,7 +108,7 @@ It's all in site/src.
 - **scene/** draws a festival, and can't change it. picture.stet has the layers. There are no images,
   since each figure is cut out of a quad by a shader.
 - **views/** has the panels, and the buttons that lie over the picture. play.stet, hand.stet and
-  camera.stet hold the page's state.
+  camera.stet hold the page's state, and pointing.stet shares the pointers between the last two.
 
 The page uses Stet's look, icons, dialog, toasts, tooltips, shortcuts and gestures. It leaves out
 extra/zoomable, which enlarges markup inside a frame, because the canvas has to be drawn again at

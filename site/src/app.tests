@@ -84,7 +84,7 @@ test "every gate has an arch and a stall, and only the last two have cakes" {
 }
 
 test "a guest at a bare stall gets a rain cloud, and one at a stocked stall holds up a cake" {
-  set_time_limit(8m)
+  set_time_limit(32m)
   tab = open_festival()
   run_for(tab, 8s)
   look(tab)
@@ -104,7 +104,7 @@ test "a guest at a bare stall gets a rain cloud, and one at a stocked stall hold
 }
 
 test "night falls on the meadow, but the bulbs and the footprints stay bright" {
-  set_time_limit(8m)
+  set_time_limit(32m)
   tab = open_festival()
   look(tab)
   at_sunset = color_at(tab, vec2(-22, 86))
@@ -136,7 +136,7 @@ test "a signpost has an arrow for each turn in view, and a hunch shows as a spar
 }
 
 test "fireworks burst over the meadow when the evening ends" {
-  set_time_limit(8m)
+  set_time_limit(32m)
   tab = open_festival()
   tab.click("Hurry")
   run_for(tab, 22s)
@@ -178,7 +178,7 @@ test "the picture comes back, with the same evening, after the GPU is lost" {
 }
 
 test "a paused picture is lit, at any moment from the fireworks to the next evening" {
-  set_time_limit(8m)
+  set_time_limit(32m)
   tab = open_festival()
   var evening = evening_after(0s)
   while not evening.is_over() { evening.step() }

@@ -43,3 +43,40 @@ test "a hunch leaves only gold prints and imitation only blue, whichever way the
   add_trail(edit found, passage, 250, 350)
   expect found.size >= 19 and found.all(print => print.color == color)
 }
+
+// Where each of a walker's feet comes down in a lane.
+fn footfalls(trail: Passage) -> List<Vec2> {
+  var found = List<Print>()
+  add_trail(edit found, trail, 1000, F32(trail.at + 1000))
+  found.map(print => print.at)
+}
+
+fn townspeople_in(lane: Place, evening: Festival) -> List<Passage> {
+  evening.passages.filter(passage => passage.lane() == lane and not passage.is_decoy)
+}
+
+// The gold and blue prints that these people have left, and that still show.
+fn prints_of(trails: [Passage], evening: Festival) -> List<Print> {
+  spots = trails.flat_map(footfalls)
+  prints(evening, F32(evening.now)).filter(print => print.color != scarlet and spots.has(print.at))
+}
+
+test "a lane that decoys march down ends the evening with its last five townspeople's trails" {
+  var evening = evening_at(780, Setup {})
+  evening.toggle_decoys(0, :right)
+  festival.play_out(edit evening)
+  trails = townspeople_in(2, evening)
+  expect trails.size == 167 and evening.cakes.handed_out == 112
+
+  found = prints_of(trails, evening)
+  expect found.size == 150
+  expect found.map(print => print.at) == trails[162..].flat_map(footfalls)
+  expect found.all(print => print.color == gold or print.color == blue)
+}
+
+test "left alone, the first evening ends with 150 blue prints to the right of Market Cross" {
+  evening = festival.whole_evening(136, Setup {})
+  trails = townspeople_in(2, evening)
+  expect trails.size == 136 and evening.cakes.handed_out == 109
+  expect prints_of(trails, evening).map(print => print.color) == List.filled(150, blue)
+}

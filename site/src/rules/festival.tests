@@ -16,6 +16,11 @@ pub fn whole_evening(seed: Int, setup: Setup) -> Festival {
 // Other files' tests get a walker's hint through this, as the program itself can't.
 pub fn hint_of(walker: Walker) -> Hint { walker.hint }
 
+// The same evening with the decoys struck from its record, which only a test can make.
+pub fn without_decoys(take evening: Festival) -> Festival {
+  Festival { ..evening, passages: evening.passages.filter(passage => not passage.is_decoy) }
+}
+
 test "everyone comes once to the gate that their three turns lead to" {
   seed = each(0..5)
   evening = whole_evening(seed, Setup {})

@@ -1,3 +1,5 @@
+import random
+import ../rules/replay { any_meddling, meddle }
 import ../rules/setup { Setup }
 
 fn evening_at(tick: Int, setup: Setup) -> Festival {
@@ -79,4 +81,60 @@ test "left alone, the first evening ends with 150 blue prints to the right of Ma
   trails = townspeople_in(2, evening)
   expect trails.size == 136 and evening.cakes.handed_out == 109
   expect prints_of(trails, evening).map(print => print.color) == List.filled(150, blue)
+}
+
+// Runs the evening on by five seconds, in which the viewer may change anything.
+fn run_on(edit evening: Festival, edit viewer: random.Rng) {
+  for _ in 0..300 {
+    if viewer.chance(0.01) { meddle(edit evening, any_meddling(edit viewer)) }
+    evening.step()
+  }
+}
+
+test "the townspeople's prints are just what they'd be if no decoy had walked there" (
+  seed: u16,
+  setup: Setup,
+) {
+  set_time_limit(5m)
+  var evening = Festival(seed, setup), viewer = random.stream(seed, 1)
+  while not evening.is_over() {
+    run_on(edit evening, edit viewer)
+    now = F32(evening.now)
+    expect prints(evening, now).filter(print => print.color != scarlet)
+      == prints(festival.without_decoys(evening), now)
+  }
+}
+
+test "a print fades once five townspeople have walked over it, or any five if it's scarlet" (
+  seed: u16,
+  setup: Setup,
+) {
+  set_time_limit(5m)
+  var evening = Festival(seed, setup), viewer = random.stream(seed, 1)
+  while not evening.is_over() {
+    run_on(edit evening, edit viewer)
+    if evening.passages.is_empty() { continue }
+
+    // This watches one spot, in a lane that somebody has taken.
+    lane = evening.passages[viewer.below(evening.passages.size)].lane()
+    step = viewer.below(ticks_to_walk(lane) / 13)
+    trails = evening.passages.filter(passage => passage.lane() == lane)
+    var spots = List<Vec2>(), expected = List<(Vec2, Bool)>()
+    for i, trail in trails {
+      spot = footfalls(trail).get(step) else continue
+      spots.push(spot)
+      reached = F32(evening.now) - (F32(step) + quirk(trail.walker, 9)) * 13
+      over_it = trails[i + 1..].filter(other => F32(other.at + 100) <= reached)
+      treads = if trail.is_decoy {
+        over_it.size
+      } else {
+        over_it.count(other => not other.is_decoy)
+      }
+
+      if F32(trail.at) <= reached and treads < 5 { expected.push((spot, trail.is_decoy)) }
+    }
+
+    found = prints(evening, F32(evening.now)).filter(print => spots.has(print.at))
+    expect found.map(print => (print.at, print.color == scarlet)) == expected
+  }
 }

@@ -42,6 +42,10 @@ is simply someone whose hint counts 7, and takes no cake.
 | is carried by | 48% | 31% | 16% | 4% | 1% |
 | and is right | 58% | 65% | 72% | 79% | 86% |
 
+- **Footprints.** A townsperson's trail lasts until five more townspeople have walked over it, and
+  then fades in under two seconds. Decoys don't count toward those five, so they never shorten its
+  life. A decoy's scarlet trail lasts until any five have taken that lane, decoys included.
+
 **Proved,** for any evening, whatever the viewer does and whenever they do it
 
 *Hints and choices*
@@ -94,6 +98,7 @@ of the festival, nothing proves that those checks never fail.
 - That hints are as common and as often right as the table above says, and that coins are fair.
 - That a crowd sometimes goes wrong as a whole, that decoys take over a fork, and that each dare can
   be won.
+- How long footprints last, and that a townsperson's are the same as if no decoy had walked there.
 - That the page's controls make the same evening as the rules do, that the setup stays for the next
   one, and that a dare that's met is awarded.
 - That a drag moves just the cakes that it began on, and that a pinch moves none.

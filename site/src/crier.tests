@@ -1,5 +1,6 @@
 import test_tabs { css }
 import ./looking { open_without_picture, run_for }
+import ./rules/forks { Hedges, allows_imitation }
 import ./rules/setup { Setup }
 
 // The cakes are behind the last two gates, and all but the first walker start by going left.
@@ -55,4 +56,48 @@ test "the crier says when every corner is hedged, unless walkers also see too li
   tab.type("Turns in sight", "4")
   tab.click("Hedge the right corner of Wren Corner")
   expect tab.texts(css(".news")) == [hopeful]
+}
+
+test "with any sight and any hedges, the crier promises a herd just when someone could imitate" {
+  sight = each(0..=6)
+  hedgings = List.filled_by(4, k => Hedges { left: k % 2 == 1, right: k >= 2 })
+  allows = hedgings.map(hedges => allows_imitation(sight, hedges))
+  for corners in 0..1 << 14 {
+    var setup = Setup { sight }, could_imitate = false
+    for fork in 0..7 {
+      hedging = (corners >> (2 * fork)) & 3
+      setup.hedges[fork] = hedgings[hedging]
+      if allows[hedging] { could_imitate = true }
+    }
+
+    said = news(Festival(136, setup))
+    expect (said == hopeful) == could_imitate
+
+    // He only blames the hedges if taking them away would help.
+    if not could_imitate {
+      expect said == (if allows[0] { all_hedged } else { too_few_turns })
+    }
+  }
+}
+
+test "the crier's other news comes first, even when no new herd can form" {
+  is_hedged = each(false, true)
+  (sight, tick, ending) = each(
+    (4, 780, "The cakes are to the right."),
+    (4, 5200, "the line is following itself."),
+    (0, 5200, "The last of the town is on its way."),
+    (4, 9000, "found a cake."),
+  )
+  var evening = Festival(136, Setup { sight })
+  for _ in 0..tick { evening.step() }
+  evening.set_sight(4)
+  if is_hedged {
+    for fork in 0..7 {
+      for side in Side.all { evening.toggle_hedge(fork, side) }
+    }
+  } else {
+    evening.set_sight(0)
+  }
+
+  expect news(evening).ends_with(ending)
 }

@@ -66,6 +66,7 @@ pub fn Fork.pass(
 ) -> Choice {
   claim result == hint.choose(@id, old @seen(now, sight, hedges), coin)
   claim if hedges.left and hedges.right { result.motive == :hunch }
+  claim if sight <= 1 { result.motive != :imitation }
 
   // The walker leaves nothing behind but the turn itself.
   claim @id == old @id

@@ -8,6 +8,14 @@ fn fork_after(sides: [Side]) -> Fork {
   fork
 }
 
+// Whether any line of people at a fork would make someone with the faintest hint imitate it.
+pub fn allows_imitation(sight: Sight, hedges: Hedges) -> Bool {
+  List.filled_by(64, bits => List.filled_by(6, k => Side.all[(bits >> k) & 1])).any(line => {
+    var fork = fork_after(line)
+    fork.pass(hints.hint_for(:left, 1), 60, sight, hedges, :left).motive == :imitation
+  })
+}
+
 test "a walker sees only the last few turns" {
   fork = fork_after([:right, :right, :left, :left, :left, :right, :left, :left])
   expect fork.seen(80, 3, Hedges {}) == [:left, :left, :right]

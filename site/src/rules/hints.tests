@@ -1,4 +1,4 @@
-fn hint_for(side: Side, weight: Weight) -> Hint { Hint { ways: List.filled(7, side), weight } }
+pub fn hint_for(side: Side, weight: Weight) -> Hint { Hint { ways: List.filled(7, side), weight } }
 
 test "a hint wins against a smaller lean, ties with an equal one and loses to a larger one" {
   hint = hint_for(:right, 2)

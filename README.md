@@ -13,8 +13,6 @@ gone that way whatever their hint said. A tie leaves one foot of each.
 ## Open questions for the owner
 - Should a reload keep the dares that were won, and the hedges, decoys and sight? Nothing is saved.
 - Should two piles of cakes be able to part again? Once joined, they stay so for that evening.
-- Should the crier stop saying that a hunch or two could start a herd when none can start, as when
-  walkers see fewer than two turns?
 
 ## What you can do
 - **Move the cakes** by dragging them to another stall, or by pressing one stall and then another.
@@ -45,6 +43,9 @@ is simply someone whose hint counts 7, and takes no cake.
 - **Footprints.** A townsperson's trail lasts until five more townspeople have walked over it, and
   then fades in under two seconds. Decoys don't count toward those five, so they never shorten its
   life. A decoy's scarlet trail lasts until any five have taken that lane, decoys included.
+- **The crier** only says that a hunch or two could start a herd if one can start. With sight at 0 or
+  1 he says instead that walkers see too few turns, and otherwise, with all fourteen corners hedged,
+  that no herd can form.
 
 **Proved,** for any evening, whatever the viewer does and whenever they do it
 
@@ -57,7 +58,8 @@ is simply someone whose hint counts 7, and takes no cake.
 - A hint is only asked for a choice that's really made, and a walker leaves nothing at a fork but
   which way they turned and when.
 - A choice is called imitation exactly when the opposite hint would have led the same way, however
-  a coin fell. With both corners hedged, every choice is a hunch.
+  a coin fell. With both corners hedged, every choice is a hunch. With sight at 0 or 1, nobody
+  imitates.
 - A decoy's hint counts 7, and no line of people that can be seen will turn them.
 
 *People and cakes*
@@ -99,6 +101,7 @@ of the festival, nothing proves that those checks never fail.
 - That a crowd sometimes goes wrong as a whole, that decoys take over a fork, and that each dare can
   be won.
 - How long footprints last, and that a townsperson's are the same as if no decoy had walked there.
+- That the crier promises a herd just when someone could imitate, for every sight and set of hedges.
 - That the page's controls make the same evening as the rules do, that the setup stays for the next
   one, and that a dare that's met is awarded.
 - That a drag moves just the cakes that it began on, and that a pinch moves none.

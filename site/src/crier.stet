@@ -46,5 +46,12 @@ pub fn news(evening: Festival) -> Text {
   }
 
   if evening.at_home == 0 { return "The last of the town is on its way." }
+
+  // It takes two turns in view to outweigh even the faintest hint.
+  if evening.setup.sight < 2 { return "Walkers see too few turns to form a herd." }
+  if evening.setup.hedges.all(hedges => hedges.left and hedges.right) {
+    return "With every corner hedged, no herd can form."
+  }
+
   "There's no herd just now. A hunch or two could start one."
 }

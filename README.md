@@ -10,10 +10,6 @@ gone that way whatever their hint said. A tie leaves one foot of each.
     stet prove   # proves the claims
     stet test    # runs the tests, some of them in Chromium
 
-## Open questions for the owner
-- Should a reload keep the dares that were won, and the hedges, decoys and sight? Nothing is saved.
-- Should two piles of cakes be able to part again? Once joined, they stay so for that evening.
-
 ## What you can do
 - **Move the cakes** by dragging them to another stall, or by pressing one stall and then another.
   They're handed out at their old stall until they're put down, and leave your hand if they run out
@@ -26,7 +22,8 @@ gone that way whatever their hint said. A tie leaves one foot of each.
 - Pause, hurry, or try the four dares. `?` explains it all and lists the keys.
 
 An evening lasts about a minute and a half, and then the bakers bring a new supply to new gates.
-Hedges and decoys stay. The first evening is always the same one, and goes wrong.
+Hedges and decoys stay. The first evening is always the same one. It starts wrong, rights itself and
+feeds 109.
 
 ## The rules
 At a fork, each turn in view counts 1 for its side, and the walker's hint counts from 1 to 5 for
@@ -46,6 +43,14 @@ is simply someone whose hint counts 7, and takes no cake.
 - **The crier** only says that a hunch or two could start a herd if one can start. With sight at 0 or
   1 he says instead that walkers see too few turns, and otherwise, with all fourteen corners hedged,
   that no herd can form.
+- **Joined piles** of cakes stay joined for that evening.
+- **Won dares are kept** in the browser, through a reload or a later visit. A kept dare shows as won
+  and isn't announced again, and a win in one tab never loses a win from another. If nothing can be
+  saved, or what was saved can't be read, the festival still runs and dares can be won for that visit.
+- **"Start the dares again"** asks first, and then clears them all, in every tab. An evening that has
+  already ended doesn't win them back. So a dare shows as won only if it was met in this browser since
+  the dares were last cleared.
+- **Hedges, decoys and sight aren't kept.** Every visit opens on the same first evening.
 
 **Proved,** for any evening, whatever the viewer does and whenever they do it
 

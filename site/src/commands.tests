@@ -24,3 +24,20 @@ test "escape puts back cakes that were picked up" {
   tab.click("Mint stall, 0 cakes")
   expect tab.texts(css(".stocked")) == ["Violet100", "Poppy100"]
 }
+
+test "joined piles move as one until the next evening, as the explanation says" {
+  tab = open_without_picture()
+  tab.click("Poppy stall, 100 cakes")
+  tab.click("Violet stall, 100 cakes")
+  tab.click("Violet stall, 200 cakes")
+  tab.click("Mint stall, 0 cakes")
+  expect tab.texts(css(".stocked")) == ["Mint200"]
+
+  tab.press("n")
+  expect tab.texts(css(".stocked b")) == ["100", "100"]
+
+  tab.press("?")
+  expect tab.is_visible(
+    "If you move one pile of cakes onto the other, they stay joined for that evening."
+  )
+}

@@ -27,6 +27,7 @@ pub view Help() {
       <li><b>"One foot of each"</b>" is a tie, settled by a coin."</li>
       <li><b class="scarlet">"Scarlet"</b>" is a decoy, whose hint outweighs any crowd."</li>
     </ul>
+    <p>"If you move one pile of cakes onto the other, they stay joined for that evening."</p>
     <p>
       "Scroll or pinch to look closer, and drag to look around. Or tab to the map, and use + and - "
       "and the arrows. 0 shows it all again."

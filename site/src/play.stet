@@ -1,11 +1,11 @@
 // The state of the page: the evening that's being shown, and how its time passes.
-import widgets/toasts
 import ./rules/dares { Dare }
 import ./rules/festival { Festival }
 import ./rules/forks { Sight, ticks_per_second }
 import ./rules/paths { ForkId, GateId, Side }
 import ./rules/setup { Setup }
 import ./scene/finale
+import ./trophies
 
 // On this evening the cakes are on the far right, and the first few walkers happen to go left.
 const opening_seed = 136
@@ -17,7 +17,6 @@ const hurried_pace = 4.0
 
 pub var evening = opening()
 pub var evening_number = 1
-pub var dares_won = Set<Dare>()
 pub var is_paused = false
 pub var is_hurried = false
 
@@ -45,6 +44,7 @@ pub fn toggle_hurry() { @is_hurried = not @is_hurried }
 
 fn pass_time(seconds: F64) {
   if @is_paused { return }
+  was_over = @evening.is_over()
   @spare_time += seconds * F64(ticks_per_second) * (if @is_hurried { hurried_pace } else { 1.0 })
   while @spare_time >= 1.0 {
     @evening.step()
@@ -52,15 +52,16 @@ fn pass_time(seconds: F64) {
   }
 
   ended = @evening.ended_at() else return
-  award_dares()
+
+  // An evening is judged just once, so it can't win back dares that are cleared during its
+  // fireworks.
+  if not was_over { award_dares() }
   if @evening.now >= ended + finale.ticks { start_next_evening() }
 }
 
 fn award_dares() {
   for dare in Dare.all {
-    if @dares_won.has(dare) or not dare.is_met(@evening) { continue }
-    @dares_won.add(dare)
-    toasts.show("You won a dare: {dare.title}", kind: :success, duration: 8s)
+    if dare.is_met(@evening) { trophies.award(dare) }
   }
 }
 

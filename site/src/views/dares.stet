@@ -1,14 +1,14 @@
 // The list of dares, and which of them the viewer has won.
 import icons { Icon }
 import widgets/dialog { Dialog }
-import ../play
 import ../rules/dares { Dare }
+import ../trophies
 
 pub view DaresButton() {
   var is_open = false
 
   <button aria-label="Dares" data-tip="Dares" on.click={@is_open = true}>
-    <Icon name={icons.trophy}/>"{play.dares_won.size}/{Dare.all.size}"
+    <Icon name={icons.trophy}/>"{trophies.won.size}/{Dare.all.size}"
   </button>
   if @is_open {
     <Dialog class="dark notice" aria-label="Dares to try" on.close={@is_open = false}>
@@ -18,7 +18,7 @@ pub view DaresButton() {
         for dare in Dare.all {
           <li>
             <div>{dare.title}<small>{dare.goal}</small></div>
-            if play.dares_won.has(dare) { <span class="badge success">"Won"</span> }
+            if trophies.won.has(dare) { <span class="badge success">"Won"</span> }
           </li>
         }
       </ul>

@@ -1,0 +1,30 @@
+// The dares that have been won in this browser, which are all that it keeps of a visit.
+import storage
+import widgets/toasts
+import ./rules/dares { Dare }
+
+// Each dare has a key of its own, so tabs that win at the same moment can't save over each other.
+fn key_of(dare: Dare) -> Text { "dares/{dare.name}" }
+
+fn read_saved() -> List<Dare> {
+  Dare.all.filter(dare => Storage.get(:local, key_of(dare)) == "won")
+}
+
+var saved = read_saved()
+live other_tabs = storage.watch("dares/", on.outside_change: @saved = read_saved())
+
+// Wins that the browser wouldn't save last for this visit.
+var unsaved = Set<Dare>()
+
+pub live won = Dare.all.filter(dare => @saved.has(dare) or @unsaved.has(dare))
+
+pub fn award(dare: Dare) {
+  // Another tab may have just won it, or cleared it.
+  @saved = read_saved()
+  if not @won.has(dare) {
+    toasts.show("You won a dare: {dare.title}", kind: :success, duration: 8s)
+  }
+
+  if not Storage.set(:local, key_of(dare), "won") { @unsaved.add(dare) }
+  @saved = read_saved()
+}

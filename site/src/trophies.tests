@@ -1,0 +1,153 @@
+import test_tabs { BrowserTab, css, wait }
+import ./looking { open_without_picture, run_for }
+import ./rules/paths { Side }
+
+with test_tabs
+
+// Decoys lead the way round a corner, and a hedge hides anyone who doesn't follow them.
+fn steer(tab: BrowserTab, fork: Str, side: Side) {
+  tab.click("Decoys")
+  tab.click("Send decoys {side.name} at {fork}")
+  tab.click("Hedges")
+  tab.click("Hedge the {side.other().name} corner of {fork}")
+}
+
+// These two arrange the first evening so that it meets a dare, and leave it paused.
+fn plan_goose_chase(tab: BrowserTab) {
+  steer(tab, "Market Cross", :left)
+  tab.type("Turns in sight", "6")
+  tab.click("Hurry")
+}
+
+fn plan_feast(tab: BrowserTab) {
+  for stall in ["Violet", "Poppy"] {
+    tab.click("{stall} stall, 100 cakes")
+    tab.click(css(".stall", showing: "Plum"))
+  }
+
+  steer(tab, "Market Cross", :left)
+  steer(tab, "Mill Fork", :right)
+  steer(tab, "Hare Corner", :left)
+  tab.type("Turns in sight", "6")
+  tab.click("Hurry")
+}
+
+// Either of those evenings is in the middle of its fireworks by then.
+const until_fireworks = 22s
+
+fn win_goose_chase(tab: BrowserTab) {
+  plan_goose_chase(tab)
+  run_for(tab, until_fireworks)
+  expect tab.texts(css(".news")) == ["The evening is over. 0 of 200 found a cake."]
+}
+
+fn reload(tab: BrowserTab) {
+  tab.reload()
+  tab.click("Pause")
+}
+
+fn is_announced(tab: BrowserTab) -> Bool { tab.has_text(css("body"), "You won a dare") }
+
+// Checks both the button's count and the list's badges.
+fn expect_won(tab: BrowserTab, dares: [Dare]) {
+  expect tab.texts("Dares") == ["{dares.size}/4"]
+  tab.click("Dares")
+  expect tab.texts(css("li:has(.badge) small")) == dares.map(dare => Text(dare.goal))
+  tab.click("Close")
+}
+
+test "a reload keeps a won dare, and nothing else" {
+  tab = open_without_picture()
+  win_goose_chase(tab)
+  expect is_announced(tab)
+  tab.click("Next evening")
+  tab.click("Hedge the left corner of Owl Corner")
+
+  reload(tab)
+  expect_won(tab, [:goose_chase])
+  expect not is_announced(tab)
+  expect tab.is_visible("Evening 1") and tab.is_visible("Walkers see the last 4 turns")
+  expect tab.texts(css("figure li")) == ["hunch 5", "imitation 22", "coin toss 1", "decoy 0"]
+  for tool in ["Hedges", "Decoys"] {
+    tab.click(tool)
+    expect tab.count(css(".round[aria-pressed=false]")) == 14
+  }
+
+  // It isn't announced again even if it's met again.
+  win_goose_chase(tab)
+  expect not is_announced(tab)
+  expect_won(tab, [:goose_chase])
+}
+
+test "dares that were saved on an earlier visit show as won" {
+  tab = open_without_picture()
+  for name in ["feast", "goose_chase", "grand_tour", "own_minds"] {
+    tab.store(:local, "dares/{name}", "won")
+  }
+
+  tab.close()
+  expect_won(open_without_picture(), Dare.all)
+}
+
+test "a win in one tab never loses a win from another, even at the same moment" {
+  set_time_limit(5m)
+  is_at_once = each(false, true)
+  (one, other) = (open_without_picture(), open_without_picture())
+  plan_feast(one)
+  plan_goose_chase(other)
+  if is_at_once {
+    // The feast's evening is 206 ticks longer, so this has both end in one frame.
+    run_for(one, 900ms)
+    one.click("Play")
+    run_for(other, until_fireworks)
+    one.click("Pause")
+  } else {
+    run_for(one, until_fireworks)
+    run_for(other, until_fireworks)
+  }
+
+  for tab in [one, other] {
+    expect_won(tab, [:feast, :goose_chase])
+    reload(tab)
+    expect_won(tab, [:feast, :goose_chase])
+  }
+}
+
+test "a tab that hasn't heard of other tabs' wins keeps them, and doesn't announce them" {
+  tab = open_without_picture()
+  for name in ["feast", "goose_chase"] { tab.store(:local, "dares/{name}", "won", is_heard: false) }
+  win_goose_chase(tab)
+  expect not is_announced(tab)
+  reload(tab)
+  expect_won(tab, [:feast, :goose_chase])
+}
+
+test "if what was saved is nonsense, no dare shows as won, and one can be won and kept" {
+  tab = open_without_picture()
+  for i, nonsense in ["\{nonsense", "", "true", "wont"] {
+    tab.store(:local, key_of(Dare.all[i]), nonsense)
+  }
+
+  reload(tab)
+  expect_won(tab, [])
+  win_goose_chase(tab)
+  expect is_announced(tab)
+  expect_won(tab, [:goose_chase])
+  reload(tab)
+  expect_won(tab, [:goose_chase])
+}
+
+test "if nothing can be saved, a dare is won for that visit" {
+  tab = open_without_picture()
+  tab.set_storage_full(true)
+  win_goose_chase(tab)
+  expect is_announced(tab) and tab.stored_keys(:local) == []
+
+  run_for(tab, 3s)
+  expect tab.is_visible("Evening 2")
+  expect_won(tab, [:goose_chase])
+
+  // Another tab has better luck.
+  tab.store(:local, "dares/feast", "won")
+  expect_won(tab, [:feast, :goose_chase])
+}

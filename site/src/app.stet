@@ -2,6 +2,7 @@
 import browser
 import gpu
 import graphics
+import widgets/dialog { ConfirmDialog }
 import widgets/toasts { ToastList }
 import widgets/tooltips { Tooltips }
 import ./camera
@@ -84,6 +85,7 @@ view Page() {
     <Desk/>
     <Ledger/>
     if commands.shows_help { <Help/> }
+    <ConfirmDialog/>
     <ToastList/>
     <Tooltips/>
   </main>

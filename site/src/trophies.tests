@@ -151,3 +151,64 @@ test "if nothing can be saved, a dare is won for that visit" {
   tab.store(:local, "dares/feast", "won")
   expect_won(tab, [:feast, :goose_chase])
 }
+
+fn start_again(tab: BrowserTab, answer: Str) {
+  tab.click("Dares")
+  tab.click("Start the dares again")
+  tab.click(answer)
+  tab.click("Close")
+}
+
+test "starting again asks first, and an evening that has ended doesn't win the dares back" {
+  tab = open_without_picture()
+  win_goose_chase(tab)
+  start_again(tab, "Keep them")
+  expect_won(tab, [:goose_chase])
+
+  start_again(tab, "Clear them")
+  expect_won(tab, [])
+  expect tab.is_visible("Evening 1")
+  run_for(tab, 3s)
+  expect tab.is_visible("Evening 2")
+  expect_won(tab, [])
+  reload(tab)
+  expect_won(tab, [])
+}
+
+test "starting again clears every dare, even in full storage" {
+  tab = open_without_picture()
+  for dare in Dare.all { tab.store(:local, key_of(dare), "won") }
+  expect_won(tab, Dare.all)
+  tab.set_storage_full(each(false, true))
+  start_again(tab, "Clear them")
+  expect_won(tab, [])
+  reload(tab)
+  expect_won(tab, [])
+}
+
+test "starting again in any tab clears a win for good, whether or not it could be saved" {
+  set_time_limit(5m)
+  (winner, other) = (open_without_picture(), open_without_picture())
+  is_full = each(false, true)
+  for tab in [winner, other] { tab.set_storage_full(is_full) }
+  win_goose_chase(winner)
+  expect_won(winner, [:goose_chase])
+
+  start_again(each(winner, other), "Clear them")
+  run_for(winner, 3s)
+  expect winner.is_visible("Evening 2")
+  for tab in [winner, other] { expect_won(tab, []) }
+  expect winner.stored_keys(:local) == []
+}
+
+test "an evening that's still going when the dares are cleared can win one afresh" {
+  tab = open_without_picture()
+  for dare in Dare.all { tab.store(:local, key_of(dare), "won") }
+  plan_goose_chase(tab)
+  run_for(tab, 20s)
+  start_again(tab, "Clear them")
+  run_for(tab, 2s)
+  expect is_announced(tab)
+  reload(tab)
+  expect_won(tab, [:goose_chase])
+}

@@ -4,6 +4,19 @@ import widgets/dialog { Dialog }
 import ../rules/dares { Dare }
 import ../trophies
 
+action ask_to_start_again() {
+  skip if running
+
+  is_agreed = await dialog.confirm(
+    "Start the dares again?",
+    detail: "Every dare that you've won in this browser will be cleared.",
+    accept: "Clear them",
+    decline: "Keep them",
+    is_destructive: true,
+  )
+  if is_agreed { trophies.clear() }
+}
+
 pub view DaresButton() {
   var is_open = false
 
@@ -22,7 +35,10 @@ pub view DaresButton() {
           </li>
         }
       </ul>
-      <button on.click={@is_open = false}>"Close"</button>
+      <footer>
+        <button on.click={@is_open = false}>"Close"</button>
+        <button on.click={ask_to_start_again()}>"Start the dares again"</button>
+      </footer>
     </Dialog>
   }
 }

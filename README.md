@@ -83,15 +83,17 @@ is simply someone whose hint counts 7, and takes no cake.
 *Dares.* A dare is met exactly when all 200 have arrived and: at least 195 have a cake (the feast);
 nobody has (the goose chase); every gate has at least 15 guests (the grand tour); or at least 100
 have a cake, and more than half of the townspeople's choices were hunches (minds of their own).
+The page only awards a dare that it has found an evening to meet, and only clears the dares after the
+viewer has agreed to a question.
 
-**Where the proofs stop.** They're all about rules/, and not about what the page asks of it or draws.
-Those that compare one moment with the next cover every method of Festival, or for the stalls and the
+**Where the proofs stop.** But for that last sentence, they're all about rules/, and not about what the
+page asks of it or draws. Those that compare one moment with the next cover every method of Festival, or for the stalls and the
 lanes just `step`, so a plain function added to festival.stet could go round them. They don't say
 how the luck falls.
 
 **Checked by the compiler:** no file but rules/hints.stet can read a hint's fields, only a fork can
 ask a hint for a choice, and only a step of the festival can bring anyone to a fork (package.stet and
-app.stet).
+app.stet). The page only writes to the browser's storage to award a dare or to clear them.
 
 **Checked as it runs:** any index, sum or range that the compiler can't prove safe. Outside a step
 of the festival, nothing proves that those checks never fail.
@@ -109,6 +111,8 @@ of the festival, nothing proves that those checks never fail.
 - That the crier promises a herd just when someone could imitate, for every sight and set of hedges.
 - That the page's controls make the same evening as the rules do, that the setup stays for the next
   one, and that a dare that's met is awarded.
+- That won dares are kept, shared between tabs and cleared as the rules say, also when storage is full
+  or holds nonsense, and that a reload keeps nothing else.
 - That a drag moves just the cakes that it began on, and that a pinch moves none.
 - Everything on the screen. The tests open the page with a software GPU, look in the picture for
   walkers, footprints, cakes, hedges, decoys and the rest, and read the panels' text. It hasn't been
@@ -122,7 +126,9 @@ It's all in site/src.
   since each figure is cut out of a quad by a shader.
 - **views/** has the panels, and the buttons that lie over the picture. play.stet, hand.stet and
   camera.stet hold the page's state, and pointing.stet shares the pointers between the last two.
+  trophies.stet keeps the won dares.
 
 The page uses Stet's look, icons, dialog, toasts, tooltips, shortcuts and gestures. It leaves out
 extra/zoomable, which enlarges markup inside a frame, because the canvas has to be drawn again at
-each zoom and the meadow has no edges.
+each zoom and the meadow has no edges. The dares are saved under a key each, and not in a
+`storage.slot`, where one tab's save can lose another's.

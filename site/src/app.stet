@@ -10,9 +10,11 @@ import ./commands
 import ./hand
 import ./play
 import ./pointing
+import ./rules/dares { Dare }
 import ./rules/festival { Festival }
 import ./rules/forks { Fork }
 import ./scene/picture { Painter }
+import ./trophies
 import ./views/desk { Desk }
 import ./views/help { Help }
 import ./views/ledger { Ledger }
@@ -20,6 +22,11 @@ import ./views/spots { Spots }
 
 // Bringing someone to a fork that's made for the purpose would give their hint away.
 claim never uses Fork.pass except [Festival.step]
+
+// A dare is only awarded if it's met, and only cleared if the viewer agrees. Nothing else is saved.
+claim before trophies.award(dare) { Dare.is_met(dare, _) returned true }
+claim before trophies.clear() { dialog.confirm returned true }
+claim never uses Storage.set except [trophies.award, trophies.clear]
 
 var screen: HTMLCanvasElement? = none
 var has_gpu: Bool? = none

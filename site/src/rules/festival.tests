@@ -53,10 +53,10 @@ test "tossed coins land both ways about equally" {
   expect 45 <= tosses.count(toss => toss.choice.side == :left) * 100 / tosses.size <= 55
 }
 
-// How many of 60 evenings, with all the cakes on the right, send most people left at the first
+// How many of these evenings, with all the cakes on the right, send most people left at the first
 // fork.
-fn evenings_gone_wrong(sight: Sight) -> Int {
-  List.filled_by(60, seed => seed).count(seed => {
+fn evenings_gone_wrong(evenings: Size, sight: Sight) -> Int {
+  List.filled_by(evenings, seed => seed).count(seed => {
     var evening = Festival(seed, Setup { sight })
     for gate in 0..4 { evening.move_cakes(gate, 7) }
     play_out(edit evening)
@@ -65,25 +65,40 @@ fn evenings_gone_wrong(sight: Sight) -> Int {
 }
 
 test "a crowd that looks ahead sometimes goes wrong as a whole, and one that can't never does" {
-  expect 6 <= evenings_gone_wrong(4) < 30
-  expect evenings_gone_wrong(0) == 0
+  set_time_limit(2m)
+
+  // About 88 in 1,000 go wrong, give or take 9.
+  expect 50 <= evenings_gone_wrong(1000, 4) < 500
+
+  // By sheer bad luck, one such evening in 30,000 would, so trying more would make this less
+  // steady.
+  expect evenings_gone_wrong(60, 0) == 0
 }
 
 test "decoys take over a fork, whichever way the crowd was going, and eat no cake" {
-  (seed, side) = (each(0..8), each(Side.left, Side.right))
-  var evening = Festival(seed, Setup {})
-  for _ in 0..900 { evening.step() }
-  evening.toggle_decoys(0, side)
-  play_out(edit evening)
+  set_time_limit(2m)
+  side = each(Side.left, Side.right)
+  var taken_over = 0
+  for seed in 0..200 {
+    var evening = Festival(seed, Setup {})
+    for _ in 0..900 { evening.step() }
+    evening.toggle_decoys(0, side)
+    play_out(edit evening)
 
-  later = evening.passages.filter(passage => passage.fork == 0 and passage.at > 900)
-  decoys = later.filter(passage => passage.is_decoy)
-  expect decoys[..4].map(passage => passage.at) == [970, 977, 984, 1240]
-  expect decoys.all(passage => passage.choice.side == side)
+    later = evening.passages.filter(passage => passage.fork == 0 and passage.at > 900)
+    decoys = later.filter(passage => passage.is_decoy)
+    expect decoys[..4].map(passage => passage.at) == [970, 977, 984, 1240]
+    expect decoys.all(passage => passage.choice.side == side)
+    expect evening.arrivals.map(arrival => arrival.walker) == List.filled_by(200, id => id)
 
-  followers = later.filter(passage => not passage.is_decoy)
-  expect followers.count(passage => passage.choice.side == side) * 4 > followers.size * 3
-  expect evening.arrivals.map(arrival => arrival.walker) == List.filled_by(200, id => id)
+    followers = later.filter(passage => not passage.is_decoy)
+    if followers.count(passage => passage.choice.side == side) * 4 > followers.size * 3 {
+      taken_over += 1
+    }
+  }
+
+  // Three in four follow them on about 196 of 200 evenings, give or take 2.
+  expect taken_over >= 180
 }
 
 test "decoys behind a hedge fool nobody" {

@@ -72,6 +72,24 @@ test "the one who went right left gold prints, and those who follow the crowd le
   expect left.count(is_blue) * 3 > left.size
 }
 
+test "a lane that decoys march down is still blue to its end when the evening is over" {
+  set_time_limit(32m)
+  tab = open_festival()
+  tab.click("Decoys")
+  tab.click("Send decoys right at Market Cross")
+  tab.click("Cakes")
+  tab.click("Hurry")
+  run_for(tab, 21.5s)
+  look(tab)
+  expect tab.texts(css(".news")) == ["The evening is over. 112 of 200 found a cake."]
+
+  var twin = evening_after(0s)
+  twin.toggle_decoys(0, :right)
+  for _ in 0..86 * 60 { twin.step() }
+  far_end = footprints.prints(twin, 99 * 60).filter(print => print.at.x > 35 and print.at.y > 65)
+  expect far_end.count(print => is_blue(color_at(tab, print.at))) >= 10
+}
+
 test "every gate has an arch and a stall, and only the last two have cakes" {
   set_time_limit(8m)
   tab = open_festival()

@@ -86,8 +86,9 @@ have a cake, and more than half of the townspeople's choices were hunches (minds
 The page only awards a dare that it has found an evening to meet, and only clears the dares after the
 viewer has agreed to a question.
 
-**Where the proofs stop.** But for that last sentence, they're all about rules/, and not about what the
-page asks of it or draws. Those that compare one moment with the next cover every method of Festival, or for the stalls and the
+**Where the proofs stop.** But for that last sentence, they're all about rules/, and not about what
+the page asks of it or draws. That it judges the right evening, and only as it ends, is only tested.
+Those that compare one moment with the next cover every method of Festival, or for the stalls and the
 lanes just `step`, so a plain function added to festival.stet could go round them. They don't say
 how the luck falls.
 

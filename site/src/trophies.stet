@@ -14,6 +14,14 @@ fn read_saved() -> List<Dare> {
 var saved = read_saved()
 live other_tabs = storage.watch("dares/", on.outside_change: @saved = read_saved())
 
+// A tab that's frozen, or kept for the Back button, doesn't hear what the others save.
+task catch_up {
+  loop {
+    await Window.wait_for(["visibilitychange"])
+    @saved = read_saved()
+  }
+}
+
 // Wins that the browser wouldn't save last for this visit.
 var unsaved = Set<Dare>()
 

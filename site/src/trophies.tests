@@ -212,3 +212,13 @@ test "an evening that's still going when the dares are cleared can win one afres
   reload(tab)
   expect_won(tab, [:goose_chase])
 }
+
+test "a tab that slept through a clearing stops showing the dares when it's shown again" {
+  tab = open_without_picture()
+  tab.store(:local, key_of(:feast), "won")
+  expect_won(tab, [:feast])
+  tab.hide()
+  tab.store(:local, key_of(:feast), none, is_heard: false)
+  tab.show()
+  expect_won(tab, [])
+}

@@ -13,11 +13,13 @@ gone that way whatever their hint said. A tie leaves one foot of each.
 ## What you can do
 - **Move the cakes** by dragging them to another stall, or by pressing one stall and then another.
   They're handed out at their old stall until they're put down, and leave your hand if they run out
-  or the evening ends. Cakes that are let go anywhere but behind a gate go back.
+  or another run starts. Cakes that are let go anywhere but behind a gate go back.
 - **Hedge a corner** to hide everyone who turns round it. One hedge skews what people see, and two
   leave them nothing but their hints.
 - **Plant decoys**: three scarlet figures who keep marching round the same corner.
 - Set how many turns the walkers see, from none to six. Press a signpost to chart its fork.
+- **Run it again** (R) to see what a change does. The same people set out with the same luck, and
+  those whom you sway carry a white balloon. The **Logbook** lists the runs that have finished.
 - Zoom and look around by mouse, by fingers, or by keys once you've tabbed to the map.
 - Pause, hurry, or try the four dares. `?` explains it all and lists the keys.
 
@@ -43,15 +45,46 @@ is simply someone whose hint counts 7, and takes no cake.
 - **The crier** only says that a hunch or two could start a herd if one can start. With sight at 0 or
   1 he says instead that walkers see too few turns, and otherwise, with all fourteen corners hedged,
   that no herd can form.
-- **Joined piles** of cakes stay joined for that evening.
+- **Joined piles** of cakes stay joined for that run of the evening.
 - **Won dares are kept** in the browser, through a reload or a later visit. A kept dare shows as won
   and isn't announced again, and a win in one tab never loses a win from another. If nothing can be
   saved, or what was saved can't be read, the festival still runs and dares can be won for that visit.
-- **"Start the dares again"** asks first, and then clears them all, in every tab. An evening that has
+- **"Start the dares again"** asks first, and then clears them all, in every tab. A run that has
   already ended doesn't win them back. So a dare shows as won only if it was met in this browser since
   the dares were last cleared.
 - **Hedges, decoys and sight aren't kept.** Every visit opens on the same first evening.
 
+### Running an evening again
+- **"Run it again"** starts the current evening from its first moment, at any time. Everyone is home,
+  the footprints are gone, and the cakes are where the bakers left them, with none in hand. Hedges,
+  decoys, sight, pause and hurry stay. Any run can win dares.
+- **Decoys** that stand when any run starts, a new evening's included, march as if planted just then.
+- **Numbers.** A first run is headed "Evening 1", and the next "Evening 1, run 2". Abandoned runs keep
+  their numbers. A new evening follows the fireworks, and takes the next unused number.
+- **The same luck.** In every run of an evening, each townsperson looks the same, leaves home at the
+  same moment, and has a hint of the same strength and a coin that lands the same way at each fork.
+  At a fork, their hint points the same way whenever the better side there, or the lack of one, is the
+  same as they leave. So the same doings at the same moments give the same run.
+- **A run is finished** when its last guest arrives. What decoys or the viewer do in its fireworks is
+  no part of its record.
+- **Comparing.** Until its fireworks end, a run is set beside the latest run of its evening that had
+  finished before it began, if there is one. No earlier run enters into a tally, and no hint is shown.
+  - A townsperson is *swayed* from their first turn that goes another way than their own did in that
+    run, and from then on carries a white balloon. Decoys are never swayed.
+  - The ledger counts the swayed, and shows how many that run had fed by the same moment.
+  - The chart adds a strip with all that run's turns at the fork. Turns made at the same moment line
+    up. If a decoy and a townsperson turned at once, they stand side by side, each in line with their
+    own kind.
+  - The crier ends by saying how many more or fewer were fed.
+- **The logbook** lists this visit's last 20 finished runs, newest first, and isn't kept over a
+  reload. A line never changes. It gives the evening and run, how many were fed, how many of the
+  townspeople's 600 choices were hunches, and the sight, hedges and troupes of decoys as it finished.
+  Its own "Run it again" runs that evening with the present hedges, decoys and sight.
+- **"Changed on the way"** marks a run in which the viewer moved cakes, or changed the sight, a hedge
+  or a troupe once anybody had left home, even if they changed it back. Putting cakes down where they
+  were picked up isn't moving them.
+
+## What's proved, and what's tested
 **Proved,** for any evening, whatever the viewer does and whenever they do it
 
 *Hints and choices*

@@ -25,7 +25,7 @@ gone that way whatever their hint said. A tie leaves one foot of each.
 
 An evening lasts about a minute and a half, and then the bakers bring a new supply to new gates.
 Hedges and decoys stay. The first evening is always the same one. It starts wrong, rights itself and
-feeds 109.
+feeds 104.
 
 ## The rules
 At a fork, each turn in view counts 1 for its side, and the walker's hint counts from 1 to 5 for

@@ -9,4 +9,7 @@ limits site
   only site/src/rules/forks may use site/src/rules/hints.Hint.choose
   only site/src/rules/festival may use site/src/rules/forks.Fork.pass
 
+  // A hint could be worked out from the luck that went into it.
+  only site/src/rules/hints may use site/src/rules/luck.Luck.hint_draw
+
 ui site/

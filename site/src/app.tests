@@ -81,7 +81,7 @@ test "a lane that decoys march down is still blue to its end when the evening is
   tab.click("Hurry")
   run_for(tab, 21.5s)
   look(tab)
-  expect tab.texts(css(".news")) == ["The evening is over. 112 of 200 found a cake."]
+  expect tab.texts(css(".news")) == ["The evening is over. 69 of 200 found a cake."]
 
   var twin = evening_after(0s)
   twin.toggle_decoys(0, :right)
@@ -147,7 +147,9 @@ test "a signpost has an arrow for each turn in view, and a hunch shows as a spar
   expect color_at(tab, arrow + vec2(0.45, 0.45)).r < 120
   expect color_at(tab, signposts.position(6) - vec2(2.55, signposts.board_height)).r < 120
 
-  spark = thoughts.actors(evening_after(0s), 780)
+  run_for(tab, 1.4s)
+  look(tab)
+  spark = thoughts.actors(evening_after(1.4s), 864)
       .first_where(figure => figure.subject == :spark and figure.scale > 0.9)
     else panic("someone has just had a hunch")
   expect resembles(color_at(tab, spark.at - vec2(0, spark.lift)), shading.srgb(0xffe07a))

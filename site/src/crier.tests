@@ -1,11 +1,12 @@
 import test_tabs { css }
 import ./looking { open_without_picture, run_for }
 import ./rules/forks { Hedges, allows_imitation }
+import ./rules/luck { opening_seed }
 import ./rules/setup { Setup }
 
 // The cakes are behind the last two gates, and all but the first walker start by going left.
 fn evening_at(tick: Int) -> Festival {
-  var evening = Festival(136, Setup {})
+  var evening = Festival(opening_seed, Setup {})
   for _ in 0..tick { evening.step() }
   evening
 }
@@ -13,15 +14,15 @@ fn evening_at(tick: Int) -> Festival {
 test "the crier follows an evening from its first hunches to its end" {
   expect news(evening_at(280)) == "There's no herd just now. A hunch or two could start one."
   expect news(evening_at(780))
-    == "27 in a row have gone left at Market Cross. The cakes are to the right."
-  expect news(evening_at(9000)) == "The evening is over. 109 of 200 found a cake."
+    == "23 in a row have gone left at Market Cross. The cakes are to the right."
+  expect news(evening_at(9000)) == "The evening is over. 104 of 200 found a cake."
 }
 
 test "a herd isn't astray while there are cakes ahead of it" {
   var evening = evening_at(780)
   evening.move_cakes(7, 2)
   expect news(evening)
-    == "27 in a row have gone left at Market Cross, and the line is following itself."
+    == "23 in a row have gone left at Market Cross, and the line is following itself."
 }
 
 const hopeful = "There's no herd just now. A hunch or two could start one."
@@ -70,7 +71,7 @@ test "with any sight and any hedges, the crier promises a herd just when someone
       if allows[hedging] { could_imitate = true }
     }
 
-    said = news(Festival(136, setup))
+    said = news(Festival(opening_seed, setup))
     expect (said == hopeful) == could_imitate
 
     // He only blames the hedges if taking them away would help.
@@ -88,7 +89,7 @@ test "the crier's other news comes first, even when no new herd can form" {
     (0, 5200, "The last of the town is on its way."),
     (4, 9000, "found a cake."),
   )
-  var evening = Festival(136, Setup { sight })
+  var evening = Festival(opening_seed, Setup { sight })
   for _ in 0..tick { evening.step() }
   evening.set_sight(4)
   if is_hedged {

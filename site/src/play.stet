@@ -2,15 +2,13 @@
 import ./rules/dares { Dare }
 import ./rules/festival { Festival }
 import ./rules/forks { Sight, ticks_per_second }
+import ./rules/luck { opening_seed }
 import ./rules/paths { ForkId, GateId, Side }
 import ./rules/setup { Setup }
 import ./scene/finale
 import ./trophies
 
-// On this evening the cakes are on the far right, and the first few walkers happen to go left.
-const opening_seed = 136
-
-// The page opens once those few have had time to be followed.
+// The page opens once the first few walkers have had time to be followed.
 const opening_tick = 13 * ticks_per_second
 
 const hurried_pace = 4.0

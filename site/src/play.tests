@@ -11,7 +11,7 @@ test "after the fireworks comes a new evening, with a new supply and the same he
   tab.click("Hedge the left corner of Owl Corner")
   tab.click("Hurry")
   run_for(tab, 22s)
-  expect tab.texts(css(".news")) == ["The evening is over. 109 of 200 found a cake."]
+  expect tab.texts(css(".news")) == ["The evening is over. 104 of 200 found a cake."]
   expect tab.is_visible("Evening 1")
 
   run_for(tab, 3s)

@@ -67,7 +67,7 @@ test "a reload keeps a won dare, and nothing else" {
   expect_won(tab, [:goose_chase])
   expect not is_announced(tab)
   expect tab.is_visible("Evening 1") and tab.is_visible("Walkers see the last 4 turns")
-  expect tab.texts(css("figure li")) == ["hunch 5", "imitation 22", "coin toss 1", "decoy 0"]
+  expect tab.texts(css("figure li")) == ["hunch 4", "imitation 19", "coin toss 1", "decoy 0"]
   for tool in ["Hedges", "Decoys"] {
     tab.click(tool)
     expect tab.count(css(".round[aria-pressed=false]")) == 14
@@ -96,8 +96,7 @@ test "a win in one tab never loses a win from another, even at the same moment" 
   plan_feast(one)
   plan_goose_chase(other)
   if is_at_once {
-    // The feast's evening is 206 ticks longer, so this has both end in one frame.
-    run_for(one, 900ms)
+    // Every run of an evening is as long as any other, so both end in one frame.
     one.click("Play")
     run_for(other, until_fireworks)
     one.click("Pause")

@@ -1,6 +1,7 @@
 import ./festival { play_out, whole_evening }
 import ./forks { Hedges }
 import ./hints { Motive }
+import ./luck { opening_seed }
 import ./paths { GateId }
 import ./setup { Setup }
 
@@ -36,8 +37,8 @@ fn everyone_left() -> Setup {
 }
 
 test "no dare is met before the evening is over, or by leaving the first one alone" {
-  expect met(Festival(136, Setup {})) == []
-  expect met(whole_evening(136, Setup {})) == []
+  expect met(Festival(opening_seed, Setup {})) == []
+  expect met(whole_evening(opening_seed, Setup {})) == []
 }
 
 test "every dare can be met" {
@@ -109,7 +110,7 @@ test "minds of their own takes 301 of the 600 choices, and decoys and coins don'
   (hunches, is_met) = each((300, false), (301, true))
 
   // Once the walkers see nobody, the rest of their choices are all hunches.
-  var evening = Festival(1, Setup { sight: 6 })
+  var evening = Festival(4, Setup { sight: 6 })
   evening.toggle_decoys(0, :left)
   while not evening.is_over() {
     copied = townspeople_with(:imitation, evening) + townspeople_with(:coin_toss, evening)

@@ -1,10 +1,10 @@
 // One evening of the festival, in whole numbers. The townspeople set out one by one, choose a way
 // at three forks, and come to a stall that may have cakes.
-import random { Rng }
 import ./cakes { Cakes }
 import ./decoys { troupe_size }
 import ./forks { Fork, Sight }
 import ./hints { Choice, Hint }
+import ./luck { Luck }
 import ./paths { ForkId, GateId, Place, Side, fork_count, gate_count }
 import ./record
 import ./setup { Setup }
@@ -45,7 +45,7 @@ pub type Festival {
   pub readonly arrivals: List<Arrival> = [],
   pub readonly passages: List<Passage> = [],
   next_departure: Int = 0,
-  rng: Rng,
+  luck: Luck,
   // The hint that each walker left town with, by their number. Only claims can read it.
   first_hints: ProofOnly<List<Hint>> = proof_only([]),
 } where forks.size == fork_count
@@ -65,7 +65,7 @@ pub type Festival {
   claim every method { @first_hints.starts_with(old @first_hints) }
   // Whoever leaves town picks up a fresh hint, about where the cakes are at that moment.
   claim every pub method {
-    before Hint.overheard(cakes) { cakes == old @cakes }
+    before Hint.overheard(cakes, _, _) { cakes == old @cakes }
   }
   claim every pub method {
     @first_hints == old @first_hints
@@ -80,7 +80,7 @@ pub type Festival {
   claim every pub method { Fork.pass.calls.size == @passages.size - old @passages.size }
   // A tie is settled by a coin that's tossed for it, and not by anything that anyone knows.
   claim every pub method {
-    before Fork.pass(coin: coin) { last hints.toss_coin returned coin }
+    before Fork.pass(coin: coin) { last Luck.coin returned coin }
   }
 
   // Nobody is in two places, so nobody comes through a gate twice or gets two cakes.
@@ -151,14 +151,13 @@ pub fn Festival.new(seed: Int, setup: Setup) -> Festival {
   claim result.cakes.stalls.count(stock => stock > 0) == 2
   claim result.is_on_time()
 
-  var rng = random.new(seed)
-  one = rng.below(gate_count)
-  another = (one + 1 + rng.below(gate_count - 1)) % gate_count
+  luck = Luck(seed)
+  (one, another) = luck.stocked_gates()
   Festival {
     setup,
     cakes: Cakes(one, another),
     forks: List.filled_by(fork_count, id => Fork(id)),
-    rng,
+    luck,
   }
 }
 
@@ -244,11 +243,12 @@ fn run_out_of_ticks() -> never { panic("no evening lasts for millions of years")
 fn Festival.set_out(edit self) {
   require @at_home > 0
 
-  hint = Hint.overheard(@cakes, edit @rng)
+  id = population - @at_home
+  hint = Hint.overheard(@cakes, @luck, id)
   @first_hints = proof_only(@first_hints + [hint])
-  @walking.push(Walker { id: population - @at_home, since: @now, hint })
+  @walking.push(Walker { id, since: @now, hint })
   @at_home -= 1
-  @next_departure = @now + @rng.between(12, 36)
+  @next_departure = @now + @luck.wait_after(id)
 }
 
 fn Festival.turn(edit self, index: Int, fork: ForkId) {
@@ -257,7 +257,7 @@ fn Festival.turn(edit self, index: Int, fork: ForkId) {
   proof record.six_turns_are_enough(@forks[fork], @passages, @now, @setup)
 
   edit walker = @walking[index]
-  choice = choose(edit @forks[fork], walker.hint, @now, @setup, edit @rng)
+  choice = choose(edit @forks[fork], walker.hint, @now, @setup, @luck.coin(walker.id, fork))
   walker.lane = paths.after(fork, choice.side)
   walker.since = @now
   @passages.push(Passage { walker: walker.id, fork, choice, at: @now })
@@ -267,18 +267,19 @@ fn Festival.march_decoys(edit self, fork: ForkId) {
   troupe = @setup.troupes[fork] else return
   for member in 0..troupe_size {
     if troupe.ticks_until_turn(member, @now) != 0 { continue }
-    choice = choose(edit @forks[fork], Hint.planted(troupe.side), @now, @setup, edit @rng)
+
+    // A decoy's tally is never a tie, so it doesn't matter whose coin this is.
+    coin = @luck.coin(member, fork)
+    choice = choose(edit @forks[fork], Hint.planted(troupe.side), @now, @setup, coin)
     @passages.push(Passage { walker: member, fork, choice, at: @now, is_decoy: true })
   }
 }
 
 // Every choice is made here, by townspeople and decoys alike. No other hint is within its reach.
-fn choose(edit fork: Fork, hint: Hint, now: Size, setup: Setup, edit rng: Rng) -> Choice {
-  claim any coin: Side {
-    result == hint.choose(fork.id, old fork.seen(now, setup.sight, setup.hedges[fork.id]), coin)
-  }
+fn choose(edit fork: Fork, hint: Hint, now: Size, setup: Setup, coin: Side) -> Choice {
+  claim result == hint.choose(fork.id, old fork.seen(now, setup.sight, setup.hedges[fork.id]), coin)
 
-  fork.pass(hint, now, setup.sight, setup.hedges[fork.id], hints.toss_coin(edit rng))
+  fork.pass(hint, now, setup.sight, setup.hedges[fork.id], coin)
 }
 
 fn Festival.arrive(edit self, index: Int, gate: GateId) {

@@ -1,5 +1,7 @@
+import random
 import ./forks { Hedges, Sight }
 import ./hints { is_about }
+import ./luck { opening_seed }
 import ./paths { Side }
 import ./replay { any_meddling, meddle }
 
@@ -133,7 +135,7 @@ test "an evening goes just the same if every hint is forged except while its own
   set_time_limit(5m)
   var honest = Festival(seed, setup), forged = copy honest
   var meddler = random.stream(seed, 1), forger = random.stream(seed, 2)
-  forgeries = List.filled_by(50, _ => Hint.overheard(honest.cakes, edit forger))
+  forgeries = List.filled_by(50, walker => Hint.overheard(honest.cakes, Luck(-1), walker))
   while not honest.is_over() {
     earlier = honest.passages.size
     honest.step()
@@ -156,4 +158,70 @@ test "an evening goes just the same if every hint is forged except while its own
   }
 
   expect forged.passages == honest.passages and forged.arrivals == honest.arrivals
+}
+
+test "the first evening opens on a herd going left, then rights itself and feeds 104" {
+  var evening = Festival(opening_seed, Setup {})
+  expect evening.cakes.stalls == [0, 0, 0, 0, 0, 0, 100, 100]
+
+  for _ in 0..13 * 60 { evening.step() }
+  opening = evening.passages.filter(passage => passage.fork == 0)
+  expect opening[opening.size - 20..].all(passage => passage.choice.side == :left)
+
+  play_out(edit evening)
+  expect evening.arrivals[100..].count(guest => guest.gate >= 4) > 90
+  expect evening.cakes.handed_out == 104
+}
+
+test "decoys whom nobody can see send nobody to another gate" (seed: u16, setup: Setup) {
+  set_time_limit(2m)
+  expect whole_evening(seed, Setup { ..setup, sight: 0 }).arrivals
+    == whole_evening(seed, Setup { sight: 0 }).arrivals
+}
+
+// How someone left home, and which side was the better one at each fork just then.
+data Departure { at: Size, hint: Hint, better: List<Side?> }
+
+// Plays an evening out with a meddling viewer, and notes each departure.
+fn watch_departures(edit evening: Festival, viewer_seed: Int) -> List<Departure> {
+  var departures = List<Departure>(), viewer = random.new(viewer_seed)
+  while not evening.is_over() {
+    if viewer.chance(0.01) { meddle(edit evening, any_meddling(edit viewer)) }
+    better = List.filled_by(fork_count, fork => evening.cakes.better_side(fork))
+    evening.step()
+    if evening.walking.last() is some(newest) and newest.id == departures.size {
+      departures.push(Departure { at: evening.now, hint: newest.hint, better })
+    }
+  }
+
+  departures
+}
+
+test "nothing that the viewer does changes anybody's luck" (
+  seed: u16,
+  setups: (Setup, Setup),
+  viewer: u16,
+) {
+  set_time_limit(5m)
+  var one = Festival(seed, setups.0), other = Festival(seed, setups.1)
+  expect one.cakes == other.cakes
+  (ones, others) = (watch_departures(edit one, viewer), watch_departures(edit other, -1))
+  for id in 0..200 {
+    expect ones[id].at == others[id].at
+    for fork in 0..fork_count {
+      (way, weight) = hints.peek(ones[id].hint, fork)
+      (other_way, other_weight) = hints.peek(others[id].hint, fork)
+      expect weight == other_weight
+      if ones[id].better[fork] == others[id].better[fork] { expect way == other_way }
+    }
+  }
+
+  for toss in one.passages.filter(passage => passage.choice.motive == :coin_toss) {
+    again = other.passages.first_where(
+      turn => turn.choice.motive == :coin_toss
+        and turn.walker == toss.walker
+        and turn.fork == toss.fork
+    )
+    expect again is none or again == toss
+  }
 }

@@ -1,7 +1,7 @@
 // A walker's private hint, and the tally that turns it into a choice. A Hint's fields are private
 // to this file, and all that ever comes out of one is a choice.
-import random { Rng }
 import ./cakes { Cakes }
+import ./luck { Luck }
 import ./paths { ForkId, Side, fork_count }
 
 // Nobody sees more than this many turns at a fork.
@@ -22,8 +22,8 @@ table Source | weight: Weight | share: Int | percent_right: Int {
   tip_off    | 5              | 1          | 86
 }
 
-fn pick_source(edit rng: Rng) -> Source {
-  var ticket = rng.below(100)
+fn pick_source(drawn: Int) -> Source {
+  var ticket = drawn
   for source in Source.all {
     if ticket < source.share { return source }
     ticket -= source.share
@@ -32,20 +32,16 @@ fn pick_source(edit rng: Rng) -> Source {
   panic("the shares add up to 100")
 }
 
-pub fn toss_coin(edit rng: Rng) -> Side {
-  if rng.below(2) == 0 { :left } else { :right }
-}
-
 // What someone picks up in town about where the cakes are now. It isn't updated if they move.
-pub fn Hint.overheard(cakes: Cakes, edit rng: Rng) -> Hint {
+pub fn Hint.overheard(cakes: Cakes, luck: Luck, walker: Size) -> Hint {
   claim 1 <= result.weight <= 5
 
-  source = pick_source(edit rng)
-  var ways = List<Side>()
-  for fork in 0..fork_count {
-    better = cakes.better_side(fork) else toss_coin(edit rng)
-    ways.push(if rng.below(100) < source.percent_right { better } else { better.other() })
-  }
+  draw = luck.hint_draw(walker)
+  source = pick_source(draw.ticket)
+  ways = List.filled_by(fork_count, fork => {
+    better = cakes.better_side(fork) else draw.forks[fork].guess
+    if draw.forks[fork].ticket < source.percent_right { better } else { better.other() }
+  })
 
   Hint { ways, weight: source.weight }
 }

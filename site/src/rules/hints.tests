@@ -31,8 +31,7 @@ test "the sources of hints are the ones that README.md lists" {
 }
 
 test "hints are as common as promised, and right from 58% to 86% of the time" {
-  var rng = random.new(1)
-  hints = List.filled_by(200_000, _ => Hint.overheard(Cakes(5, 5), edit rng))
+  hints = List.filled_by(200_000, walker => Hint.overheard(Cakes(5, 5), Luck(1), walker))
   for (weight, share, percent_right) in promised {
     alike = hints.filter(hint => hint.weight == weight)
     expect is_about(share, alike.size, hints.size)
@@ -48,12 +47,13 @@ test "hints are as common as promised, and right from 58% to 86% of the time" {
 }
 
 test "one more cake on a side is enough for hints to point there, and equal sides get even odds" {
-  var rng = random.new(2), cakes = Cakes(2, 5)
-  even = List.filled_by(20_000, _ => Hint.overheard(cakes, edit rng))
+  var cakes = Cakes(2, 5)
+  even = List.filled_by(20_000, walker => Hint.overheard(cakes, Luck(2), walker))
   expect is_about(50, even.count(hint => hint.ways[0] == :left), even.size)
 
   _ = cakes.hand_out(5)
-  faint =
-    List.filled_by(20_000, _ => Hint.overheard(cakes, edit rng)).filter(hint => hint.weight == 1)
+  faint = List
+    .filled_by(20_000, walker => Hint.overheard(cakes, Luck(3), walker))
+    .filter(hint => hint.weight == 1)
   expect is_about(58, faint.count(hint => hint.ways[0] == :left), faint.size)
 }

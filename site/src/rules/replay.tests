@@ -1,10 +1,11 @@
 // Whole evenings, replayed against a slow model while a viewer meddles. The model is written from
-// README.md, and calls none of the rules. It copies only the luck from the real evening: when each
-// walker leaves town and with what hint, and how each coin lands.
+// README.md, and calls none of the rules. It shares only the real evening's luck: when each walker
+// leaves town and with what hint, and how their coin lands at each fork.
 import random { Rng }
 import ./festival { Arrival, Festival, Passage, hint_of }
 import ./forks { Sight }
 import ./hints { Choice, Hint, Motive, peek }
+import ./luck { Luck }
 import ./paths { ForkId, GateId, Side }
 import ./setup { Setup }
 
@@ -40,6 +41,7 @@ data Traveler { id: Int, hint: Hint, bound_for: Int, due: Int }
 data March { side: Side, leader_due: Int }
 
 type Model {
+  luck: Luck,
   now: Int = 0,
   stalls: List<Int>,
   sight: Int,
@@ -50,8 +52,9 @@ type Model {
   arrivals: List<Arrival> = [],
 }
 
-fn Model.new(evening: Festival) -> Model {
+fn Model.new(evening: Festival, luck: Luck) -> Model {
   var model = Model {
+    luck,
     stalls: evening.cakes.stalls.map(stock => Int(stock)),
     sight: evening.setup.sight,
   }
@@ -102,11 +105,10 @@ fn Model.in_view(self, fork: Int, side: Side) -> Int {
   seen
 }
 
-fn Model.choose(self, fork: Int, way: Side, weight: Int, real: Festival) -> Choice {
+fn Model.choose(self, fork: Int, way: Side, weight: Int, coin: Side?) -> Choice {
   (agree, disagree) = (@in_view(fork, way), @in_view(fork, opposite(way)))
   if agree + weight == disagree {
-    coin = real.passages.get(@passages.size)?.choice.side else way
-    return Choice { side: coin, motive: :coin_toss }
+    return Choice { side: coin else panic("a decoy never ties"), motive: :coin_toss }
   }
 
   is_outweighed = agree > disagree + weight or disagree > agree + weight
@@ -132,19 +134,19 @@ fn Model.step(edit self, real: Festival) {
     march = @marches.get(fork) else continue
     for member in 0..3 {
       if (@now - march.leader_due - 7 * member) % 270 != 0 { continue }
-      choice = @choose(fork, march.side, 7, real)
+      choice = @choose(fork, march.side, 7, none)
       @passages.push(Passage { walker: member, fork, choice, at: @now, is_decoy: true })
     }
   }
 
   for i in 0..@travelers.size {
-    if @travelers[i].due == @now { @move_on(i, real) }
+    if @travelers[i].due == @now { @move_on(i) }
   }
 
   @travelers.retain(traveler => traveler.due > @now)
 }
 
-fn Model.move_on(edit self, index: Int, real: Festival) {
+fn Model.move_on(edit self, index: Int) {
   (walker, place) = (@travelers[index].id, @travelers[index].bound_for)
   if place >= 7 {
     has_cake = @stalls[place - 7] > 0
@@ -154,7 +156,7 @@ fn Model.move_on(edit self, index: Int, real: Festival) {
   }
 
   (way, weight) = peek(@travelers[index].hint, place)
-  choice = @choose(place, way, weight, real)
+  choice = @choose(place, way, weight, @luck.coin(walker, place))
   @passages.push(Passage { walker, fork: place, choice, at: @now })
   @travelers[index].bound_for = 2 * place + (if choice.side == :left { 1 } else { 2 })
   @travelers[index].due = @now + (if place == 0 { 390 } else { 250 })
@@ -186,7 +188,9 @@ test "a whole evening goes as the model says, whatever the viewer does" (
   viewer: Viewer,
 ) {
   set_time_limit(5m)
-  var evening = Festival(seed, setup), model = Model(evening), rng = random.stream(seed, 1)
+  var evening = Festival(seed, setup)
+  var model = Model(evening, Luck(seed))
+  var rng = random.stream(seed, 1)
 
   // Every evening is over by then, and decoys go on marching under the fireworks.
   for _ in 0..7000 {

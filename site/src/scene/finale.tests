@@ -1,3 +1,4 @@
+import ../rules/luck { opening_seed }
 import ../rules/setup { Setup }
 
 fn most_stars(seed: Int) -> Int {
@@ -12,7 +13,7 @@ fn most_stars(seed: Int) -> Int {
 }
 
 test "fireworks wait for the last guest, and only follow an evening when people were fed" {
-  // These evenings feed 109 people and 2.
-  expect most_stars(136) > 300
-  expect most_stars(107) == 0
+  // These evenings feed 104 people and 2.
+  expect most_stars(opening_seed) > 300
+  expect most_stars(41) == 0
 }

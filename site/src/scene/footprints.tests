@@ -1,9 +1,10 @@
 import random
+import ../rules/luck { opening_seed }
 import ../rules/replay { any_meddling, meddle }
 import ../rules/setup { Setup }
 
 fn evening_at(tick: Int, setup: Setup) -> Festival {
-  var evening = Festival(136, setup)
+  var evening = Festival(opening_seed, setup)
   for _ in 0..tick { evening.step() }
   evening
 }
@@ -68,18 +69,18 @@ test "a lane that decoys march down ends the evening with its last five townspeo
   evening.toggle_decoys(0, :right)
   festival.play_out(edit evening)
   trails = townspeople_in(2, evening)
-  expect trails.size == 167 and evening.cakes.handed_out == 112
+  expect trails.size == 170 and evening.cakes.handed_out == 69
 
   found = prints_of(trails, evening)
   expect found.size == 150
-  expect found.map(print => print.at) == trails[162..].flat_map(footfalls)
+  expect found.map(print => print.at) == trails[165..].flat_map(footfalls)
   expect found.all(print => print.color == gold or print.color == blue)
 }
 
 test "left alone, the first evening ends with 150 blue prints to the right of Market Cross" {
-  evening = festival.whole_evening(136, Setup {})
+  evening = festival.whole_evening(opening_seed, Setup {})
   trails = townspeople_in(2, evening)
-  expect trails.size == 136 and evening.cakes.handed_out == 109
+  expect trails.size == 152 and evening.cakes.handed_out == 104
   expect prints_of(trails, evening).map(print => print.color) == List.filled(150, blue)
 }
 

@@ -1,3 +1,4 @@
+import ../rules/luck { opening_seed }
 import ../rules/setup { Setup }
 
 test "a lawn's guests have a spot each, all on their own lawn and off the lane" {
@@ -10,7 +11,7 @@ test "a lawn's guests have a spot each, all on their own lawn and off the lane" 
 }
 
 test "a cake is drawn for each guest who was handed one, and for nobody else" {
-  var evening = Festival(136, Setup { sight: 0 })
+  var evening = Festival(opening_seed, Setup { sight: 0 })
   while evening.arrivals.size < 24 { evening.step() }
   drawn = actors(evening, F32(evening.now))
   expect drawn.count(figure => figure.subject is :person(_)) == 24

@@ -1,7 +1,8 @@
+import ../rules/luck { opening_seed }
 import ../rules/setup { Setup }
 
 test "each recent hunch has a spark and each tie a coin, but imitation and decoys have nothing" {
-  var evening = Festival(136, Setup {})
+  var evening = Festival(opening_seed, Setup {})
   evening.toggle_decoys(1, :left)
   for _ in 0..2000 {
     evening.step()

@@ -22,7 +22,7 @@ test "the ledger accounts for every cake and every guest" {
 test "the chart is of the fork whose signpost was pressed" {
   tab = open_without_picture()
   expect tab.is_visible("Every turn at Market Cross")
-  expect tab.texts(css("figure li")) == ["hunch 5", "imitation 22", "coin toss 1", "decoy 0"]
+  expect tab.texts(css("figure li")) == ["hunch 4", "imitation 19", "coin toss 1", "decoy 0"]
 
   // Only the very first walker has been this way.
   tab.click("Chart the turns at Chapel Fork")

@@ -147,14 +147,15 @@ spec fn Festival.cakes_at(self, gate: GateId) -> Int {
 
 // The seed decides where the bakers leave the cakes, and all of the evening's luck.
 pub fn Festival.new(seed: Int, setup: Setup) -> Festival {
-  claim result.at_home == 200 and result.cakes.remaining() == 200 and result.setup == setup
+  claim result.at_home == 200 and result.cakes.remaining() == 200
+  claim result.setup == setup.at_start()
   claim result.cakes.stalls.count(stock => stock > 0) == 2
   claim result.is_on_time()
 
   luck = Luck(seed)
   (one, another) = luck.stocked_gates()
   Festival {
-    setup,
+    setup: setup.at_start(),
     cakes: Cakes(one, another),
     forks: List.filled_by(fork_count, id => Fork(id)),
     luck,

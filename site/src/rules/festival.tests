@@ -103,6 +103,21 @@ test "decoys take over a fork, whichever way the crowd was going, and eat no cak
   expect taken_over >= 180
 }
 
+test "decoys that stand when a run starts march as if planted just then" (planted_at: u16) {
+  var setup = Setup {}
+  setup.toggle_decoys(0, :right, planted_at)
+  var standing = Festival(1, setup), just_planted = Festival(1, Setup {})
+  just_planted.toggle_decoys(0, :right)
+  for _ in 0..400 {
+    standing.step()
+    just_planted.step()
+  }
+
+  expect standing.passages == just_planted.passages
+  expect standing.passages.filter(turn => turn.is_decoy).map(turn => turn.at)
+    == [70, 77, 84, 340, 347, 354]
+}
+
 test "decoys behind a hedge fool nobody" {
   var setup = Setup {}
   setup.hedges[0] = Hedges { left: true, right: true }

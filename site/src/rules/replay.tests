@@ -52,20 +52,20 @@ type Model {
   arrivals: List<Arrival> = [],
 }
 
-fn Model.new(evening: Festival, luck: Luck) -> Model {
+fn Model.new(evening: Festival, setup: Setup, luck: Luck) -> Model {
   var model = Model {
     luck,
     stalls: evening.cakes.stalls.map(stock => Int(stock)),
-    sight: evening.setup.sight,
+    sight: setup.sight,
   }
 
   for fork in 0..7 {
-    if evening.setup.hedges[fork].left { model.hedged.add((fork, :left)) }
-    if evening.setup.hedges[fork].right { model.hedged.add((fork, :right)) }
+    if setup.hedges[fork].left { model.hedged.add((fork, :left)) }
+    if setup.hedges[fork].right { model.hedged.add((fork, :right)) }
 
-    // A troupe that's left from an earlier evening may be anywhere in its round.
-    if evening.setup.troupes[fork] is some(troupe) {
-      model.marches[fork] = March { side: troupe.side, leader_due: troupe.ticks_until_turn(0, 0) }
+    // A troupe that's left from an earlier run marches as if it had just been planted.
+    if setup.troupes[fork] is some(troupe) {
+      model.marches[fork] = March { side: troupe.side, leader_due: 70 }
     }
   }
 
@@ -189,7 +189,7 @@ test "a whole evening goes as the model says, whatever the viewer does" (
 ) {
   set_time_limit(5m)
   var evening = Festival(seed, setup)
-  var model = Model(evening, Luck(seed))
+  var model = Model(evening, setup, Luck(seed))
   var rng = random.stream(seed, 1)
 
   // Every evening is over by then, and decoys go on marching under the fireworks.

@@ -16,3 +16,15 @@ pub fn Setup.has_decoys(self, fork: ForkId, side: Side) -> Bool { @troupes[fork]
 pub fn Setup.toggle_decoys(edit self, fork: ForkId, side: Side, now: Size) {
   @troupes[fork] = if @has_decoys(fork, side) { none } else { Troupe(side, now) }
 }
+
+// The same setup, with its decoys marching as if they'd been planted at a run's first moment.
+pub fn Setup.at_start(self) -> Setup {
+  claim result.sight == @sight and result.hedges == @hedges
+  claim every fork in 0..fork_count {
+    result.troupes[fork] == @troupes[fork].map(troupe => Troupe(troupe.side, 0))
+  }
+
+  var fresh = self
+  for edit planted in fresh.troupes { planted = planted.map(troupe => Troupe(troupe.side, 0)) }
+  fresh
+}

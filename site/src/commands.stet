@@ -3,7 +3,7 @@ import widgets/shortcuts { Command }
 import ./hand { Tool }
 import ./play
 
-pub type Action = use(Tool) | let_go | pause | hurry | next_evening | help
+pub type Action = use(Tool) | let_go | pause | hurry | run_again | next_evening | help
 
 pub live all = [
   Command { id: Action.use(:cakes), label: "Cakes", keys: "1" },
@@ -12,6 +12,7 @@ pub live all = [
   Command { id: Action.let_go, label: "Put the cakes back", keys: "escape" },
   Command { id: Action.pause, label: "Pause or play", keys: "p" },
   Command { id: Action.hurry, label: "Hurry", keys: "h" },
+  Command { id: Action.run_again, label: "Run it again", keys: "r" },
   Command { id: Action.next_evening, label: "Next evening", keys: "n" },
   Command { id: Action.help, label: "How it works", keys: "?" },
 ]
@@ -28,6 +29,7 @@ pub fn press(key: KeyEvent) {
     :let_go => hand.let_go()
     :pause => play.toggle_pause()
     :hurry => play.toggle_hurry()
+    :run_again => play.run_again()
     :next_evening => play.start_next_evening()
     :help => set_help(true)
   }

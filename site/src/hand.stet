@@ -3,6 +3,7 @@
 import shading { Vec2 }
 import ./play
 import ./rules/paths { ForkId, GateId }
+import ./rules/visit { RunId }
 import ./scene/gates { Tray }
 
 pub table Tool | label: Str | advice: Str {
@@ -16,15 +17,11 @@ pub var tool = Tool.cakes
 // The fork whose turns are charted.
 pub var watched: ForkId = 0
 
-// A stall's cakes on one evening. They may be eaten, or the evening may end, while they're in hand.
-data Pile { evening: Int, gate: GateId }
+// A stall's cakes in one run. They may be eaten, or another run may start, while they're in hand.
+data Pile { run: RunId, gate: GateId }
 
 fn pile_at(gate: GateId) -> Pile? {
-  if play.evening.cakes.stalls[gate] > 0 {
-    Pile { evening: play.evening_number, gate }
-  } else {
-    none
-  }
+  if play.evening.cakes.stalls[gate] > 0 { Pile { run: play.visit.run, gate } } else { none }
 }
 
 // The gate that a pile is behind, if it's still there.

@@ -132,7 +132,7 @@ test "cakes that were picked up on one evening don't move the next one's" {
 type Grip = press | drag
 
 // All that can take cakes out of the viewer's hand before they're put down.
-type Parting = escape | other_tool | next_evening | evening_ends | stall_runs_out
+type Parting = escape | other_tool | run_again | next_evening | evening_ends | stall_runs_out
 
 test "once the cakes in hand are gone, the hand is empty and moves nothing" {
   set_time_limit(8m)
@@ -150,6 +150,7 @@ test "once the cakes in hand are gone, the hand is empty and moves nothing" {
   match parting {
     :escape => tab.press("escape")
     :other_tool => tab.press("2")
+    :run_again => tab.press("r")
     :next_evening => tab.press("n")
     :evening_ends => play_by_keys(tab, 25s)
     :stall_runs_out => play_by_keys(tab, 22s)

@@ -92,3 +92,15 @@ pub fn open_without_picture() -> BrowserTab {
   wait(100ms)
   tab
 }
+
+// Hurries a paused page until its run has finished, and leaves it paused in the fireworks.
+pub fn finish_run(tab: BrowserTab) {
+  if tab.attribute("Hurry", "aria-pressed") != "true" { tab.click("Hurry") }
+  tab.click("Play")
+  while not news(tab).starts_with("The evening is over.") { wait(1s) }
+  tab.click("Pause")
+}
+
+pub fn news(tab: BrowserTab) -> Text { tab.texts(css(".news")).join("") }
+
+pub fn heading(tab: BrowserTab) -> Text { tab.texts(css(".ledger header h2")).join("") }

@@ -1,5 +1,6 @@
-// What the townspeople call their gates and forks.
+// What the townspeople call their gates, forks and evenings.
 import ./rules/paths { fork_count, gate_count }
+import ./rules/visit { RunId }
 
 pub const gates: [Str; gate_count] = [
   "Cherry", "Lime", "Plum", "Peach", "Mint", "Rose", "Violet", "Poppy",
@@ -9,3 +10,5 @@ pub const forks: [Str; fork_count] = [
   "Market Cross", "Mill Fork", "Chapel Fork", "Owl Corner", "Hare Corner", "Fox Corner",
   "Wren Corner",
 ]
+
+pub fn of_run(run: RunId) -> Text { "Evening {run.evening}, run {run.number}" }

@@ -5,6 +5,7 @@ import ./rules/forks { Sight, ticks_per_second }
 import ./rules/luck { opening_seed }
 import ./rules/paths { ForkId, GateId, Side }
 import ./rules/setup { Setup }
+import ./rules/visit { Visit }
 import ./scene/finale
 import ./trophies
 
@@ -13,8 +14,10 @@ const opening_tick = 13 * ticks_per_second
 
 const hurried_pace = 4.0
 
+pub var visit = Visit(opening_seed)
+
+// The run that's being shown.
 pub var evening = opening()
-pub var evening_number = 1
 pub var is_paused = false
 pub var is_hurried = false
 
@@ -32,9 +35,12 @@ pub fn opening() -> Festival {
 
 // The bakers bring a new supply, and the hedges and decoys stay where they are.
 pub fn start_next_evening() {
-  @evening = Festival(Random.below(1_000_000_000), @evening.setup)
-  @evening_number += 1
+  show(@visit.begin_evening(Random.below(1_000_000_000), @evening.setup))
 }
+
+pub fn run_again() { show(@visit.begin_run(@visit.run.evening, @evening.setup)) }
+
+fn show(take fresh: Festival) { (@evening, @spare_time) = (fresh, 0.0) }
 
 pub fn toggle_pause() { @is_paused = not @is_paused }
 
@@ -51,8 +57,7 @@ fn pass_time(seconds: F64) {
 
   ended = @evening.ended_at() else return
 
-  // An evening is judged just once, so it can't win back dares that are cleared during its
-  // fireworks.
+  // A run is judged just once, so it can't win back dares that are cleared during its fireworks.
   if not was_over { award_dares() }
   if @evening.now >= ended + finale.ticks { start_next_evening() }
 }

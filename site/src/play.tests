@@ -1,5 +1,5 @@
 import test_tabs { css }
-import ./looking { open_without_picture, run_for }
+import ./looking { finish_run, heading, news, open_without_picture, run_for }
 import ./names
 import ./rules/hints { Motive }
 
@@ -103,4 +103,56 @@ test "what the viewer does on the page is what happens to the evening, and nothi
 fn run_both(tab: test_tabs.BrowserTab, edit twin: Festival) {
   run_for(tab, 4s)
   for _ in 0..16 * 60 { twin.step() }
+}
+
+test "running it again puts the cakes back and empties the hand, and the evening goes as before" {
+  set_time_limit(5m)
+  tab = open_without_picture()
+  tab.click("Violet stall, 100 cakes")
+  tab.click("Cherry stall, 0 cakes")
+  tab.click("Poppy stall, 100 cakes")
+  expect tab.count(css(".carrying")) == 1
+
+  tab.press("r")
+  expect heading(tab) == "Evening 1, run 2" and tab.is_visible("Play")
+  expect tab.count(css(".carrying")) == 0
+  expect tab.texts(css(".stocked")) == ["Violet100", "Poppy100"]
+  expect tab.texts(css("figure li")) == ["hunch 0", "imitation 0", "coin toss 0", "decoy 0"]
+
+  finish_run(tab)
+  expect news(tab) == "The evening is over. 104 of 200 found a cake."
+  run_for(tab, 3s)
+  expect heading(tab) == "Evening 2"
+}
+
+test "running it again keeps the hedges, decoys, sight and pace, and any run can win a dare" {
+  set_time_limit(5m)
+  tab = open_without_picture()
+  tab.click("Decoys")
+  tab.click("Send decoys left at Market Cross")
+  tab.click("Hedges")
+  tab.click("Hedge the right corner of Market Cross")
+  tab.click("Hurry")
+  tab.click("Play")
+  tab.click("Run it again")
+
+  // The key works while the slider has the focus.
+  tab.type("Turns in sight", "6")
+  tab.press_in("Turns in sight", "r")
+  expect heading(tab) == "Evening 1, run 3" and tab.is_visible("Walkers see the last 6 turns")
+  expect tab.attribute("Hurry", "aria-pressed") == "true"
+
+  tab.click("Pause")
+  finish_run(tab)
+  expect news(tab) == "The evening is over. 0 of 200 found a cake."
+  expect tab.is_visible("You won a dare: The goose chase")
+}
+
+test "a later evening is run again with its own cakes" {
+  tab = open_without_picture()
+  tab.press("n")
+  stocked = tab.texts(css(".stocked"))
+  expect stocked != ["Violet100", "Poppy100"]
+  tab.press("r")
+  expect heading(tab) == "Evening 2, run 2" and tab.texts(css(".stocked")) == stocked
 }

@@ -26,7 +26,9 @@ pub view DaresButton() {
   if @is_open {
     <Dialog class="dark notice" aria-label="Dares to try" on.close={@is_open = false}>
       <h2>"Dares"</h2>
-      <p>"Each is judged when an evening ends. Hedges and decoys stay for the next one."</p>
+      <p>
+        "Each is judged when any run of an evening ends. Hedges and decoys stay for the next one."
+      </p>
       <ul class="list">
         for dare in Dare.all {
           <li>

@@ -3,6 +3,8 @@
 header { display: flex; align-items: center; gap: 0.3em; }
 h2 { margin: 0 auto 0 0; font: italic 600 1.35em / 1.1 var(--font-heading); }
 
+footer { display: grid; grid-auto-flow: column; grid-auto-columns: 1fr; gap: 0.4em; }
+
 b { font-variant-numeric: tabular-nums; }
 .figures { display: flex; justify-content: space-between; white-space: nowrap; }
 .cakes b { color: #ffb0cf; }

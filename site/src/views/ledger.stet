@@ -9,9 +9,13 @@ import ../rules/cakes { supply }
 import ./dares { DaresButton }
 
 pub view Ledger() {
+  live run = play.visit.run
+
   <section class="panel ledger" aria-label="Ledger">
     <header>
-      <h2>"Evening {play.evening_number}"</h2>
+      <h2>
+        if @run.number == 1 { "Evening {@run.evening}" } else { "{names.of_run(@run)}" }
+      </h2>
       <IconButton
         label={if play.is_paused { "Play" } else { "Pause" }}
         icon={if play.is_paused { icons.play } else { icons.pause }}
@@ -33,6 +37,9 @@ pub view Ledger() {
     </header>
     <CakeCount/>
     <Turns/>
+    <footer>
+      <button on.click={play.run_again()}><Icon name={icons.rotate_ccw}/>"Run it again"</button>
+    </footer>
   </section>
 }
 

@@ -1,0 +1,48 @@
+// The evenings of one visit to the page, and the runs of each.
+import ./festival { Festival }
+import ./setup { Setup }
+
+// Evenings are numbered from 1, and so are the runs of each.
+pub data RunId { evening: Int, number: Int }
+
+// `runs` counts all that have begun, whether or not they finished.
+data Evening { seed: Int, runs: Int }
+
+// `run` is the one that's being shown.
+pub type Visit { pub readonly run: RunId, evenings: List<Evening> }
+  claim @has_begun(@run)
+  // An evening keeps its seed, and so its luck. No number is ever given out twice.
+  claim every method {
+    every i, evening in old @evenings {
+      i < @evenings.size and @evenings[i].seed == evening.seed and @evenings[i].runs >= evening.runs
+    }
+  }
+
+spec fn Visit.has_begun(self, run: RunId) -> Bool {
+  1 <= run.evening <= @evenings.size and run.number <= @evenings[run.evening - 1].runs
+}
+
+// A visit opens on the first run of an evening with this seed.
+pub fn Visit.new(seed: Int) -> Visit {
+  Visit { run: RunId { evening: 1, number: 1 }, evenings: [Evening { seed, runs: 1 }] }
+}
+
+pub fn Visit.begin_evening(edit self, seed: Int, setup: Setup) -> Festival {
+  claim @run == RunId { evening: old @evenings.size + 1, number: 1 }
+  claim result == Festival(seed, setup) and @evenings[@run.evening - 1].seed == seed
+
+  @evenings.push(Evening { seed, runs: 0 })
+  @begin_run(@evenings.size, setup)
+}
+
+pub fn Visit.begin_run(edit self, evening: Int, setup: Setup) -> Festival {
+  require 1 <= evening <= @evenings.size
+  claim @run == RunId { evening, number: old @evenings[evening - 1].runs + 1 }
+
+  // Nothing of an earlier run goes into this one.
+  claim result == Festival(@evenings[evening - 1].seed, setup)
+
+  @evenings[evening - 1].runs += 1
+  @run = RunId { evening, number: @evenings[evening - 1].runs }
+  Festival(@evenings[evening - 1].seed, setup)
+}

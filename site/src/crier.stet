@@ -3,6 +3,7 @@ import ./names
 import ./rules/festival { Festival, population }
 import ./rules/forks { ticks_in_view }
 import ./rules/paths { ForkId, Side, fork_count }
+import ./rules/runs { Run }
 
 // This many townspeople in a row are a herd.
 const herd_size = 6
@@ -31,10 +32,20 @@ fn Herd.description(self) -> Text {
   "{@size} in a row have gone {@side.name} at {names.forks[@fork]}"
 }
 
-pub fn news(evening: Festival) -> Text {
-  if evening.is_over() {
-    return "The evening is over. {evening.cakes.handed_out} of {population} found a cake."
-  }
+fn closing_words(fed: Int, earlier: Run?) -> Text {
+  words = "The evening is over. {fed} of {population} found a cake."
+  run = earlier else return words
+  "{words} That's {difference(fed - run.fed())} in run {run.id.number}."
+}
+
+fn difference(more: Int) -> Text {
+  if more == 0 { return "the same as" }
+  if more > 0 { "{more} more than" } else { "{-more} fewer than" }
+}
+
+// `earlier` is the run that this one is set beside.
+pub fn news(evening: Festival, earlier: Run? = none) -> Text {
+  if evening.is_over() { return closing_words(evening.cakes.handed_out, earlier) }
 
   herds = List.filled_by(fork_count, fork => fork).filter_map(fork => herd_at(evening, fork))
   if herds.first_where(herd => herd.is_astray(evening)) is some(herd) {

@@ -3,7 +3,7 @@
 import shading { Vec2 }
 import ./play
 import ./rules/paths { ForkId, GateId }
-import ./rules/visit { RunId }
+import ./rules/runs { RunId }
 import ./scene/gates { Tray }
 
 pub table Tool | label: Str | advice: Str {

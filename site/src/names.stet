@@ -1,6 +1,6 @@
 // What the townspeople call their gates, forks and evenings.
 import ./rules/paths { fork_count, gate_count }
-import ./rules/visit { RunId }
+import ./rules/runs { RunId }
 
 pub const gates: [Str; gate_count] = [
   "Cherry", "Lime", "Plum", "Peach", "Mint", "Rose", "Violet", "Poppy",

@@ -27,6 +27,8 @@ var spare_time = 0.0
 // The time in ticks, which moves smoothly at any frame rate.
 pub live now = F32(F64(@evening.now) + @spare_time)
 
+pub live swayed = if @visit.earlier is some(run) { run.swayed_in(@evening) } else { Set<Int>() }
+
 pub fn opening() -> Festival {
   var first = Festival(opening_seed, Setup {})
   for _ in 0..opening_tick { first.step() }
@@ -48,21 +50,20 @@ pub fn toggle_hurry() { @is_hurried = not @is_hurried }
 
 fn pass_time(seconds: F64) {
   if @is_paused { return }
-  was_over = @evening.is_over()
   @spare_time += seconds * F64(ticks_per_second) * (if @is_hurried { hurried_pace } else { 1.0 })
   while @spare_time >= 1.0 {
     @evening.step()
     @spare_time -= 1.0
+    if @evening.ended_at() == @evening.now { close_run() }
   }
 
   ended = @evening.ended_at() else return
-
-  // A run is judged just once, so it can't win back dares that are cleared during its fireworks.
-  if not was_over { award_dares() }
   if @evening.now >= ended + finale.ticks { start_next_evening() }
 }
 
-fn award_dares() {
+// A run is judged just once, so it can't win back dares that are cleared during its fireworks.
+fn close_run() {
+  @visit.finish(@evening)
   for dare in Dare.all {
     if dare.is_met(@evening) { trophies.award(dare) }
   }

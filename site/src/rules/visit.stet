@@ -1,15 +1,21 @@
 // The evenings of one visit to the page, and the runs of each.
 import ./festival { Festival }
+import ./runs { Run, RunId }
 import ./setup { Setup }
 
-// Evenings are numbered from 1, and so are the runs of each.
-pub data RunId { evening: Int, number: Int }
+const runs_kept = 20
 
 // `runs` counts all that have begun, whether or not they finished.
 data Evening { seed: Int, runs: Int }
 
-// `run` is the one that's being shown.
-pub type Visit { pub readonly run: RunId, evenings: List<Evening> }
+// `run` is the one that's being shown, and `earlier` is the one that it's set beside. `logbook` has
+// the last few that finished, newest first.
+pub type Visit {
+  pub readonly run: RunId,
+  pub readonly earlier: Run? = none,
+  pub readonly logbook: List<Run> = [],
+  evenings: List<Evening>,
+}
   claim @has_begun(@run)
   // An evening keeps its seed, and so its luck. No number is ever given out twice.
   claim every method {
@@ -44,5 +50,14 @@ pub fn Visit.begin_run(edit self, evening: Int, setup: Setup) -> Festival {
 
   @evenings[evening - 1].runs += 1
   @run = RunId { evening, number: @evenings[evening - 1].runs }
+  @earlier = @logbook.first_where(run => run.id.evening == evening)
   Festival(@evenings[evening - 1].seed, setup)
+}
+
+// Call this as the last guest arrives.
+pub fn Visit.finish(edit self, festival: Festival) {
+  require festival.ended_at() == festival.now
+
+  @logbook.insert(0, Run(@run, festival))
+  @logbook.truncate(runs_kept)
 }

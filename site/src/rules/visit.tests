@@ -1,3 +1,5 @@
+import ./festival { play_out }
+
 test "each evening counts its own runs, and a new one takes the next unused number" {
   var visit = Visit(10)
   _ = visit.begin_run(1, Setup {})
@@ -12,4 +14,29 @@ test "each evening counts its own runs, and a new one takes the next unused numb
 
   expect visit.begin_evening(30, Setup {}).cakes == Festival(30, Setup {}).cakes
   expect visit.run == RunId { evening: 3, number: 1 }
+}
+
+fn run_to_the_end(edit visit: Visit, evening: Int) {
+  var festival = visit.begin_run(evening, Setup {})
+  play_out(edit festival)
+  visit.finish(festival)
+}
+
+test "a run is set beside the latest of its own evening that had finished before it began" {
+  var visit = Visit(10)
+  run_to_the_end(edit visit, 1)
+  expect visit.earlier is none
+
+  run_to_the_end(edit visit, 1)
+  expect visit.earlier?.id == RunId { evening: 1, number: 2 }
+
+  _ = visit.begin_evening(20, Setup {})
+  expect visit.earlier is none
+  run_to_the_end(edit visit, 2)
+
+  // The first of these is abandoned.
+  for _ in 0..2 {
+    _ = visit.begin_run(1, Setup {})
+    expect visit.earlier?.id == RunId { evening: 1, number: 3 }
+  }
 }

@@ -16,7 +16,7 @@ pub view Desk() {
 
   <section class="panel desk" aria-label="Tools">
     <h1>"Everyone Else Went Left"</h1>
-    <p class="news">{crier.news(play.evening)}</p>
+    <p class="news">{crier.news(play.evening, earlier: play.visit.earlier)}</p>
     <div class="tools" role="group" aria-label="Tool">
       for tool in Tool.all {
         <button aria-pressed={hand.tool == tool} on.click={hand.pick_up(tool)}>

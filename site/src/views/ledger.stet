@@ -6,6 +6,7 @@ import ../hand
 import ../names
 import ../play
 import ../rules/cakes { supply }
+import ../rules/runs { Run }
 import ./dares { DaresButton }
 
 pub view Ledger() {
@@ -36,6 +37,7 @@ pub view Ledger() {
       <IconButton label="How it works" icon={icons.info} on.click={commands.set_help(true)}/>
     </header>
     <CakeCount/>
+    if play.visit.earlier is some(earlier) { <Comparison earlier={earlier}/> }
     <Turns/>
     <footer>
       <button on.click={play.run_again()}><Icon name={icons.rotate_ccw}/>"Run it again"</button>
@@ -59,6 +61,13 @@ view CakeCount() {
       " remaining = {supply} cakes"
     </p>
     <p class="hungry"><b>"{@hungry}"</b>" got none"</p>
+  </div>
+}
+
+view Comparison(earlier: Run) {
+  <div class="figures comparison">
+    <p><Icon name={icons.balloon}/>" "<b>"{play.swayed.size}"</b>" swayed"</p>
+    <p>"Run {earlier.id.number} had fed "<b>"{earlier.fed_by(play.evening.now)}"</b>" by now"</p>
   </div>
 }
 

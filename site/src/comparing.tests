@@ -1,0 +1,123 @@
+// One run set beside another, as the page shows it.
+import test_tabs { BrowserTab, css }
+import ./looking { finish_run, heading, news, open_without_picture, run_for }
+import ./rules/festival { Festival, whole_evening }
+import ./rules/forks { Hedges }
+import ./rules/luck { opening_seed }
+import ./rules/paths { Side }
+import ./rules/setup { Setup }
+import ./names
+
+with test_tabs
+
+fn comparison(tab: BrowserTab) -> List<Text> { tab.texts(css(".comparison p")) }
+
+fn toggle_market_hedges(tab: BrowserTab) {
+  tab.click("Hedges")
+  for side in Side.all { tab.click("Hedge the {side.name} corner of Market Cross") }
+}
+
+fn market_hedged() -> Setup {
+  var setup = Setup {}
+  setup.hedges[0] = Hedges { left: true, right: true }
+  setup
+}
+
+test "an evening that's left alone twice goes the same way twice" {
+  set_time_limit(5m)
+  tab = open_without_picture()
+  finish_run(tab)
+  expect comparison(tab) == [] and news(tab) == "The evening is over. 104 of 200 found a cake."
+
+  tab.click("Run it again")
+  expect heading(tab) == "Evening 1, run 2"
+  expect tab.texts(css(".cakes")) == ["0 handed out + 200 remaining = 200 cakes"]
+  expect tab.texts(css(".stocked")) == ["Violet100", "Poppy100"]
+  for _ in 0..25 {
+    fed = tab.texts(css(".cakes b"))[0]
+    expect comparison(tab) == ["0 swayed", "Run 1 had fed {fed} by now"]
+    run_for(tab, 1s)
+  }
+
+  expect news(tab) == "The evening is over. 104 of 200 found a cake. That's the same as in run 1."
+
+  // The next evening has nothing to be set beside.
+  run_for(tab, 3s)
+  expect heading(tab) == "Evening 2" and comparison(tab) == []
+}
+
+test "hedges at Market Cross sway those whose gate differs, and so does taking them away" {
+  set_time_limit(5m)
+  (alone, hedged) =
+    (whole_evening(opening_seed, Setup {}), whole_evening(opening_seed, market_hedged()))
+  differ = hedged.arrivals.count(guest => guest.gate != alone.arrivals[guest.walker].gate)
+  expect (differ, hedged.cakes.handed_out) == (169, 98)
+
+  tab = open_without_picture()
+  finish_run(tab)
+  toggle_market_hedges(tab)
+  tab.press("r")
+  run_for(tab, 15s)
+  fed_by_then = alone.arrivals.count(guest => guest.has_cake and guest.at <= 3600)
+  expect comparison(tab)[1] == "Run 1 had fed {fed_by_then} by now"
+  expect tab.texts(css(".cakes b"))[0] != "{fed_by_then}"
+
+  finish_run(tab)
+  expect news(tab).ends_with("found a cake. That's 6 fewer than in run 1.")
+  for _ in 0..2 {
+    expect comparison(tab) == ["{differ} swayed", "Run 1 had fed 104 by now"]
+    run_for(tab, 500ms)
+  }
+
+  toggle_market_hedges(tab)
+  tab.press("r")
+  finish_run(tab)
+  expect news(tab) == "The evening is over. 104 of 200 found a cake. That's 6 more than in run 2."
+  expect comparison(tab) == ["{differ} swayed", "Run 2 had fed {hedged.cakes.handed_out} by now"]
+}
+
+test "decoys and sight that nobody can use sway nobody, and an abandoned run isn't compared" {
+  set_time_limit(5m)
+  tab = open_without_picture()
+  tab.type("Turns in sight", "0")
+  tab.press("r")
+  finish_run(tab)
+  expect comparison(tab) == [] and news(tab).ends_with("found a cake.")
+
+  tab.click("Decoys")
+  for fork in names.forks { tab.click("Send decoys left at {fork}") }
+  tab.press("r")
+  finish_run(tab)
+  expect comparison(tab)[0] == "0 swayed" and news(tab).ends_with("the same as in run 2.")
+
+  tab.type("Turns in sight", "6")
+  tab.click("Hedges")
+  for fork in names.forks {
+    for side in Side.all { tab.click("Hedge the {side.name} corner of {fork}") }
+  }
+
+  tab.press("r")
+  finish_run(tab)
+  expect heading(tab) == "Evening 1, run 4"
+  expect comparison(tab)[0] == "0 swayed" and news(tab).ends_with("the same as in run 3.")
+}
+
+test "decoys that are planted afresh between runs sway nobody" {
+  set_time_limit(5m)
+  tab = open_without_picture()
+  tab.click("Decoys")
+  tab.click("Send decoys right at Market Cross")
+  tab.press("r")
+  finish_run(tab)
+
+  tab.click("Hurry")
+  for _ in 0..2 {
+    tab.click("Send decoys right at Market Cross")
+    run_for(tab, 1s)
+  }
+
+  tab.press("r")
+  finish_run(tab)
+  expect heading(tab) == "Evening 1, run 3"
+  expect comparison(tab)[0] == "0 swayed" and news(tab).ends_with("the same as in run 2.")
+}

@@ -1,0 +1,32 @@
+// A run that has finished, and how a later run of its evening compares with it. This is all for the
+// viewer. A Festival never hears of it.
+import ./festival { Festival }
+import ./paths { Place }
+
+// Evenings are numbered from 1, and so are the runs of each.
+pub data RunId { evening: Int, number: Int }
+
+// `festival` is as it stood when its last guest arrived. `taken` has each townsperson's lanes.
+pub type Run { pub readonly id: RunId, pub readonly festival: Festival, taken: Set<(Int, Place)> }
+
+pub fn Run.new(id: RunId, take festival: Festival) -> Run {
+  turns = festival.passages.filter(turn => not turn.is_decoy)
+  taken = Set.of(turns.map(turn => (turn.walker, turn.lane())))
+  Run { id, festival, taken }
+}
+
+pub fn Run.fed(self) -> Int { @festival.cakes.handed_out }
+
+pub fn Run.fed_by(self, now: Size) -> Int {
+  @festival.arrivals.count(guest => guest.has_cake and guest.at <= now)
+}
+
+// The townspeople who have made a turn in the later run that they didn't make in this one.
+pub fn Run.swayed_in(self, later: Festival) -> Set<Int> {
+  var swayed = Set<Int>()
+  for turn in later.passages {
+    if not turn.is_decoy and not @taken.has((turn.walker, turn.lane())) { swayed.add(turn.walker) }
+  }
+
+  swayed
+}

@@ -54,7 +54,7 @@ task animate {
     painter.catch_up(play.evening, play.is_paused, F32((frame - last_frame) / 1000.0))
     last_frame = frame
     graphics.resize_to_display(canvas)
-    painter.draw(canvas, camera.viewport, play.evening, play.now, hand.tray)
+    painter.draw(canvas, camera.viewport, play.evening, play.swayed, play.now, hand.tray)
   }
 }
 

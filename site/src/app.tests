@@ -106,7 +106,7 @@ test "a guest at a bare stall gets a rain cloud, and one at a stocked stall hold
   tab = open_festival()
   run_for(tab, 8s)
   look(tab)
-  cloud = guests.actors(evening_after(8s), 21 * 60)
+  cloud = guests.actors(evening_after(8s), Set(), 21 * 60)
       .first_where(figure => figure.subject is :rain_cloud and figure.opacity == 1)
     else panic("the first guests find nothing")
   expect resembles(color_at(tab, cloud.at - vec2(0, cloud.lift + 1.6)), shading.srgb(0x8c8ca4))
@@ -114,7 +114,7 @@ test "a guest at a bare stall gets a rain cloud, and one at a stocked stall hold
   tab.click("Hurry")
   run_for(tab, 6.5s)
   look(tab)
-  cake = guests.actors(evening_after(34s), 47 * 60)
+  cake = guests.actors(evening_after(34s), Set(), 47 * 60)
       .first_where(figure => figure.subject is :cupcake(_))
     else panic("the crowd has come round by now")
   :cupcake(icing) = cake.subject else panic("it was chosen as a cupcake")

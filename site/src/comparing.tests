@@ -1,11 +1,20 @@
 // One run set beside another, as the page shows it.
+import shading { vec2 }
 import test_tabs { BrowserTab, css }
-import ./looking { finish_run, heading, news, open_without_picture, run_for }
+import ./looking {
+  color_at, finish_run, heading, look, news, open_festival, open_without_picture, run_for,
+}
 import ./rules/festival { Festival, whole_evening }
 import ./rules/forks { Hedges }
 import ./rules/luck { opening_seed }
 import ./rules/paths { Side }
+import ./rules/runs { first_run }
 import ./rules/setup { Setup }
+import ./scene/balloons
+import ./scene/cast { Actor }
+import ./scene/crowd
+import ./scene/footprints
+import ./scene/guests
 import ./names
 
 with test_tabs
@@ -120,4 +129,45 @@ test "decoys that are planted afresh between runs sway nobody" {
   finish_run(tab)
   expect heading(tab) == "Evening 1, run 3"
   expect comparison(tab)[0] == "0 swayed" and news(tab).ends_with("the same as in run 2.")
+}
+
+// Whether the picture is white where this figure's balloon would be.
+fn shows_balloon(tab: BrowserTab, carrier: Actor) -> Bool {
+  above = vec2(balloons.offset.x, -balloons.offset.y) * carrier.scale - vec2(0, carrier.lift)
+  color = color_at(tab, carrier.at + above)
+  min(color.r, min(color.g, color.b)) > 235
+}
+
+test "a run starts with no footprints, and then white balloons show who has been swayed" {
+  set_time_limit(32m)
+  tab = open_festival()
+  finish_run(tab)
+  earlier = first_run(opening_seed, Setup {})
+  prints = footprints.prints(earlier.festival, F32(earlier.festival.now))
+    .filter(print => 10 < print.at.x < 14 and print.at.y > 65)
+  look(tab)
+  expect prints.any(print => looking.is_blue(color_at(tab, print.at)))
+
+  toggle_market_hedges(tab)
+  tab.click("Cakes")
+  tab.press("r")
+  look(tab)
+  expect prints.all(print => looking.is_cobble(color_at(tab, print.at)))
+
+  run_for(tab, 6s)
+  look(tab)
+  var twin = Festival(opening_seed, market_hedged())
+  for _ in 0..1440 { twin.step() }
+  swayed = earlier.swayed_in(twin)
+  expect comparison(tab)[0] == "{swayed.size} swayed"
+
+  // A few are behind other figures.
+  for drawn in [crowd.actors(twin, swayed, 1440), guests.actors(twin, swayed, 1440)] {
+    carried = drawn.filter(actor => actor.subject == :balloon)
+    expect carried.count(actor => shows_balloon(tab, actor)) * 3 > carried.size * 2
+  }
+
+  // Nobody can be swayed before their first turn.
+  unswayed = crowd.actors(twin, Set(), 1440).filter(actor => actor.at.y > 90)
+  expect unswayed.size > 2 and not unswayed.any(actor => shows_balloon(tab, actor))
 }

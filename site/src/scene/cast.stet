@@ -3,6 +3,7 @@
 // small.
 import shading { Rgb, Vec2, vec2 }
 import ../rules/paths { Side }
+import ./balloons
 import ./brush { Brush }
 import ./figures { Figure, Subject }
 import ./gates
@@ -17,6 +18,7 @@ pub type Role =
   | person(Person)
   | cupcake(icing: Rgb)
   | rain_cloud
+  | balloon
   | arch(color: Rgb)
   | signpost(row_width: F32)
   | bush(variety: F32)
@@ -32,6 +34,7 @@ pub Role is Subject {
     match self {
       :person(_) => vec2(1.6, 5)
       :rain_cloud => vec2(1.5, 2.5)
+      :balloon => vec2(2.6, 6.9)
       :bush(_) => vec2(2.4, 4.6)
       :flag(_) => vec2(3.2, 4.6)
       :arch(_) => vec2(5.3, 8.6)
@@ -45,6 +48,7 @@ pub Role is Subject {
       :person(person) => person.paint(edit brush, at)
       :cupcake(icing) => gates.paint_cupcake(edit brush, at, icing)
       :rain_cloud => guests.paint_rain_cloud(edit brush, at)
+      :balloon => balloons.paint(edit brush, at)
       :arch(color) => gates.paint_arch(edit brush, at, color)
       :signpost(row_width) => signposts.paint_post(edit brush, at, row_width)
       :bush(variety) => hedges.paint_bush(edit brush, at, variety)

@@ -2,6 +2,7 @@
 import shading { Vec2, mix, smoothstep, vec2 }
 import ../rules/festival { Festival, Walker, ticks_to_walk }
 import ../rules/paths { Place }
+import ./balloons
 import ./cast { Actor }
 import ./map
 import ./townsfolk { Looks, Person, quirk }
@@ -17,8 +18,15 @@ pub fn on_lane(walker: Int, lane: Place, progress: F32) -> Vec2 {
 pub fn height(walker: Int) -> F32 { 0.88 + quirk(walker, 6) * 0.24 }
 
 // `now` is in ticks, and may be between two of them.
-pub fn actors(evening: Festival, now: F32) -> List<Actor> {
-  evening.walking.map(walker => walking(walker, now))
+pub fn actors(evening: Festival, swayed: Set<Int>, now: F32) -> List<Actor> {
+  var found = List<Actor>()
+  for walker in evening.walking {
+    actor = walking(walker, now)
+    if swayed.has(walker.id) { found.push(balloons.carried_by(actor)) }
+    found.push(actor)
+  }
+
+  found
 }
 
 fn walking(walker: Walker, now: F32) -> Actor {

@@ -2,6 +2,7 @@
 import shading { Vec2, abs, sin, smoothstep, vec2 }
 import ../rules/festival { Arrival, Festival }
 import ../rules/paths { GateId, gate_count }
+import ./balloons
 import ./brush { Brush }
 import ./crowd
 import ./cast { Actor }
@@ -15,7 +16,7 @@ const spots_per_lawn = 24
 const ticks_to_settle: F32 = 100
 const ticks_to_leave: F32 = 50
 
-pub fn actors(evening: Festival, now: F32) -> List<Actor> {
+pub fn actors(evening: Festival, swayed: Set<Int>, now: F32) -> List<Actor> {
   var found = List<Actor>()
   for gate in 0..gate_count {
     guests = evening.arrivals.filter(arrival => arrival.gate == gate)
@@ -27,7 +28,8 @@ pub fn actors(evening: Festival, now: F32) -> List<Actor> {
       }
 
       if crowded_out >= ticks_to_leave { continue }
-      add_guest(edit found, guest, spot(guest, i), 1 - crowded_out / ticks_to_leave, now)
+      opacity = 1 - crowded_out / ticks_to_leave
+      add_guest(edit found, guest, swayed.has(guest.walker), spot(guest, i), opacity, now)
     }
   }
 
@@ -43,7 +45,14 @@ pub fn spot(guest: Arrival, place_in_line: Int) -> Vec2 {
     + vec2(F32(side) * (3.9 + F32(column) * 1.9 + jostle.x), F32(row) * 2.9 + jostle.y)
 }
 
-fn add_guest(edit found: List<Actor>, guest: Arrival, goal: Vec2, opacity: F32, now: F32) {
+fn add_guest(
+  edit found: List<Actor>,
+  guest: Arrival,
+  is_swayed: Bool,
+  goal: Vec2,
+  opacity: F32,
+  now: F32,
+) {
   waited = now - F32(guest.at)
   start = crowd.on_lane(guest.walker, paths.place_of(guest.gate), 1)
   at = start.mix(goal, smoothstep(0, ticks_to_settle, waited))
@@ -66,7 +75,9 @@ fn add_guest(edit found: List<Actor>, guest: Arrival, goal: Vec2, opacity: F32, 
   }
 
   scale = crowd.height(guest.walker)
-  found.push(Actor { at, lift: hop, scale, opacity, subject: :person(person) })
+  actor = Actor { at, lift: hop, scale, opacity, subject: :person(person) }
+  if is_swayed { found.push(balloons.carried_by(actor)) }
+  found.push(actor)
   if guest.has_cake {
     cake = at + vec2(0.95 * scale, 0)
     found.push(Actor {

@@ -13,7 +13,7 @@ test "a lawn's guests have a spot each, all on their own lawn and off the lane" 
 test "a cake is drawn for each guest who was handed one, and for nobody else" {
   var evening = Festival(opening_seed, Setup { sight: 0 })
   while evening.arrivals.size < 24 { evening.step() }
-  drawn = actors(evening, F32(evening.now))
+  drawn = actors(evening, Set(), F32(evening.now))
   expect drawn.count(figure => figure.subject is :person(_)) == 24
   expect drawn.count(figure => figure.subject is :cupcake(_)) == evening.cakes.handed_out
   expect 0 < evening.cakes.handed_out < 24
@@ -22,7 +22,7 @@ test "a cake is drawn for each guest who was handed one, and for nobody else" {
 test "only a guest who got no cake is glum, and has a rain cloud" {
   has_cake = each(true, false)
   var drawn = List<Actor>()
-  add_guest(edit drawn, Arrival { walker: 0, gate: 2, has_cake, at: 0 }, Vec2.zero(), 1, 100)
+  add_guest(edit drawn, Arrival { walker: 0, gate: 2, has_cake, at: 0 }, false, Vec2.zero(), 1, 100)
   expect drawn.any(figure => figure.subject is :rain_cloud) != has_cake
   expect drawn.any(figure => figure.subject is :person(person) and person.mood == :glum) != has_cake
 }

@@ -35,12 +35,13 @@ pub fn Painter.catch_up(edit self, evening: Festival, is_paused: Bool, seconds: 
   @brightness = shading.clamp(@brightness + change * 1.5, 0.05, 1)
 }
 
-// `now` is in ticks.
+// `swayed` has the numbers of the townspeople who carry a balloon. `now` is in ticks.
 pub fn Painter.draw(
   self,
   canvas: HTMLCanvasElement,
   viewport: Viewport,
   evening: Festival,
+  swayed: Set<Int>,
   now: F32,
   tray: Tray?,
 ) {
@@ -58,7 +59,7 @@ pub fn Painter.draw(
     stage.draw_figures(edit pass, scenery.houses)
     stage.draw_figures(edit pass, [scenery.big_wheel])
     stage.draw_figures(edit pass, gates.stalls(evening.cakes))
-    stage.draw_figures(edit pass, actors(evening, now) + @hedges.actors())
+    stage.draw_figures(edit pass, actors(evening, swayed, now) + @hedges.actors())
     if tray is some(carried) { stage.draw_figures(edit pass, carried.actors()) }
     stage.draw_sparks(edit pass, light.festoons(seconds) + light.fireflies(seconds, dark))
     stage.draw_sparks(edit pass, finale.fireworks(evening, now))
@@ -66,11 +67,11 @@ pub fn Painter.draw(
   })
 }
 
-fn actors(evening: Festival, now: F32) -> List<Actor> {
+fn actors(evening: Festival, swayed: Set<Int>, now: F32) -> List<Actor> {
   var found = gates.actors(evening.cakes)
   found.append(signposts.actors(evening))
-  found.append(crowd.actors(evening, now))
-  found.append(guests.actors(evening, now))
+  found.append(crowd.actors(evening, swayed, now))
+  found.append(guests.actors(evening, swayed, now))
   found.append(troupes.actors(evening, now))
   found.append(thoughts.actors(evening, now))
   found

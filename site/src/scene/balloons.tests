@@ -1,0 +1,21 @@
+import ../rules/festival { Festival }
+import ../rules/luck { opening_seed }
+import ../rules/setup { Setup }
+import ./crowd
+import ./guests
+import ./townsfolk { Looks }
+
+test "just the swayed carry a balloon, on the road and at the stalls" {
+  var evening = Festival(opening_seed, Setup {})
+  while evening.arrivals.size < 20 { evening.step() }
+  (swayed, now) = (Set.of([0, 7, 19, 20, 33]), F32(evening.now))
+  drawn = crowd.actors(evening, swayed, now) + guests.actors(evening, swayed, now)
+  expect drawn.count(actor => actor.subject == :balloon) == 5
+
+  for id in swayed {
+    carrier = drawn.first_where(
+      actor => actor.subject is :person(person) and person.looks == Looks.of(id)
+    ) else panic("everyone who has left home is drawn")
+    expect drawn.any(actor => actor.subject == :balloon and actor.at == carrier.at)
+  }
+}

@@ -16,6 +16,7 @@ import ./scene/crowd
 import ./scene/footprints
 import ./scene/guests
 import ./names
+import ./chart
 
 with test_tabs
 
@@ -129,6 +130,51 @@ test "decoys that are planted afresh between runs sway nobody" {
   finish_run(tab)
   expect heading(tab) == "Evening 1, run 3"
   expect comparison(tab)[0] == "0 swayed" and news(tab).ends_with("the same as in run 2.")
+}
+
+// The turns that a strip shows, by column, as -1 for left and 1 for right. The earlier run's is
+// first.
+fn strip(tab: BrowserTab, number: Int) -> List<(Int, Int)> {
+  var found = List<(Int, Int)>()
+  for ink in chart.Ink.all {
+    path = tab.attribute(css("figure svg:nth-of-type({number}) .ink-{ink.name}"), "d") else ""
+    for stroke in path.split('M').list()[1..] {
+      (column, some(way)) = stroke.cut_text(".5 0v") else panic("a stroke has a way")
+      found.push((column.to_int() else panic("a column"), way.to_int() else panic("a way")))
+    }
+  }
+
+  found.sorted()
+}
+
+test "the chart adds all the earlier run's turns, and at Market Cross they line up person by person" {
+  set_time_limit(5m)
+  tab = open_without_picture()
+  finish_run(tab)
+  expect tab.count(css("figure svg")) == 1 and tab.texts(css("figure .run")) == []
+
+  toggle_market_hedges(tab)
+  tab.press("r")
+  run_for(tab, 5s)
+  expect tab.texts(css("figure .run")) == ["Run 1", "Run 2"]
+  [earlier, current] = tab.bounding_boxes(css("figure svg")) else panic("there are two strips")
+  expect earlier.x == current.x and earlier.width == current.width
+  for number in [1, 2] {
+    expect tab.attribute(css("figure svg:nth-of-type({number})"), "viewBox") == "0 -1 204 2"
+  }
+
+  (alone, hedged) =
+    (whole_evening(opening_seed, Setup {}), whole_evening(opening_seed, market_hedged()))
+  expect strip(tab, 1) == alone.passages
+    .filter(turn => turn.fork == 0)
+    .map(turn => (turn.walker, turn.choice.side.sign))
+  expect strip(tab, 2) == hedged.passages
+    .filter(turn => turn.fork == 0 and turn.at <= 1200)
+    .map(turn => (turn.walker, turn.choice.side.sign))
+
+  tab.click("Chart the turns at Mill Fork")
+  expect strip(tab, 1).map(stroke => stroke.1)
+    == alone.passages.filter(turn => turn.fork == 1).map(turn => turn.choice.side.sign)
 }
 
 // Whether the picture is white where this figure's balloon would be.

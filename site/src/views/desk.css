@@ -2,7 +2,7 @@
 
 h1 { margin: 0; font: italic 600 1.75em / 1.1 var(--font-heading); letter-spacing: 0; }
 
-.tools { display: grid; grid-auto-flow: column; grid-auto-columns: 1fr; gap: 0.4em; }
+.tools, footer { display: grid; grid-auto-flow: column; grid-auto-columns: 1fr; gap: 0.4em; }
 .advice { min-height: 2.7em; color: #fff1dcb8; }
 
 .sight { display: grid; grid-template-columns: 13.5em 1fr; align-items: center;  }

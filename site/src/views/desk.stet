@@ -42,5 +42,8 @@ pub view Desk() {
         on.input={play.set_sight(value)}
       />
     </div>
+    <footer>
+      <button on.click={play.run_again()}><Icon name={icons.rotate_ccw}/>"Run it again"</button>
+    </footer>
   </section>
 }

@@ -3,8 +3,6 @@
 header { display: flex; align-items: center; gap: 0.3em; }
 h2 { margin: 0 auto 0 0; font: italic 600 1.35em / 1.1 var(--font-heading); }
 
-footer { display: grid; grid-auto-flow: column; grid-auto-columns: 1fr; gap: 0.4em; }
-
 b { font-variant-numeric: tabular-nums; }
 .figures { display: flex; justify-content: space-between; white-space: nowrap; }
 .cakes b { color: #ffb0cf; }
@@ -19,6 +17,10 @@ figure svg {
   height: 3em;
   background: linear-gradient(#fff1dc0c 49%, #fff1dc50 0 51%, #fff1dc0c 0);
 }
+
+.compared { grid-template-columns: auto auto 1fr; }
+.compared svg { height: 2.4em; }
+.run { align-self: center; }
 
 path { stroke: var(--ink); stroke-width: 0.8; }
 .crowded path { stroke-width: 1; }

@@ -6,6 +6,8 @@ import ../hand
 import ../names
 import ../play
 import ../rules/cakes { supply }
+import ../rules/festival { Festival, Passage }
+import ../rules/paths { ForkId }
 import ../rules/runs { Run }
 import ./dares { DaresButton }
 
@@ -39,9 +41,6 @@ pub view Ledger() {
     <CakeCount/>
     if play.visit.earlier is some(earlier) { <Comparison earlier={earlier}/> }
     <Turns/>
-    <footer>
-      <button on.click={play.run_again()}><Icon name={icons.rotate_ccw}/>"Run it again"</button>
-    </footer>
   </section>
 }
 
@@ -71,22 +70,23 @@ view Comparison(earlier: Run) {
   </div>
 }
 
-view Turns() {
-  live turns = play.evening.passages.filter(passage => passage.fork == hand.watched)
+fn turns_at(fork: ForkId, evening: Festival) -> List<Passage> {
+  evening.passages.filter(passage => passage.fork == fork)
+}
 
-  <figure>
+view Turns() {
+  live turns = turns_at(hand.watched, play.evening)
+  live earlier_turns = play.visit.earlier.map(run => turns_at(hand.watched, run.festival)) else []
+  live columns = chart.line_up(@turns, @earlier_turns)
+
+  <figure class.compared={play.visit.earlier is not none}>
     <figcaption>"Every turn at {names.forks[hand.watched]}"</figcaption>
-    <div class="axis" aria-hidden="true"><span>"left"</span><span>"right"</span></div>
-    <svg
-      viewBox="0 -1 {chart.width(@turns)} 2"
-      preserveAspectRatio="none"
-      class.crowded={@turns.size > 70}
-      aria-hidden="true"
-    >
-      for ink in Ink.all {
-        <path class="ink-{ink.name}" d={chart.strokes(@turns, ink)}/>
-      }
-    </svg>
+    if play.visit.earlier is some(earlier) {
+      <span class="run">"Run {earlier.id.number}"</span>
+      <Strip turns={@columns.map(column => column.earlier)}/>
+      <span class="run">"Run {play.visit.run.number}"</span>
+    }
+    <Strip turns={@columns.map(column => column.current)}/>
     <ul>
       for ink in Ink.all {
         <li class="ink-{ink.name}">
@@ -95,4 +95,18 @@ view Turns() {
       }
     </ul>
   </figure>
+}
+
+view Strip(turns: List<Passage?>) {
+  <div class="axis" aria-hidden="true"><span>"left"</span><span>"right"</span></div>
+  <svg
+    viewBox="0 -1 {chart.width(turns.size)} 2"
+    preserveAspectRatio="none"
+    class.crowded={turns.size > 70}
+    aria-hidden="true"
+  >
+    for ink in Ink.all {
+      <path class="ink-{ink.name}" d={chart.strokes(turns, ink)}/>
+    }
+  </svg>
 }

@@ -43,6 +43,8 @@ main { min-height: 100dvh; background: var(--night); color: var(--cream); }
 .toasts { --toasts-inset: auto auto 1rem 50%; translate: -50%; }
 
 dialog.notice { width: min(36rem, 92vw); background: var(--night); color: var(--cream); font-size: 15px; }
+dialog.logbook { width: min(54rem, 92vw); }
+dialog.logbook :is(tr, th, td) { --row-background: var(--night); background: var(--night); }
 dialog.notice h2 { font: italic 600 1.6em / 1.2 var(--font-heading); }
 
 /* A small window has no room for panels over the map, so they go below it, or else beside it. */

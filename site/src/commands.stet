@@ -29,7 +29,7 @@ pub fn press(key: KeyEvent) {
     :let_go => hand.let_go()
     :pause => play.toggle_pause()
     :hurry => play.toggle_hurry()
-    :run_again => play.run_again()
+    :run_again => play.run_again(play.visit.run.evening)
     :next_evening => play.start_next_evening()
     :help => set_help(true)
   }

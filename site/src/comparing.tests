@@ -15,6 +15,7 @@ import ./scene/cast { Actor }
 import ./scene/crowd
 import ./scene/footprints
 import ./scene/guests
+import ./views/logbook { read_logbook }
 import ./names
 import ./chart
 
@@ -110,6 +111,13 @@ test "decoys and sight that nobody can use sway nobody, and an abandoned run isn
   finish_run(tab)
   expect heading(tab) == "Evening 1, run 4"
   expect comparison(tab)[0] == "0 swayed" and news(tab).ends_with("the same as in run 3.")
+
+  fed = tab.texts(css(".cakes b"))[0]
+  expect read_logbook(tab) == [
+    ["Evening 1, run 4", fed, "600", "6", "14", "7"],
+    ["Evening 1, run 3", fed, "600", "0", "0", "7"],
+    ["Evening 1, run 2", fed, "600", "0", "0", "0"],
+  ]
 }
 
 test "decoys that are planted afresh between runs sway nobody" {

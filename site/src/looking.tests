@@ -1,6 +1,6 @@
 // Helpers for tests that open the page and look at its picture.
 import shading { Vec2, vec2 }
-import test_tabs { BrowserTab, TestColor, css, open_blank_tab, wait }
+import test_tabs { BrowserTab, TestColor, css, open_blank_tab, role, wait }
 import ./play
 import ./rules/festival { Festival }
 import ./rules/paths { GateId }
@@ -22,10 +22,13 @@ pub fn open_festival() -> BrowserTab {
 }
 
 pub fn run_for(tab: BrowserTab, time: Duration) {
-  tab.click("Play")
+  click_button(tab, "Play")
   wait(time)
-  tab.click("Pause")
+  click_button(tab, "Pause")
 }
+
+// A button's tooltip may be showing, and has the same words.
+fn click_button(tab: BrowserTab, label: Str) { tab.click(role(:button, label)) }
 
 // What the page should be showing when it has run for this long, if nobody has meddled.
 pub fn evening_after(time: Duration) -> Festival {
@@ -95,10 +98,10 @@ pub fn open_without_picture() -> BrowserTab {
 
 // Hurries a paused page until its run has finished, and leaves it paused in the fireworks.
 pub fn finish_run(tab: BrowserTab) {
-  if tab.attribute("Hurry", "aria-pressed") != "true" { tab.click("Hurry") }
-  tab.click("Play")
+  if tab.attribute(role(:button, "Hurry"), "aria-pressed") != "true" { click_button(tab, "Hurry") }
+  click_button(tab, "Play")
   while not news(tab).starts_with("The evening is over.") { wait(1s) }
-  tab.click("Pause")
+  click_button(tab, "Pause")
 }
 
 pub fn news(tab: BrowserTab) -> Text { tab.texts(css(".news")).join("") }

@@ -1,6 +1,6 @@
 // The state of the page: the evening that's being shown, and how its time passes.
 import ./rules/dares { Dare }
-import ./rules/festival { Festival }
+import ./rules/festival { Festival, population }
 import ./rules/forks { Sight, ticks_per_second }
 import ./rules/luck { opening_seed }
 import ./rules/paths { ForkId, GateId, Side }
@@ -40,7 +40,7 @@ pub fn start_next_evening() {
   show(@visit.begin_evening(Random.below(1_000_000_000), @evening.setup))
 }
 
-pub fn run_again() { show(@visit.begin_run(@visit.run.evening, @evening.setup)) }
+pub fn run_again(evening_number: Int) { show(@visit.begin_run(evening_number, @evening.setup)) }
 
 fn show(take fresh: Festival) { (@evening, @spare_time) = (fresh, 0.0) }
 
@@ -69,13 +69,30 @@ fn close_run() {
   }
 }
 
-pub fn move_cakes(from: GateId, to: GateId) { @evening.move_cakes(from, to) }
+pub fn move_cakes(from: GateId, to: GateId) {
+  if from != to { @visit.note_change() }
+  @evening.move_cakes(from, to)
+}
 
-pub fn toggle_hedge(fork: ForkId, side: Side) { @evening.toggle_hedge(fork, side) }
+pub fn toggle_hedge(fork: ForkId, side: Side) {
+  note_new_setup()
+  @evening.toggle_hedge(fork, side)
+}
 
-pub fn toggle_decoys(fork: ForkId, side: Side) { @evening.toggle_decoys(fork, side) }
+pub fn toggle_decoys(fork: ForkId, side: Side) {
+  note_new_setup()
+  @evening.toggle_decoys(fork, side)
+}
 
-pub fn set_sight(sight: Sight) { @evening.set_sight(sight) }
+pub fn set_sight(sight: Sight) {
+  if sight != @evening.setup.sight { note_new_setup() }
+  @evening.set_sight(sight)
+}
+
+// What's arranged while everyone is still at home isn't a change on the way.
+fn note_new_setup() {
+  if @evening.at_home < population { @visit.note_change() }
+}
 
 task keep_time {
   var last_frame = await Window.next_frame()

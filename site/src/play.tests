@@ -2,6 +2,7 @@ import test_tabs { css }
 import ./looking { finish_run, heading, news, open_without_picture, run_for }
 import ./names
 import ./rules/hints { Motive }
+import ./views/logbook { read_logbook }
 
 with test_tabs
 
@@ -118,6 +119,7 @@ test "running it again puts the cakes back and empties the hand, and the evening
   expect tab.count(css(".carrying")) == 0
   expect tab.texts(css(".stocked")) == ["Violet100", "Poppy100"]
   expect tab.texts(css("figure li")) == ["hunch 0", "imitation 0", "coin toss 0", "decoy 0"]
+  expect read_logbook(tab) == []
 
   finish_run(tab)
   expect news(tab) == "The evening is over. 104 of 200 found a cake."

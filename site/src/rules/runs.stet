@@ -6,19 +6,29 @@ import ./paths { Place }
 // Evenings are numbered from 1, and so are the runs of each.
 pub data RunId { evening: Int, number: Int }
 
-// `festival` is as it stood when its last guest arrived. `taken` has each townsperson's lanes.
-pub type Run { pub readonly id: RunId, pub readonly festival: Festival, taken: Set<(Int, Place)> }
+// `festival` is as it stood when its last guest arrived, and `was_changed` says that the viewer
+// changed it on the way. `taken` has each townsperson's lanes.
+pub type Run {
+  pub readonly id: RunId,
+  pub readonly festival: Festival,
+  pub readonly was_changed: Bool,
+  taken: Set<(Int, Place)>,
+}
 
-pub fn Run.new(id: RunId, take festival: Festival) -> Run {
+pub fn Run.new(id: RunId, take festival: Festival, was_changed: Bool) -> Run {
   turns = festival.passages.filter(turn => not turn.is_decoy)
   taken = Set.of(turns.map(turn => (turn.walker, turn.lane())))
-  Run { id, festival, taken }
+  Run { id, festival, was_changed, taken }
 }
 
 pub fn Run.fed(self) -> Int { @festival.cakes.handed_out }
 
 pub fn Run.fed_by(self, now: Size) -> Int {
   @festival.arrivals.count(guest => guest.has_cake and guest.at <= now)
+}
+
+pub fn Run.hunches(self) -> Int {
+  @festival.passages.count(turn => not turn.is_decoy and turn.choice.motive == :hunch)
 }
 
 // The townspeople who have made a turn in the later run that they didn't make in this one.

@@ -6,7 +6,7 @@ import ./setup { Setup }
 import ./luck
 
 pub fn first_run(seed: Int, setup: Setup) -> Run {
-  Run(RunId { evening: 1, number: 1 }, whole_evening(seed, setup))
+  Run(RunId { evening: 1, number: 1 }, whole_evening(seed, setup), false)
 }
 
 // The ways that each townsperson has turned so far.

@@ -12,6 +12,12 @@ pub data Setup {
 
 pub fn Setup.has_decoys(self, fork: ForkId, side: Side) -> Bool { @troupes[fork]?.side == side }
 
+pub fn Setup.hedge_count(self) -> Int {
+  @hedges.count(hedges => hedges.left) + @hedges.count(hedges => hedges.right)
+}
+
+pub fn Setup.troupe_count(self) -> Int { @troupes.count(troupe => troupe is not none) }
+
 // A fork has room for one troupe, so decoys that go one way replace any that go the other.
 pub fn Setup.toggle_decoys(edit self, fork: ForkId, side: Side, now: Size) {
   @troupes[fork] = if @has_decoys(fork, side) { none } else { Troupe(side, now) }

@@ -15,6 +15,7 @@ pub type Visit {
   pub readonly earlier: Run? = none,
   pub readonly logbook: List<Run> = [],
   evenings: List<Evening>,
+  is_run_changed: Bool = false,
 }
   claim @has_begun(@run)
   // An evening keeps its seed, and so its luck. No number is ever given out twice.
@@ -51,13 +52,17 @@ pub fn Visit.begin_run(edit self, evening: Int, setup: Setup) -> Festival {
   @evenings[evening - 1].runs += 1
   @run = RunId { evening, number: @evenings[evening - 1].runs }
   @earlier = @logbook.first_where(run => run.id.evening == evening)
+  @is_run_changed = false
   Festival(@evenings[evening - 1].seed, setup)
 }
+
+// The viewer has changed this run on the way.
+pub fn Visit.note_change(edit self) { @is_run_changed = true }
 
 // Call this as the last guest arrives.
 pub fn Visit.finish(edit self, festival: Festival) {
   require festival.ended_at() == festival.now
 
-  @logbook.insert(0, Run(@run, festival))
+  @logbook.insert(0, Run(@run, festival, @is_run_changed))
   @logbook.truncate(runs_kept)
 }

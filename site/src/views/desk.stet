@@ -4,6 +4,7 @@ import ../crier
 import ../hand { Tool }
 import ../play
 import ../rules/hints { longest_sight }
+import ./logbook { LogbookButton }
 
 table icon_of(tool: Tool) -> icons.Drawing {
   :cakes  => icons.cake_slice
@@ -43,7 +44,10 @@ pub view Desk() {
       />
     </div>
     <footer>
-      <button on.click={play.run_again()}><Icon name={icons.rotate_ccw}/>"Run it again"</button>
+      <button on.click={play.run_again(play.visit.run.evening)}>
+        <Icon name={icons.rotate_ccw}/>"Run it again"
+      </button>
+      <LogbookButton/>
     </footer>
   </section>
 }

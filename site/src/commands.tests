@@ -13,6 +13,7 @@ test "keys choose a tool, control time and open the explanation" {
   expect tab.is_visible("Evening 2")
   tab.press("?")
   expect tab.texts(css("dialog li b")) == ["Gold", "Blue", "One foot of each", "Scarlet"]
+  expect tab.texts(css("dialog p b")) == ["Run it again", "white balloon", "Logbook"]
   tab.click("Close")
   expect tab.count(css("dialog")) == 0
 }
@@ -25,7 +26,7 @@ test "escape puts back cakes that were picked up" {
   expect tab.texts(css(".stocked")) == ["Violet100", "Poppy100"]
 }
 
-test "joined piles move as one until the next evening, as the explanation says" {
+test "joined piles move as one until another run starts, as the explanation says" {
   tab = open_without_picture()
   tab.click("Poppy stall, 100 cakes")
   tab.click("Violet stall, 100 cakes")
@@ -33,11 +34,11 @@ test "joined piles move as one until the next evening, as the explanation says" 
   tab.click("Mint stall, 0 cakes")
   expect tab.texts(css(".stocked")) == ["Mint200"]
 
-  tab.press("n")
+  tab.press(each("n", "r"))
   expect tab.texts(css(".stocked b")) == ["100", "100"]
 
   tab.press("?")
   expect tab.is_visible(
-    "If you move one pile of cakes onto the other, they stay joined for that evening."
+    "If you move one pile of cakes onto the other, they stay joined for that run."
   )
 }

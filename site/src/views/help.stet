@@ -27,7 +27,22 @@ pub view Help() {
       <li><b>"One foot of each"</b>" is a tie, settled by a coin."</li>
       <li><b class="scarlet">"Scarlet"</b>" is a decoy, whose hint outweighs any crowd."</li>
     </ul>
-    <p>"If you move one pile of cakes onto the other, they stay joined for that evening."</p>
+    <p>"If you move one pile of cakes onto the other, they stay joined for that run."</p>
+    <p>
+      <b>"Run it again"</b>
+      " starts the evening over with the same people and the same luck. The cakes go back, and your "
+      "hedges, decoys and sight stay. So if anything goes differently, it's your doing."
+    </p>
+    <p>
+      "A run is set beside the latest of its evening that finished. Anyone who takes a different turn "
+      "is swayed, and carries a "<b>"white balloon"</b>" from then on. The ledger counts them, shows "
+      "how many that run had fed by now, and lines up both runs' turns in the chart."
+    </p>
+    <p>
+      "The "<b>"Logbook"</b>" lists your last 20 finished runs until you reload, and can run any of "
+      "their evenings again. A run was changed on the way if you moved cakes during it, or changed "
+      "the hedges, decoys or sight once anybody had left home."
+    </p>
     <p>
       "Scroll or pinch to look closer, and drag to look around. Or tab to the map, and use + and - "
       "and the arrows. 0 shows it all again."

@@ -35,11 +35,15 @@ pub view Help() {
     </p>
     <p>
       "A run is set beside the latest of its evening that finished. Anyone who takes a different turn "
-      "is swayed, and carries a "<b>"white balloon"</b>" from then on. The ledger counts them, shows "
+      "is swayed, and carries a "
+      <b>"white balloon"</b>
+      " from then on. The ledger counts them, shows "
       "how many that run had fed by now, and lines up both runs' turns in the chart."
     </p>
     <p>
-      "The "<b>"Logbook"</b>" lists your last 20 finished runs until you reload, and can run any of "
+      "The "
+      <b>"Logbook"</b>
+      " lists your last 20 finished runs until you reload, and can run any of "
       "their evenings again. A run was changed on the way if you moved cakes during it, or changed "
       "the hedges, decoys or sight once anybody had left home."
     </p>

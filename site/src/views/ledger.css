@@ -4,7 +4,7 @@ header { display: flex; align-items: center; gap: 0.3em; }
 h2 { margin: 0 auto 0 0; font: italic 600 1.35em / 1.1 var(--font-heading); }
 
 b { font-variant-numeric: tabular-nums; }
-.figures { display: flex; justify-content: space-between; white-space: nowrap; }
+.figures { display: flex; flex-wrap: wrap; column-gap: 0.3em; justify-content: space-between; white-space: nowrap; }
 .cakes b { color: #ffb0cf; }
 .hungry { color: #fff1dcb8; }
 

@@ -44,7 +44,7 @@ pub type Festival {
   pub readonly walking: List<Walker> = [],
   pub readonly arrivals: List<Arrival> = [],
   pub readonly passages: List<Passage> = [],
-  next_departure: Int = 0,
+  next_departure: Int = 1,
   luck: Luck,
   // The hint that each walker left town with, by their number. Only claims can read it.
   first_hints: ProofOnly<List<Hint>> = proof_only([]),
@@ -59,13 +59,20 @@ pub type Festival {
     @passages.starts_with(old @passages) and @arrivals.starts_with(old @arrivals)
   }
 
+  // Nothing changes an evening's luck, which says when the next walker leaves home.
+  claim every method { @luck == old @luck }
+  claim @next_departure == @luck.leaves_at(population - @at_home)
+
   // Everyone on the road carries the hint that they left town with, whatever has happened since.
   claim @first_hints.size == population - @at_home
   claim every walker in @walking { @first_hints.get(walker.id) == walker.hint }
   claim every method { @first_hints.starts_with(old @first_hints) }
-  // Whoever leaves town picks up a fresh hint, about where the cakes are at that moment.
+  // Whoever leaves town picks up a fresh hint, from their own luck and where the cakes are just
+  // then.
   claim every pub method {
-    before Hint.overheard(cakes, _, _) { cakes == old @cakes }
+    before Hint.overheard(cakes, luck, walker) {
+      cakes == old @cakes and luck == old @luck and walker == population - old @at_home
+    }
   }
   claim every pub method {
     @first_hints == old @first_hints
@@ -113,7 +120,7 @@ const closing_time = 8265
 
 // Those at home are leaving at least every 36 ticks, and those on the road will be in by closing.
 spec fn Festival.is_on_time(self) -> Bool {
-  (@at_home == 0 or max(@now + 1, @next_departure) <= 1 + 36 * (population - @at_home))
+  (@at_home == 0 or @now < @next_departure <= 1 + 36 * (population - @at_home))
     and every walker in @walking {
       @now - walker.since < ticks_to_walk(walker.lane) and walker.due_at_gate() <= closing_time
     }
@@ -136,7 +143,7 @@ pub proof fn every_evening_ends(evening: Festival) {
 spec fn Festival.has_chosen_fairly_since(self, first: Size) -> Bool {
   every i in first..@passages.size {
     @passages[i].at == @now
-      and record.is_own_tally(@passages[i], @passages[..i], @setup, @first_hints)
+      and record.is_own_tally(@passages[i], @passages[..i], @setup, @first_hints, @luck)
   }
 }
 
@@ -148,7 +155,8 @@ spec fn Festival.cakes_at(self, gate: GateId) -> Int {
 // The seed decides where the bakers leave the cakes, and all of the evening's luck.
 pub fn Festival.new(seed: Int, setup: Setup) -> Festival {
   claim result.at_home == 200 and result.cakes.remaining() == 200
-  claim result.setup == setup.at_start()
+  claim result.setup == setup.at_start() and result.luck == Luck(seed)
+  claim result.now == 0 and result.passages == []
   claim result.cakes.stalls.count(stock => stock > 0) == 2
   claim result.is_on_time()
 
@@ -160,6 +168,14 @@ pub fn Festival.new(seed: Int, setup: Setup) -> Festival {
     forks: List.filled_by(fork_count, id => Fork(id)),
     luck,
   }
+}
+
+// Runs of an evening begin alike if they have the same sight, hedges and decoys, whenever those
+// decoys were planted.
+pub proof fn runs_begin_alike(seed: Int, one: Setup, other: Setup) {
+  require one.sight == other.sight and one.hedges == other.hedges
+  require every fork in 0..fork_count { one.troupes[fork]?.side == other.troupes[fork]?.side }
+  claim Festival(seed, one) == Festival(seed, other)
 }
 
 pub fn Festival.is_over(self) -> Bool { @arrivals.size == population }
@@ -201,6 +217,12 @@ pub fn Festival.step(edit self) {
   claim never uses Hint.choose except [Fork.pass]
   claim terminates
   claim never panics except [run_out_of_ticks]
+
+  // The next walker leaves home just when their luck says.
+  spec is_due = old (@at_home > 0 and @now + 1 == @luck.leaves_at(population - @at_home))
+  claim if old @is_on_time() {
+    @at_home == old @at_home - (if is_due { 1 } else { 0 })
+  }
 
   // Nobody waits at the end of a lane.
   claim every walker in @walking { @now - walker.since < ticks_to_walk(walker.lane) }
@@ -249,7 +271,7 @@ fn Festival.set_out(edit self) {
   @first_hints = proof_only(@first_hints + [hint])
   @walking.push(Walker { id, since: @now, hint })
   @at_home -= 1
-  @next_departure = @now + @luck.wait_after(id)
+  @next_departure += @luck.wait_after(id)
 }
 
 fn Festival.turn(edit self, index: Int, fork: ForkId) {

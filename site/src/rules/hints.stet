@@ -46,6 +46,17 @@ pub fn Hint.overheard(cakes: Cakes, luck: Luck, walker: Size) -> Hint {
   Hint { ways, weight: source.weight }
 }
 
+// In any two runs of an evening, wherever the cakes are, a walker's hint is as strong. It points
+// the same way at each fork whose better side, or lack of one, is the same.
+pub proof fn same_luck_same_hint(luck: Luck, walker: Size, cakes: Cakes, others: Cakes) {
+  spec one = Hint.overheard(cakes, luck, walker)
+  spec other = Hint.overheard(others, luck, walker)
+  claim one.weight == other.weight
+  claim every fork in 0..fork_count {
+    if cakes.better_side(fork) == others.better_side(fork) { one.ways[fork] == other.ways[fork] }
+  }
+}
+
 // A decoy's hint, which outweighs the longest line of people that anyone can see.
 pub fn Hint.planted(side: Side) -> Hint {
   claim result.weight == 7 and every way in result.ways { way == side }

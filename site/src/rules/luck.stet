@@ -30,8 +30,15 @@ fn toss(edit rng: Rng) -> Side {
 
 // How many ticks after this walker the next one leaves home.
 pub fn Luck.wait_after(self, walker: Size) -> Int {
+  claim 12 <= result <= 36
+
   var rng = @generator(:wait, walker)
   rng.between(12, 36)
+}
+
+// The tick when a walker leaves home.
+pub spec fn Luck.leaves_at(self, walker: Size) -> Int {
+  if walker == 0 { 1 } else { @leaves_at(walker - 1) + @wait_after(walker - 1) }
 }
 
 // How a walker's coin lands at a fork, if they need it.

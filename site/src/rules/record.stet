@@ -3,6 +3,7 @@
 import ./festival { Passage }
 import ./forks { Fork, Turn }
 import ./hints { Hint }
+import ./luck { Luck }
 import ./paths { ForkId, Side }
 import ./setup { Setup }
 
@@ -51,15 +52,18 @@ spec fn own_hint(passage: Passage, setup: Setup, first_hints: [Hint]) -> Hint? {
 }
 
 // Whether a choice is the tally of the chooser's own hint and the earlier turns that were in view.
+// A tie goes by their own coin for that fork.
 pub spec fn is_own_tally(
   passage: Passage,
   earlier: [Passage],
   setup: Setup,
   first_hints: [Hint],
+  luck: Luck,
 ) -> Bool {
   hint = own_hint(passage, setup, first_hints) else return false
   seen = in_view(earlier, passage.fork, passage.at, setup)
-  passage.choice == hint.choose(passage.fork, seen, passage.choice.side)
+  walker = Size.of(passage.walker) else return false
+  passage.choice == hint.choose(passage.fork, seen, luck.coin(walker, passage.fork))
 }
 
 // The place that a walker's turns so far have sent them toward. It's the first fork if they have

@@ -14,8 +14,21 @@ pub type Run {
   pub readonly was_changed: Bool,
   taken: Set<(Int, Place)>,
 }
+  claim every walker: Int {
+    every lane: Place {
+      @taken.has((walker, lane)) == has_taken(@festival, walker, lane)
+    }
+  }
+
+spec fn has_taken(festival: Festival, walker: Int, lane: Place) -> Bool {
+  any turn in festival.passages {
+    not turn.is_decoy and turn.walker == walker and turn.lane() == lane
+  }
+}
 
 pub fn Run.new(id: RunId, take festival: Festival, was_changed: Bool) -> Run {
+  claim result.id == id and result.festival == festival and result.was_changed == was_changed
+
   turns = festival.passages.filter(turn => not turn.is_decoy)
   taken = Set.of(turns.map(turn => (turn.walker, turn.lane())))
   Run { id, festival, was_changed, taken }
@@ -33,6 +46,17 @@ pub fn Run.hunches(self) -> Int {
 
 // The townspeople who have made a turn in the later run that they didn't make in this one.
 pub fn Run.swayed_in(self, later: Festival) -> Set<Int> {
+  claim every walker: Int {
+    result.has(walker) == any turn in later.passages {
+      not turn.is_decoy and turn.walker == walker and not has_taken(@festival, walker, turn.lane())
+    }
+  }
+
+  // A run that has gone just as this one did has swayed nobody.
+  claim if @festival.passages.starts_with(later.passages) {
+    every walker: Int { not result.has(walker) }
+  }
+
   var swayed = Set<Int>()
   for turn in later.passages {
     if not turn.is_decoy and not @taken.has((turn.walker, turn.lane())) { swayed.add(turn.walker) }

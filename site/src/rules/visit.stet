@@ -16,7 +16,18 @@ pub type Visit {
   pub readonly logbook: List<Run> = [],
   evenings: List<Evening>,
   is_run_changed: Bool = false,
+  // Every run that has finished, newest first. Only claims can read it.
+  finished: ProofOnly<List<Run>> = proof_only([]),
 }
+  claim @logbook.size == min(@finished.size, 20)
+  claim every i, run in @logbook { run == @finished[i] }
+  // A finished run never changes.
+  claim every method {
+    @finished == old @finished or (@finished.size > 0 and @finished[1..] == old @finished)
+  }
+  // The logbook never forgets a run that "Run it again" would have to compare with.
+  claim @is_remembered(@run.evening)
+  claim every run in @finished { @has_begun(run.id) }
   claim @has_begun(@run)
   // An evening keeps its seed, and so its luck. No number is ever given out twice.
   claim every method {
@@ -29,6 +40,11 @@ spec fn Visit.has_begun(self, run: RunId) -> Bool {
   1 <= run.evening <= @evenings.size and run.number <= @evenings[run.evening - 1].runs
 }
 
+spec fn Visit.is_remembered(self, evening: Int) -> Bool {
+  @logbook.any(run => run.id.evening == evening)
+    or not @finished.any(run => run.id.evening == evening)
+}
+
 // A visit opens on the first run of an evening with this seed.
 pub fn Visit.new(seed: Int) -> Visit {
   Visit { run: RunId { evening: 1, number: 1 }, evenings: [Evening { seed, runs: 1 }] }
@@ -37,13 +53,18 @@ pub fn Visit.new(seed: Int) -> Visit {
 pub fn Visit.begin_evening(edit self, seed: Int, setup: Setup) -> Festival {
   claim @run == RunId { evening: old @evenings.size + 1, number: 1 }
   claim result == Festival(seed, setup) and @evenings[@run.evening - 1].seed == seed
+  claim @earlier is none and @finished == old @finished
 
   @evenings.push(Evening { seed, runs: 0 })
-  @begin_run(@evenings.size, setup)
+  @run = RunId { evening: @evenings.size, number: 0 }
+  @begin_run(@run.evening, setup)
 }
 
+// The evening has to be the current one, or one that's in the logbook.
 pub fn Visit.begin_run(edit self, evening: Int, setup: Setup) -> Festival {
-  require 1 <= evening <= @evenings.size
+  require evening == @run.evening or @logbook.any(run => run.id.evening == evening)
+  claim @earlier == @finished.first_where(run => run.id.evening == evening)
+    and @finished == old @finished
   claim @run == RunId { evening, number: old @evenings[evening - 1].runs + 1 }
 
   // Nothing of an earlier run goes into this one.
@@ -62,7 +83,13 @@ pub fn Visit.note_change(edit self) { @is_run_changed = true }
 // Call this as the last guest arrives.
 pub fn Visit.finish(edit self, festival: Festival) {
   require festival.ended_at() == festival.now
+  claim @finished == [Run(@run, festival, @is_run_changed)] + old @finished
 
-  @logbook.insert(0, Run(@run, festival, @is_run_changed))
+  // A run is never set beside itself.
+  claim @earlier == old @earlier and @run == old @run
+
+  run = Run(@run, festival, @is_run_changed)
+  @finished = proof_only([run] + @finished)
+  @logbook.insert(0, run)
   @logbook.truncate(runs_kept)
 }

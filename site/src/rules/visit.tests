@@ -2,7 +2,7 @@ import ./festival { play_out }
 
 test "each evening counts its own runs, and a new one takes the next unused number" {
   var visit = Visit(10)
-  _ = visit.begin_run(1, Setup {})
+  run_to_the_end(edit visit, 1)
   expect visit.run == RunId { evening: 1, number: 2 }
 
   _ = visit.begin_evening(20, Setup {})

@@ -140,6 +140,26 @@ test "decoys that are planted afresh between runs sway nobody" {
   expect comparison(tab)[0] == "0 swayed" and news(tab).ends_with("the same as in run 2.")
 }
 
+test "the same doings at the same moments give the same run" {
+  set_time_limit(5m)
+  tab = open_without_picture()
+  tab.click("Hurry")
+  tab.click("Decoys")
+  for _ in 0..2 {
+    tab.press("r")
+    run_for(tab, 1.3s)
+    tab.click("Send decoys right at Market Cross")
+    tab.click("Poppy stall, 100 cakes")
+    tab.click("Lime stall, 0 cakes")
+    run_for(tab, 7s)
+    tab.click("Send decoys right at Market Cross")
+    finish_run(tab)
+  }
+
+  expect comparison(tab)[0] == "0 swayed" and news(tab).ends_with("the same as in run 2.")
+  expect strip(tab, 1) == strip(tab, 2) and strip(tab, 1).size > 200
+}
+
 // The turns that a strip shows, by column, as -1 for left and 1 for right. The earlier run's is
 // first.
 fn strip(tab: BrowserTab, number: Int) -> List<(Int, Int)> {

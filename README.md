@@ -85,13 +85,13 @@ is simply someone whose hint counts 7, and takes no cake.
   were picked up isn't moving them.
 
 ## What's proved, and what's tested
-**Proved,** for any evening, whatever the viewer does and whenever they do it
+**Proved,** for any run of any evening, whatever the viewer does and whenever they do it
 
 *Hints and choices*
 - Whoever leaves town gets a fresh hint of their own, which counts from 1 to 5. They carry it
   unchanged until they arrive. That it tends to point to the cakes is only tested.
 - Every choice is the tally of the chooser's own hint and exactly the turns that are in view at that
-  fork, by the hedges and the sight of that moment. It goes to the larger side, and a tossed coin
+  fork, by the hedges and the sight of that moment. It goes to the larger side, and their own coin
   decides it only if the sides are equal. So nobody else's hint enters into a tally.
 - A hint is only asked for a choice that's really made, and a walker leaves nothing at a fork but
   which way they turned and when.
@@ -113,6 +113,20 @@ is simply someone whose hint counts 7, and takes no cake.
 - Moving cakes changes only the stalls. Hedges, decoys and the slider change only the setup.
 - The side of a fork that's called better is the one with more cakes beyond it.
 
+*Luck and runs*
+- Nothing changes an evening's luck. It alone says when each townsperson leaves home, and how their
+  coin lands at each fork.
+- Wherever the cakes are, a townsperson's hint is as strong. It points the same way at each fork whose
+  better side, or lack of one, is the same as they leave.
+- A run is made from its evening's seed and the present setup, and from nothing of an earlier run. Two
+  runs with the same sight, hedges and decoys begin alike, whenever the decoys were planted.
+- A new evening takes the next unused number, and so does each run of an evening.
+- A run is set beside the latest run of its evening that had been logged before it began, or beside
+  none if there's none. The logbook holds the last 20 that were logged, newest first, and none of
+  them ever changes. That the page logs each run once, as its last guest arrives, is only tested.
+- The swayed are exactly the townspeople who have taken a lane that they didn't take in that run. A
+  run that has gone just as that one did has swayed nobody.
+
 *Dares.* A dare is met exactly when all 200 have arrived and: at least 195 have a cake (the feast);
 nobody has (the goose chase); every gate has at least 15 guests (the grand tour); or at least 100
 have a cake, and more than half of the townspeople's choices were hunches (minds of their own).
@@ -121,13 +135,14 @@ viewer has agreed to a question.
 
 **Where the proofs stop.** But for that last sentence, they're all about rules/, and not about what
 the page asks of it or draws. That it judges the right evening, and only as it ends, is only tested.
-Those that compare one moment with the next cover every method of Festival, or for the stalls and the
-lanes just `step`, so a plain function added to festival.stet could go round them. They don't say
-how the luck falls.
+Those that compare one moment with the next cover every method of Festival or Visit, or for the
+stalls, the lanes and leaving home just `step`, so a plain function added to their files could go
+round them. They don't say how the luck falls.
 
-**Checked by the compiler:** no file but rules/hints.stet can read a hint's fields, only a fork can
-ask a hint for a choice, and only a step of the festival can bring anyone to a fork (package.stet and
-app.stet). The page only writes to the browser's storage to award a dare or to clear them.
+**Checked by the compiler:** no file but rules/hints.stet can read a hint's fields or draw the luck
+that goes into one, only a fork can ask a hint for a choice, and only a step of the festival can
+bring anyone to a fork (package.stet and app.stet). The page only writes to the browser's storage to
+award a dare or to clear them.
 
 **Checked as it runs:** any index, sum or range that the compiler can't prove safe. Outside a step
 of the festival, nothing proves that those checks never fail.
@@ -138,23 +153,28 @@ of the festival, nothing proves that those checks never fail.
   luck, while cakes, hedges, decoys and sight are changed at random.
 - That a hint can't leak in some other way, such as through when people set out. An evening goes
   just the same if each hint is forged whenever its owner isn't choosing.
-- That hints are as common and as often right as the table above says, and that coins are fair.
+- That hints are as common and as often right as the table above says, and that coins are fair and
+  tell nothing about a hint.
 - That a crowd sometimes goes wrong as a whole, that decoys take over a fork, and that each dare can
   be won.
 - How long footprints last, and that a townsperson's are the same as if no decoy had walked there.
 - That the crier promises a herd just when someone could imitate, for every sight and set of hedges.
 - That the page's controls make the same evening as the rules do, that the setup stays for the next
   one, and that a dare that's met is awarded.
+- That the page runs the evening that was asked for, and that the same doings on it give the same run.
+- The figures that compare two runs, the chart's lining up, the figures in the logbook's lines, and
+  which runs were changed on the way.
 - That won dares are kept, shared between tabs and cleared as the rules say, also when storage is full
   or holds nonsense, and that a reload keeps nothing else.
 - That a drag moves just the cakes that it began on, and that a pinch moves none.
 - Everything on the screen. The tests open the page with a software GPU, look in the picture for
-  walkers, footprints, cakes, hedges, decoys and the rest, and read the panels' text. It hasn't been
-  run on a real GPU or a real touch screen.
+  walkers, footprints, cakes, hedges, decoys, balloons and the rest, and read the panels' text. It
+  hasn't been run on a real GPU or a real touch screen.
 
 ## The code
 It's all in site/src.
 - **rules/** is the festival, in whole numbers. Start with hints.stet, forks.stet and festival.stet.
+  luck.stet has an evening's luck, visit.stet numbers and logs its runs, and runs.stet compares two.
   record.stet has the words that the festival's claims use, and replay.tests has the slow model.
 - **scene/** draws a festival, and can't change it. picture.stet has the layers. There are no images,
   since each figure is cut out of a quad by a shader.
@@ -162,7 +182,7 @@ It's all in site/src.
   camera.stet hold the page's state, and pointing.stet shares the pointers between the last two.
   trophies.stet keeps the won dares.
 
-The page uses Stet's look, icons, dialog, toasts, tooltips, shortcuts and gestures. It leaves out
-extra/zoomable, which enlarges markup inside a frame, because the canvas has to be drawn again at
-each zoom and the meadow has no edges. The dares are saved under a key each, and not in a
+The page uses Stet's look, icons, dialog, data table, toasts, tooltips, shortcuts and gestures. It
+leaves out extra/zoomable, which enlarges markup inside a frame, because the canvas has to be drawn
+again at each zoom and the meadow has no edges. The dares are saved under a key each, and not in a
 `storage.slot`, where one tab's save can lose another's.

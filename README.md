@@ -14,6 +14,7 @@ gone that way whatever their hint said. A tie leaves one foot of each.
 - **Move the cakes** by dragging them to another stall, or by pressing one stall and then another.
   They're handed out at their old stall until they're put down, and leave your hand if they run out
   or another run starts. Cakes that are let go anywhere but behind a gate go back.
+- **Undo** (U) takes back the latest move of cakes, and then the one before.
 - **Hedge a corner** to hide everyone who turns round it. One hedge skews what people see, and two
   leave them nothing but their hints.
 - **Plant decoys**: three scarlet figures who keep marching round the same corner.
@@ -45,7 +46,7 @@ is simply someone whose hint counts 7, and takes no cake.
 - **The crier** only says that a hunch or two could start a herd if one can start. With sight at 0 or
   1 he says instead that walkers see too few turns, and otherwise, with all fourteen corners hedged,
   that no herd can form.
-- **Joined piles** of cakes stay joined for that run of the evening.
+- **Joined piles** of cakes move as one, until Undo parts them.
 - **Won dares are kept** in the browser, through a reload or a later visit. A kept dare shows as won
   and isn't announced again, and a win in one tab never loses a win from another. If nothing can be
   saved, or what was saved can't be read, the festival still runs and dares can be won for that visit.
@@ -53,6 +54,20 @@ is simply someone whose hint counts 7, and takes no cake.
   already ended doesn't win them back. So a dare shows as won only if it was met in this browser since
   the dares were last cleared.
 - **Hedges, decoys and sight aren't kept.** Every visit opens on the same first evening.
+
+### Undoing a move
+- **"Undo"** takes the latest move's cakes back to the stall that they came from, and empties the
+  hand. If that move joined two piles, they part again. It goes back a move at a time, as far as the
+  run's first, and there's no redo.
+- It works at any time and with any tool. While there's no move to take back, as when any run starts,
+  it's disabled and U changes nothing, not even what's in the hand.
+- Cakes that were put down where they were picked up, or let go anywhere but behind a gate, weren't
+  moved.
+- **It only moves cakes.** Time doesn't go back, those on the road keep their hints, and hedges,
+  decoys and sight stay. A run that was "changed on the way" stays so.
+- **Cakes that were handed out stay handed out.** A stall hands out its own before any that were
+  brought to it. So if 28 join 99 and ten are handed out, Undo leaves 28 and 89. A move whose cakes
+  have all gone still takes a press to undo, and nothing goes back.
 
 ### Running an evening again
 - **"Run it again"** starts the current evening from its first moment, at any time. Everyone is home,

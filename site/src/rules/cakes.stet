@@ -4,9 +4,16 @@ import ./paths { ForkId, GateId, Place, Side, gate_count }
 
 pub const supply = 200
 
-// `stalls` has the number of cakes behind each gate.
-pub type Cakes { pub readonly stalls: List<Size>, pub readonly handed_out: Size }
-  where stalls.size == gate_count
+// One stall's cakes were carried to another. `earlier` has all the stalls as they were until then.
+pub data Move { from: GateId, to: GateId, earlier: List<Size> } where earlier.size == gate_count
+
+// `stalls` has the number of cakes behind each gate. `moves` has those that can be taken back, with
+// the latest last.
+pub type Cakes {
+  pub readonly stalls: List<Size>,
+  pub readonly handed_out: Size,
+  pub readonly moves: List<Move> = [],
+} where stalls.size == gate_count
   // No cake is ever made or lost.
   claim @handed_out + @stalls.sum() == supply
   // The cakes are never behind more than two of the gates.
@@ -43,7 +50,7 @@ pub fn Cakes.hand_out(edit self, gate: GateId) -> Bool {
   true
 }
 
-// Carries all of one stall's cakes to another.
+// Carries all of one stall's cakes to another. It's only a move if some cake changes stalls.
 pub fn Cakes.move(edit self, from: GateId, to: GateId) {
   claim @handed_out == old @handed_out
   claim from == to or @stalls[from] == 0
@@ -52,8 +59,21 @@ pub fn Cakes.move(edit self, from: GateId, to: GateId) {
   }
 
   carried = @stalls[from]
+  if from == to or carried == 0 { return }
+  @moves.push(Move { from, to, earlier: @stalls })
   @stalls[from] = 0
   @stalls[to] += carried
+}
+
+pub fn Cakes.can_undo(self) -> Bool { not @moves.is_empty() }
+
+// Takes back the latest move, if there is one. A stall hands out its own cakes first, so those that
+// were brought to it are the last to go.
+pub fn Cakes.undo_move(edit self) {
+  Move { from, to, earlier } = @moves.pop() else return
+  returned = min(earlier[from], @stalls[to])
+  @stalls[to] -= returned
+  @stalls[from] += returned
 }
 
 // How many cakes can still be reached from a place.

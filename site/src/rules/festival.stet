@@ -185,11 +185,17 @@ pub fn Festival.ended_at(self) -> Size? {
   if @is_over() { @arrivals.last()?.at } else { none }
 }
 
-// These four are all that the viewer can do to an evening. None of them touches a walker.
+// These five are all that the viewer can do to an evening. None of them touches a walker.
 pub fn Festival.move_cakes(edit self, from: GateId, to: GateId) {
   claim identical(self, Festival { ..old self, cakes: @cakes })
 
   @cakes.move(from, to)
+}
+
+pub fn Festival.undo_move(edit self) {
+  claim identical(self, Festival { ..old self, cakes: @cakes })
+
+  @cakes.undo_move()
 }
 
 pub fn Festival.toggle_hedge(edit self, fork: ForkId, side: Side) {

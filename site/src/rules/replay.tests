@@ -11,6 +11,7 @@ import ./setup { Setup }
 
 pub type Meddling =
   | move_cakes(GateId, GateId)
+  | undo
   | hedge(ForkId, Side)
   | decoys(ForkId, Side)
   | sight(Sight)
@@ -18,7 +19,8 @@ pub type Meddling =
 pub fn any_meddling(edit rng: Rng) -> Meddling {
   (fork, side) = (rng.below(7), Side.all[rng.below(2)])
   match rng.below(4) {
-    0 => :move_cakes(rng.below(8), rng.below(8))
+    // Most of these moves start at a bare stall, so this takes back about half of the real ones.
+    0 => if rng.chance(0.1) { :undo } else { :move_cakes(rng.below(8), rng.below(8)) }
     1 => :hedge(fork, side)
     2 => :decoys(fork, side)
     else => :sight(rng.below(7))
@@ -28,6 +30,7 @@ pub fn any_meddling(edit rng: Rng) -> Meddling {
 pub fn meddle(edit evening: Festival, meddling: Meddling) {
   match meddling {
     :move_cakes(from, to) => evening.move_cakes(from, to)
+    :undo => evening.undo_move()
     :hedge(fork, side) => evening.toggle_hedge(fork, side)
     :decoys(fork, side) => evening.toggle_decoys(fork, side)
     :sight(sight) => evening.set_sight(sight)
@@ -40,10 +43,15 @@ data Traveler { id: Int, hint: Hint, bound_for: Int, due: Int }
 // `leader_due` is any time at which the first of the three reaches the fork.
 data March { side: Side, leader_due: Int }
 
+// The cakes that were carried off in one move, and the gate that they came from.
+data Carried { cakes: List<Int>, from: Int }
+
+// Each cake has a number. A stall's are listed in the order that it will hand them out.
 type Model {
   luck: Luck,
   now: Int = 0,
-  stalls: List<Int>,
+  stalls: List<List<Int>>,
+  moves: List<Carried> = [],
   sight: Int,
   hedged: Set<(Int, Side)> = Set(),
   marches: Map<Int, March> = Map(),
@@ -55,7 +63,10 @@ type Model {
 fn Model.new(evening: Festival, setup: Setup, luck: Luck) -> Model {
   var model = Model {
     luck,
-    stalls: evening.cakes.stalls.map(stock => Int(stock)),
+    stalls: List.filled_by(
+      8,
+      gate => List.filled_by(evening.cakes.stalls[gate], cake => 1000 * gate + cake),
+    ),
     sight: setup.sight,
   }
 
@@ -74,9 +85,16 @@ fn Model.new(evening: Festival, setup: Setup, luck: Luck) -> Model {
 
 fn Model.meddle(edit self, meddling: Meddling) {
   match meddling {
-    :move_cakes(from, to) => if from != to {
-      @stalls[to] += @stalls[from]
-      @stalls[from] = 0
+    :move_cakes(from, to) => if from != to and not @stalls[from].is_empty() {
+      cakes = replace(edit @stalls[from], [])
+      @stalls[to].extend(cakes)
+      @moves.push(Carried { cakes, from })
+    }
+    :undo => if @moves.pop() is some(latest) {
+      uneaten = latest.cakes.filter(cake => @stalls.any(stall => stall.has(cake)))
+      for edit stall in @stalls { stall.retain(cake => not uneaten.has(cake)) }
+
+      @stalls[latest.from].extend(uneaten)
     }
     :hedge(fork, side) => if @hedged.has((fork, side)) {
       _ = @hedged.swap_remove((fork, side))
@@ -149,8 +167,8 @@ fn Model.step(edit self, real: Festival) {
 fn Model.move_on(edit self, index: Int) {
   (walker, place) = (@travelers[index].id, @travelers[index].bound_for)
   if place >= 7 {
-    has_cake = @stalls[place - 7] > 0
-    if has_cake { @stalls[place - 7] -= 1 }
+    has_cake = not @stalls[place - 7].is_empty()
+    if has_cake { _ = @stalls[place - 7].remove(0) }
     @arrivals.push(Arrival { walker, gate: place - 7, has_cake, at: @now })
     return
   }
@@ -166,7 +184,8 @@ fn expect_alike(evening: Festival, model: Model) {
   expect evening.passages.size == model.passages.size
   expect evening.passages.last() == model.passages.last()
   expect evening.arrivals.last() == model.arrivals.last()
-  expect evening.cakes.stalls.map(stock => Int(stock)) == model.stalls
+  expect evening.cakes.stalls == model.stalls.map(stall => stall.size)
+  expect evening.cakes.can_undo() == not model.moves.is_empty()
   expect evening.walking.size == model.travelers.size
   for i, traveler in model.travelers {
     walker = evening.walking[i]

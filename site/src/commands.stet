@@ -3,13 +3,14 @@ import widgets/shortcuts { Command }
 import ./hand { Tool }
 import ./play
 
-pub type Action = use(Tool) | let_go | pause | hurry | run_again | next_evening | help
+pub type Action = use(Tool) | let_go | undo | pause | hurry | run_again | next_evening | help
 
 pub live all = [
   Command { id: Action.use(:cakes), label: "Cakes", keys: "1" },
   Command { id: Action.use(:hedges), label: "Hedges", keys: "2" },
   Command { id: Action.use(:decoys), label: "Decoys", keys: "3" },
   Command { id: Action.let_go, label: "Put the cakes back", keys: "escape" },
+  Command { id: Action.undo, label: "Undo a move of the cakes", keys: "u" },
   Command { id: Action.pause, label: "Pause or play", keys: "p" },
   Command { id: Action.hurry, label: "Hurry", keys: "h" },
   Command { id: Action.run_again, label: "Run it again", keys: "r" },
@@ -27,6 +28,7 @@ pub fn press(key: KeyEvent) {
   match wanted {
     :use(tool) => hand.pick_up(tool)
     :let_go => hand.let_go()
+    :undo => hand.undo()
     :pause => play.toggle_pause()
     :hurry => play.toggle_hurry()
     :run_again => play.run_again(play.visit.run.evening)

@@ -76,4 +76,11 @@ pub fn press_stall(gate: GateId) {
   }
 }
 
+// With no move to take back, even the cakes in hand stay there.
+pub fn undo() {
+  if not play.evening.cakes.can_undo() { return }
+  let_go()
+  play.undo_move()
+}
+
 pub fn let_go() { (@dragged_pile, @picked_pile) = (none, none) }

@@ -74,6 +74,9 @@ pub fn move_cakes(from: GateId, to: GateId) {
   @evening.move_cakes(from, to)
 }
 
+// The move itself has already marked the run as changed.
+pub fn undo_move() { @evening.undo_move() }
+
 pub fn toggle_hedge(fork: ForkId, side: Side) {
   note_new_setup()
   @evening.toggle_hedge(fork, side)

@@ -44,6 +44,9 @@ pub view Desk() {
       />
     </div>
     <footer>
+      <button disabled={not play.evening.cakes.can_undo()} on.click={hand.undo()}>
+        <Icon name={icons.undo_2}/>"Undo"
+      </button>
       <button on.click={play.run_again(play.visit.run.evening)}>
         <Icon name={icons.rotate_ccw}/>"Run it again"
       </button>

@@ -1,0 +1,216 @@
+// Taking back moves of the cakes, as the page shows it.
+import shading { vec2 }
+import test_tabs { BrowserTab, css, wait }
+import ./looking {
+  color_at, finish_run, heading, is_blue, is_gold, look, news, open_festival, open_without_picture,
+  point_at, run_for, shows_cakes,
+}
+import ./rules/festival { Festival, play_out }
+import ./rules/luck { opening_seed }
+import ./rules/setup { Setup }
+import ./scene/footprints
+import ./scene/gates
+import ./views/logbook { read_logbook }
+
+with test_tabs
+
+const as_baked: List<Text> = ["Violet100", "Poppy100"]
+
+fn stocked(tab: BrowserTab) -> List<Text> { tab.texts(css(".stocked")) }
+
+fn stall(name: Str) -> Text { css(".stall[aria-label^={name}]") }
+
+fn move_cakes(tab: BrowserTab, from: Str, to: Str) {
+  tab.click(stall(from))
+  tab.click(stall(to))
+}
+
+// This isn't the whole screen, where the tooltip of the last button pressed may turn up.
+fn expect_nothing_to_undo(tab: BrowserTab) {
+  expect tab.is_disabled("Undo")
+  shown = tab.texts(css(".map, .panel"))
+  tab.press("u")
+  expect tab.texts(css(".map, .panel")) == shown
+}
+
+test "a move is taken back, and then there's nothing to undo" {
+  tab = open_without_picture()
+  expect_nothing_to_undo(tab)
+  move_cakes(tab, "Violet", "Cherry")
+  expect stocked(tab) == ["Cherry100", "Poppy100"]
+  tab.click("Undo")
+  expect stocked(tab) == as_baked
+  expect_nothing_to_undo(tab)
+}
+
+test "U goes back a move at a time with any tool, and the run stays changed on the way" {
+  set_time_limit(5m)
+  tab = open_without_picture()
+  move_cakes(tab, "Violet", "Poppy")
+  move_cakes(tab, "Poppy", "Lime")
+  expect stocked(tab) == ["Lime200"]
+  tab.click("Hedges")
+  tab.press("u")
+  expect stocked(tab) == ["Poppy200"]
+  tab.press("u")
+  expect stocked(tab) == as_baked and tab.texts(css(".tools [aria-pressed=true]")) == ["Hedges"]
+
+  finish_run(tab)
+  expect read_logbook(tab).map(line => (line[0], line[1]))
+    == [("Evening 1, run 1 changed on the way", "104")]
+}
+
+// The page opens 13 seconds into the first evening, and this leaves it paused at about 67.
+fn join_uneven_piles(tab: BrowserTab) {
+  run_for(tab, 53s)
+  for _ in 0..20 {
+    if stocked(tab) != ["Violet28", "Poppy99"] { run_for(tab, 100ms) }
+  }
+
+  expect stocked(tab) == ["Violet28", "Poppy99"]
+  move_cakes(tab, "Violet", "Poppy")
+  expect stocked(tab) == ["Poppy127"]
+}
+
+test "uneven piles part as they were joined" {
+  set_time_limit(5m)
+  tab = open_without_picture()
+  join_uneven_piles(tab)
+  tab.click("Undo")
+  expect stocked(tab) == ["Violet28", "Poppy99"]
+  finish_run(tab)
+  expect news(tab) == "The evening is over. 104 of 200 found a cake."
+}
+
+test "cakes that were handed out from a joined pile stay handed out" {
+  set_time_limit(5m)
+  tab = open_without_picture()
+  join_uneven_piles(tab)
+  finish_run(tab)
+  expect stocked(tab) == ["Poppy124"]
+
+  // This is in the fireworks, which are no part of the run's record.
+  lines = read_logbook(tab)
+  tab.click("Undo")
+  expect stocked(tab) == ["Violet28", "Poppy96"] and read_logbook(tab) == lines
+  expect tab.texts(css(".cakes")) == ["76 handed out + 124 remaining = 200 cakes"]
+}
+
+test "an undo during play leaves the walkers where they were, with their hints and footprints" {
+  set_time_limit(16m)
+  tab = open_festival()
+  tab.press("r")
+  move_cakes(tab, "Violet", "Cherry")
+  tab.press("p")
+  wait(10s)
+  turns = tab.texts(css("figure li"))
+  tab.click("Undo")
+  expect stocked(tab) == as_baked and tab.texts(css("figure li")) == turns
+  wait(1s)
+  tab.press("p")
+
+  var twin = Festival(opening_seed, Setup {})
+  twin.move_cakes(6, 0)
+  for _ in 0..600 { twin.step() }
+
+  twin.undo_move()
+  for _ in 0..60 { twin.step() }
+
+  // Some of the prints are behind people.
+  look(tab)
+  expect [0, 6, 7].map(gate => shows_cakes(tab, gate)) == [false, true, true]
+  prints = footprints.prints(twin, 660).map(print => color_at(tab, print.at))
+  expect prints.count(color => is_gold(color) or is_blue(color)) * 3 > prints.size
+
+  play_out(edit twin)
+  finish_run(tab)
+  expect news(tab) == "The evening is over. {twin.cakes.handed_out} of 200 found a cake."
+}
+
+test "an undo empties the hand, and leaves hedges, decoys and sight alone" {
+  is_dragging = each(false, true)
+  tab = open_without_picture()
+  move_cakes(tab, "Violet", "Cherry")
+  tab.click("Decoys")
+  tab.click("Send decoys left at Owl Corner")
+  tab.click("Hedges")
+  tab.click("Hedge the left corner of Market Cross")
+  tab.type("Turns in sight", "2")
+  point_at(tab, gates.stall_position(7))
+  tab.pointer_down()
+  if not is_dragging { tab.pointer_up() }
+  point_at(tab, gates.stall_position(1))
+  expect tab.count(css(".carrying")) == 1
+
+  tab.press("u")
+  expect tab.count(css(".carrying")) == 0
+  if not is_dragging { tab.pointer_down() }
+  tab.pointer_up()
+  expect stocked(tab) == as_baked and tab.is_visible("Walkers see the last 2 turns")
+  expect tab.attribute("Hedge the left corner of Market Cross", "aria-pressed") == "true"
+  tab.click("Decoys")
+  expect tab.attribute("Send decoys left at Owl Corner", "aria-pressed") == "true"
+}
+
+test "with nothing to undo, U leaves the cakes in hand" {
+  tab = open_without_picture()
+  tab.click(stall("Poppy"))
+  expect_nothing_to_undo(tab)
+  tab.click(stall("Lime"))
+  expect stocked(tab) == ["Lime100", "Violet100"]
+}
+
+test "cakes that went back weren't moved, and every run starts with nothing to undo" {
+  tab = open_without_picture()
+  move_cakes(tab, "Violet", "Violet")
+  point_at(tab, gates.stall_position(7))
+  tab.pointer_down()
+  point_at(tab, vec2(38, 40))
+  tab.pointer_up()
+  expect_nothing_to_undo(tab)
+
+  move_cakes(tab, "Violet", "Cherry")
+  expect tab.is_enabled("Undo")
+  tab.press("r")
+  expect_nothing_to_undo(tab)
+
+  move_cakes(tab, "Violet", "Cherry")
+  expect tab.is_enabled("Undo")
+  tab.click("Next evening")
+  expect heading(tab) == "Evening 2"
+  expect_nothing_to_undo(tab)
+}
+
+test "the keys still work once the button has disabled itself under the focus" {
+  test_tabs.browser_only()
+  tab = open_without_picture()
+  move_cakes(tab, "Violet", "Cherry")
+  tab.press_in("Undo", "enter")
+  expect tab.is_disabled("Undo")
+  wait(200ms)
+  tab.press("r")
+  expect heading(tab) == "Evening 1, run 2"
+}
+
+test "the three buttons can be read and pressed, and the panels are no taller for Undo" {
+  // The heights are those of the tools' panel and the ledger before there was an Undo.
+  (width, height, tools, ledger) = each((360, 740, 245.8, 171.9), (1280, 800, 230.3, 163.9))
+  tab = open_without_picture()
+  tab.resize(width, height)
+  wait(200ms)
+  expect tab.bounding_box(css(".desk")).height <= tools
+  expect tab.bounding_box(css(".ledger")).height <= ledger
+  expect not tab.overflows_horizontally(css("html"))
+  expect not tab.overflows_horizontally(css(".desk"))
+  for label in ["Undo", "Run it again", "Logbook"] {
+    box = tab.bounding_box(label)
+    expect box.x >= 0.0 and box.x + box.width <= F64(width)
+    expect not tab.overflows_horizontally(label)
+  }
+
+  move_cakes(tab, "Violet", "Cherry")
+  tab.click("Undo")
+  expect stocked(tab) == as_baked
+  tab.click("Run it again")
+  expect heading(tab) == "Evening 1, run 2" and read_logbook(tab) == []
+}

@@ -13,7 +13,9 @@ test "keys choose a tool, control time and open the explanation" {
   expect tab.is_visible("Evening 2")
   tab.press("?")
   expect tab.texts(css("dialog li b")) == ["Gold", "Blue", "One foot of each", "Scarlet"]
-  expect tab.texts(css("dialog p b")) == ["Run it again", "white balloon", "Logbook"]
+  expect tab.texts(css("dialog p b")) == ["Undo", "Run it again", "white balloon", "Logbook"]
+  tab.click(css("dialog summary"))
+  expect tab.is_visible("Undo a move of the cakes") and tab.texts(css("dialog kbd")).has("U")
   tab.click("Close")
   expect tab.count(css("dialog")) == 0
 }
@@ -26,7 +28,7 @@ test "escape puts back cakes that were picked up" {
   expect tab.texts(css(".stocked")) == ["Violet100", "Poppy100"]
 }
 
-test "joined piles move as one until another run starts, as the explanation says" {
+test "joined piles move as one, and another run parts them" {
   tab = open_without_picture()
   tab.click("Poppy stall, 100 cakes")
   tab.click("Violet stall, 100 cakes")
@@ -38,7 +40,6 @@ test "joined piles move as one until another run starts, as the explanation says
   expect tab.texts(css(".stocked b")) == ["100", "100"]
 
   tab.press("?")
-  expect tab.is_visible(
-    "If you move one pile of cakes onto the other, they stay joined for that run."
-  )
+  expect tab.has_text(css("dialog"), "parts piles that you joined")
+  expect not tab.has_text(css("dialog"), "stay joined")
 }

@@ -27,7 +27,11 @@ pub view Help() {
       <li><b>"One foot of each"</b>" is a tie, settled by a coin."</li>
       <li><b class="scarlet">"Scarlet"</b>" is a decoy, whose hint outweighs any crowd."</li>
     </ul>
-    <p>"If you move one pile of cakes onto the other, they stay joined for that run."</p>
+    <p>
+      <b>"Undo"</b>
+      " takes back this run's moves of the cakes, latest first, and parts piles that you joined. Time "
+      "doesn't go back, so cakes that were handed out are gone. A stall hands out its own first."
+    </p>
     <p>
       <b>"Run it again"</b>
       " starts the evening over with the same people and the same luck. The cakes go back, and your "

@@ -182,7 +182,6 @@ test "cakes that went back weren't moved, and every run starts with nothing to u
 }
 
 test "the keys still work once the button has disabled itself under the focus" {
-  test_tabs.browser_only()
   tab = open_without_picture()
   move_cakes(tab, "Violet", "Cherry")
   tab.press_in("Undo", "enter")

@@ -7,6 +7,21 @@ pub const supply = 200
 // One stall's cakes were carried to another. `earlier` has all the stalls as they were until then.
 pub data Move { from: GateId, to: GateId, earlier: List<Size> } where earlier.size == gate_count
 
+// What a stall held just after this move.
+spec fn Move.left_at(self, gate: GateId) -> Int {
+  if gate == @from {
+    0
+  } else if gate == @to {
+    @earlier[@to] + @earlier[@from]
+  } else {
+    @earlier[gate]
+  }
+}
+
+spec fn Move.left_at_least(self, stalls: [Size]) -> Bool {
+  stalls.size == gate_count and every gate in 0..gate_count { stalls[gate] <= @left_at(gate) }
+}
+
 // `stalls` has the number of cakes behind each gate. `moves` has those that can be taken back, with
 // the latest last.
 pub type Cakes {
@@ -18,10 +33,16 @@ pub type Cakes {
   claim @handed_out + @stalls.sum() == supply
   // The cakes are never behind more than two of the gates.
   claim @stalls.count(stock => stock > 0) <= 2
+  // Between one move and the next the piles only shrink, so undoing can't make a third.
+  claim every move in @moves {
+    move.from != move.to and move.earlier.count(stock => stock > 0) <= 2
+  }
+  claim every i in 1..@moves.size { @moves[i - 1].left_at_least(@moves[i].earlier) }
+  claim if @moves.last() is some(latest) { latest.left_at_least(@stalls) }
 
 // The bakers leave half of the supply behind each of these gates.
 pub fn Cakes.new(one: GateId, another: GateId) -> Cakes {
-  claim result.handed_out == 0
+  claim result.handed_out == 0 and result.moves == []
   claim every gate in 0..gate_count {
     (result.stalls[gate] > 0) == (gate == one or gate == another)
   }
@@ -40,7 +61,7 @@ pub fn Cakes.remaining(self) -> Int {
 
 // Gives a cake to someone who has come through this gate. Returns false if its stall is bare.
 pub fn Cakes.hand_out(edit self, gate: GateId) -> Bool {
-  claim result == (old @stalls[gate] > 0)
+  claim result == (old @stalls[gate] > 0) and @moves == old @moves
   claim @handed_out == old @handed_out + (if result { 1 } else { 0 })
   claim every other in 0..gate_count { other == gate or @stalls[other] == (old @stalls)[other] }
 
@@ -58,6 +79,12 @@ pub fn Cakes.move(edit self, from: GateId, to: GateId) {
     other == from or other == to or @stalls[other] == (old @stalls)[other]
   }
 
+  claim if from == to or old @stalls[from] == 0 {
+    identical(self, old self)
+  } else {
+    @moves == old @moves + [Move { from, to, earlier: old @stalls }]
+  }
+
   carried = @stalls[from]
   if from == to or carried == 0 { return }
   @moves.push(Move { from, to, earlier: @stalls })
@@ -70,10 +97,36 @@ pub fn Cakes.can_undo(self) -> Bool { not @moves.is_empty() }
 // Takes back the latest move, if there is one. A stall hands out its own cakes first, so those that
 // were brought to it are the last to go.
 pub fn Cakes.undo_move(edit self) {
+  claim @handed_out == old @handed_out
+  claim if old @moves.is_empty() { identical(self, old self) }
+  claim if old @moves.last() is some(latest) {
+    @moves + [latest] == old @moves
+      and @stalls[latest.from] == min(latest.earlier[latest.from], (old @stalls)[latest.to])
+      and every other in 0..gate_count {
+        other == latest.from or other == latest.to or @stalls[other] == (old @stalls)[other]
+      }
+  }
+
+  // No stall ends up with more than it had before the move. If no cake has been handed out since,
+  // each has just what it had.
+  claim if old @moves.last() is some(latest) {
+    (every gate in 0..gate_count { @stalls[gate] <= latest.earlier[gate] })
+      and if @handed_out + latest.earlier.sum() == supply { @stalls == latest.earlier }
+  }
+
   Move { from, to, earlier } = @moves.pop() else return
   returned = min(earlier[from], @stalls[to])
   @stalls[to] -= returned
   @stalls[from] += returned
+
+  proof sum_by_gates(@stalls)
+  proof sum_by_gates(earlier)
+}
+
+proof fn sum_by_gates(stalls: [Size]) {
+  require stalls.size == gate_count
+  claim stalls.sum()
+    == stalls[0] + stalls[1] + stalls[2] + stalls[3] + stalls[4] + stalls[5] + stalls[6] + stalls[7]
 }
 
 // How many cakes can still be reached from a place.

@@ -156,7 +156,7 @@ spec fn Festival.cakes_at(self, gate: GateId) -> Int {
 pub fn Festival.new(seed: Int, setup: Setup) -> Festival {
   claim result.at_home == 200 and result.cakes.remaining() == 200
   claim result.setup == setup.at_start() and result.luck == Luck(seed)
-  claim result.now == 0 and result.passages == []
+  claim result.now == 0 and result.passages == [] and not result.cakes.can_undo()
   claim result.cakes.stalls.count(stock => stock > 0) == 2
   claim result.is_on_time()
 
@@ -194,6 +194,7 @@ pub fn Festival.move_cakes(edit self, from: GateId, to: GateId) {
 
 pub fn Festival.undo_move(edit self) {
   claim identical(self, Festival { ..old self, cakes: @cakes })
+  claim if not old @cakes.can_undo() { identical(self, old self) }
 
   @cakes.undo_move()
 }
@@ -219,7 +220,7 @@ pub fn Festival.set_sight(edit self, sight: Sight) {
 // Moves the evening on by one tick.
 pub fn Festival.step(edit self) {
   spec earlier = old @arrivals.size
-  claim @now == old @now + 1 and @setup == old @setup
+  claim @now == old @now + 1 and @setup == old @setup and @cakes.moves == old @cakes.moves
   claim never uses Hint.choose except [Fork.pass]
   claim terminates
   claim never panics except [run_out_of_ticks]

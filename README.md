@@ -125,7 +125,13 @@ is simply someone whose hint counts 7, and takes no cake.
 - The cakes handed out and the cakes remaining always add up to the supply, and the remaining ones
   are never behind more than two gates. As many guests have a cake as were handed out.
 - A guest's cake comes from the stall at their own gate, and only a bare stall turns anyone away.
-- Moving cakes changes only the stalls. Hedges, decoys and the slider change only the setup.
+- Moving cakes or undoing a move changes only the stalls and the list of moves. Hedges, decoys and the
+  slider change only the setup.
+- A run starts with no move to undo. One is listed just when cakes change stalls, and stays listed
+  until it's undone. With none listed, an undo changes nothing in the festival.
+- An undo takes the latest move off the list. As many cakes go back as were carried, or all that are
+  left at that stall if that's fewer. No stall ends up with more than it had before the move, and if
+  no cake has been handed out since, each has just what it had.
 - The side of a fork that's called better is the one with more cakes beyond it.
 
 *Luck and runs*
@@ -165,7 +171,7 @@ of the festival, nothing proves that those checks never fail.
 **Only tested**
 - That each of the viewer's changes is the one that was asked for, and that walkers and decoys keep
   their pace. Whole evenings are replayed, tick by tick, against a slow model that shares only their
-  luck, while cakes, hedges, decoys and sight are changed at random.
+  luck, while cakes, hedges, decoys and sight are changed, and moves undone, at random.
 - That a hint can't leak in some other way, such as through when people set out. An evening goes
   just the same if each hint is forged whenever its owner isn't choosing.
 - That hints are as common and as often right as the table above says, and that coins are fair and
@@ -181,6 +187,8 @@ of the festival, nothing proves that those checks never fail.
   which runs were changed on the way.
 - That won dares are kept, shared between tabs and cleared as the rules say, also when storage is full
   or holds nonsense, and that a reload keeps nothing else.
+- That the Undo button and its key ask for an undo, and empty the hand, just when there's a move to
+  take back, and that the panels are no taller for the button.
 - That a drag moves just the cakes that it began on, and that a pinch moves none.
 - Everything on the screen. The tests open the page with a software GPU, look in the picture for
   walkers, footprints, cakes, hedges, decoys, balloons and the rest, and read the panels' text. It

@@ -104,11 +104,13 @@ is simply someone whose hint counts 7, and takes no cake.
 
 *Hints and choices*
 - Whoever leaves town gets a fresh hint of their own, which counts from 1 to 5. They carry it
-  unchanged until they arrive. That it tends to point to the cakes is only tested.
+  unchanged until they arrive.
+- A fork's "better side" is the one with more cakes beyond it. That hints tend to point there is only
+  tested.
 - Every choice is the tally of the chooser's own hint and exactly the turns that are in view at that
   fork, by the hedges and the sight of that moment. It goes to the larger side, and their own coin
   decides it only if the sides are equal. So nobody else's hint enters into a tally.
-- A hint is only asked for a choice that's really made, and a walker leaves nothing at a fork but
+- A hint is only consulted when its owner has to choose, and a walker leaves nothing at a fork but
   which way they turned and when.
 - A choice is called imitation exactly when the opposite hint would have led the same way, however
   a coin fell. With both corners hedged, every choice is a hunch. With sight at 0 or 1, nobody
@@ -120,52 +122,60 @@ is simply someone whose hint counts 7, and takes no cake.
   the way and through a gate always add up to 200.
 - Everyone chooses at the fork that their own turns led to, and comes to the gate that they lead to.
   Nobody waits at the end of a lane, and nobody arrives twice.
-- Everyone has arrived within 138 seconds of the evening's own time. Each tick finishes, and none
-  panics, short of an evening that's left running for millions of years.
+- Everyone has arrived within 138 seconds of the evening's own time. Moving the festival on by a
+  tick, a sixtieth of a second, never hangs or crashes, short of an evening of millions of years.
 - The cakes handed out and the cakes remaining always add up to the supply, and the remaining ones
   are never behind more than two gates. As many guests have a cake as were handed out.
 - A guest's cake comes from the stall at their own gate, and only a bare stall turns anyone away.
-- Moving cakes or undoing a move changes only the stalls and the list of moves. Hedges, decoys and the
-  slider change only the setup.
-- A run starts with no move to undo. One is listed just when cakes change stalls, and stays listed
-  until it's undone. With none listed, an undo changes nothing in the festival.
-- An undo takes the latest move off the list. As many cakes go back as were carried, or all that are
-  left at that stall if that's fewer. No stall ends up with more than it had before the move, and if
-  no cake has been handed out since, each has just what it had.
-- The side of a fork that's called better is the one with more cakes beyond it.
+
+*The viewer's changes*
+- Moving cakes or undoing a move changes only the stalls and the moves that can be undone. Changing
+  the hedges, decoys or sight changes nothing but those three.
+- A run starts with no move to undo, and with none, an undo changes nothing in the festival. A move
+  counts only if cakes change stalls, and can then be undone for the rest of the run.
+- An undo takes back the latest move. As many cakes go back as were carried, or all that are left at
+  that stall if that's fewer. No stall ends up with more than it had before the move, and if no cake
+  has been handed out since, each has just what it had.
+
+These say what a move or an undo does. That the viewer gets just the one that they asked for, and
+gets it once, is only tested.
 
 *Luck and runs*
 - Nothing changes an evening's luck. It alone says when each townsperson leaves home, and how their
   coin lands at each fork.
 - Wherever the cakes are, a townsperson's hint is as strong. It points the same way at each fork whose
   better side, or lack of one, is the same as they leave.
-- A run is made from its evening's seed and the present setup, and from nothing of an earlier run. Two
-  runs with the same sight, hedges and decoys begin alike, whenever the decoys were planted.
-- A new evening takes the next unused number, and so does each run of an evening.
+- A run starts from its evening's luck and the sight, hedges and decoys, and from nothing else of an
+  earlier run. Two runs that share those begin alike, whenever the decoys were planted.
+- No two evenings get the same number, and nor do two runs of an evening. That no number is skipped is
+  only tested.
 - A run is set beside the latest run of its evening that had been logged before it began, or beside
   none if there's none. The logbook holds the last 20 that were logged, newest first, and none of
   them ever changes. That the page logs each run once, as its last guest arrives, is only tested.
-- The swayed are exactly the townspeople who have taken a lane that they didn't take in that run. A
-  run that has gone just as that one did has swayed nobody.
+- The swayed are exactly the townspeople who have taken a lane that they didn't take in the earlier
+  run. A run that has gone just as that one did has swayed nobody. Working out which lane a turn took
+  is only tested.
 
 *Dares.* A dare is met exactly when all 200 have arrived and: at least 195 have a cake (the feast);
 nobody has (the goose chase); every gate has at least 15 guests (the grand tour); or at least 100
 have a cake, and more than half of the townspeople's choices were hunches (minds of their own).
-The page only awards a dare that it has found an evening to meet, and only clears the dares after the
-viewer has agreed to a question.
+The page only awards a dare after finding that a run meets it, and only clears the dares after the
+viewer has agreed to a question. That it judges the right run, and only as that ends, is only tested.
 
-**Where the proofs stop.** But for that last sentence, they're all about rules/, and not about what
-the page asks of it or draws. That it judges the right evening, and only as it ends, is only tested.
-Those that compare one moment with the next cover every method of Festival or Visit, or for the
-stalls, the lanes and leaving home just `step`, so a plain function added to their files could go
-round them. They don't say how the luck falls.
+**Where the proofs stop.** Apart from awarding and clearing dares, they're about the festival's rules,
+in rules/. They don't cover the controls, the cakes in hand or anything that's shown, and REVIEWS.md
+has two known bugs there. Nor do they say that the luck is fair.
+
+If you add code to rules/, the proofs of what may change from one moment to the next may not cover it.
+They cover every method of Festival and Visit, but no plain function. Those about serving guests,
+waiting in a lane and leaving home on time cover only `Festival.step`.
 
 **Checked by the compiler:** no file but rules/hints.stet can read a hint's fields or draw the luck
-that goes into one, only a fork can ask a hint for a choice, and only a step of the festival can
+that goes into one, only a fork can ask a hint for a choice, and only a tick of the festival can
 bring anyone to a fork (package.stet and app.stet). The page only writes to the browser's storage to
 award a dare or to clear them.
 
-**Checked as it runs:** any index, sum or range that the compiler can't prove safe. Outside a step
+**Checked as it runs:** any index, sum or range that the compiler can't prove safe. Outside a tick
 of the festival, nothing proves that those checks never fail.
 
 **Only tested**

@@ -86,9 +86,9 @@ pub fn zoom_in_on(tab: BrowserTab, target: Str) {
 }
 
 // Opens the page with no GPU, paused, which is much quicker for a test that only reads its text.
-pub fn open_without_picture() -> BrowserTab {
+pub fn open_without_picture(width: Int = 1120, height: Int = 700) -> BrowserTab {
   tab = open_blank_tab()
-  tab.resize(1120, 700)
+  tab.resize(width, height)
   tab.set_frame_rate(10)
   tab.visit("/")
   tab.click("Pause")
@@ -107,3 +107,14 @@ pub fn finish_run(tab: BrowserTab) {
 pub fn news(tab: BrowserTab) -> Text { tab.texts(css(".news")).join("") }
 
 pub fn heading(tab: BrowserTab) -> Text { tab.texts(css(".ledger header h2")).join("") }
+
+pub const as_baked: List<Text> = ["Violet100", "Poppy100"]
+
+pub fn stocked(tab: BrowserTab) -> List<Text> { tab.texts(css(".stocked")) }
+
+pub fn stall(name: Str) -> Text { css(".stall[aria-label^={name}]") }
+
+pub fn move_cakes(tab: BrowserTab, from: Str, to: Str) {
+  tab.click(stall(from))
+  tab.click(stall(to))
+}

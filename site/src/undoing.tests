@@ -2,8 +2,8 @@
 import shading { vec2 }
 import test_tabs { BrowserTab, css, wait }
 import ./looking {
-  color_at, finish_run, heading, is_blue, is_gold, look, news, open_festival, open_without_picture,
-  point_at, run_for, shows_cakes,
+  as_baked, color_at, finish_run, heading, is_blue, is_gold, look, move_cakes, news, open_festival,
+  open_without_picture, point_at, run_for, shows_cakes, stall, stocked,
 }
 import ./rules/festival { Festival, play_out }
 import ./rules/luck { opening_seed }
@@ -13,17 +13,6 @@ import ./scene/gates
 import ./views/logbook { read_logbook }
 
 with test_tabs
-
-const as_baked: List<Text> = ["Violet100", "Poppy100"]
-
-fn stocked(tab: BrowserTab) -> List<Text> { tab.texts(css(".stocked")) }
-
-fn stall(name: Str) -> Text { css(".stall[aria-label^={name}]") }
-
-fn move_cakes(tab: BrowserTab, from: Str, to: Str) {
-  tab.click(stall(from))
-  tab.click(stall(to))
-}
 
 // This isn't the whole screen, where the tooltip of the last button pressed may turn up.
 fn expect_nothing_to_undo(tab: BrowserTab) {

@@ -1,0 +1,79 @@
+// Presses and drags on the stalls, and what each leaves in the hand.
+import test_tabs { BrowserTab, css }
+import ./looking { as_baked, open_without_picture, stall, stocked }
+
+with test_tabs
+
+pub type Device = mouse | finger
+
+// In pixels, from the window's top left corner.
+pub data Point { x: F64, y: F64 }
+
+fn Point.plus(self, x: F64, y: F64) -> Point { Point { x: @x + x, y: @y + y } }
+
+fn Device.land(self, tab: BrowserTab, at: Point) {
+  if self == :finger { return tab.finger_down(css(".map"), at.x, at.y) }
+  tab.point_at(css(".map"), at.x, at.y)
+  tab.pointer_down()
+}
+
+fn Device.slide(self, tab: BrowserTab, to: Point) {
+  if self == :finger { return tab.finger_move(css(".map"), to.x, to.y) }
+  tab.point_at(css(".map"), to.x, to.y)
+}
+
+fn Device.lift(self, tab: BrowserTab) {
+  if self == :finger { tab.finger_up() } else { tab.pointer_up() }
+}
+
+// Goes down at the first point, through the others, and up at the last.
+pub fn Device.trace(self, tab: BrowserTab, points: [Point]) {
+  @land(tab, points[0])
+  for point in points[1..] { @slide(tab, point) }
+  @lift(tab)
+}
+
+pub fn sign(name: Str) -> Text { css(".stall[aria-label^={name}] .sign") }
+
+pub fn middle(tab: BrowserTab, target: Str) -> Point {
+  box = tab.bounding_box(target)
+  Point { x: box.x + box.width / 2.0, y: box.y + box.height / 2.0 }
+}
+
+// The points that are a pixel inside its left and right ends.
+pub fn ends(tab: BrowserTab, target: Str) -> [Point; 2] {
+  box = tab.bounding_box(target)
+  y = box.y + box.height / 2.0
+  [Point { x: box.x + 1.0, y }, Point { x: box.x + box.width - 1.0, y }]
+}
+
+// The stall whose cakes a press has picked up.
+pub fn picked(tab: BrowserTab) -> List<Text> { tab.texts(css(".stall[aria-pressed=true]")) }
+
+fn is_hand_empty(tab: BrowserTab) -> Bool { tab.count(css(".carrying")) == 0 and picked(tab) == [] }
+
+test "a tap that rolls off the edge of a stall picks up its cakes" {
+  (width, height) = each((360, 740), (390, 844))
+  tab = open_without_picture(width: width, height: height)
+  edge = ends(tab, stall("Violet"))[1].plus(-1.0, 0.0)
+  Device.finger.trace(tab, [edge, edge.plus(6.0, 0.0)])
+  expect stocked(tab) == as_baked and picked(tab) == ["Violet100"] and tab.is_disabled("Undo")
+  tab.tap(stall("Mint"))
+  expect stocked(tab) == ["Mint100", "Poppy100"]
+}
+
+test "a press on the end of a sign picks up that stall's cakes" {
+  device = each(Device.all)
+  tab = open_without_picture(width: 568, height: 320)
+  device.trace(tab, [ends(tab, sign("Poppy"))[0]])
+  device.trace(tab, [middle(tab, stall("Mint"))])
+  expect stocked(tab) == ["Mint100", "Violet100"]
+}
+
+test "on the smallest screen, a drag to the next stall is one move" {
+  tab = open_without_picture(width: 568, height: 320)
+  Device.finger.trace(tab, [middle(tab, stall("Violet")), middle(tab, stall("Poppy"))])
+  expect stocked(tab) == ["Poppy200"] and is_hand_empty(tab)
+  tab.click("Undo")
+  expect stocked(tab) == as_baked and tab.is_disabled("Undo")
+}

@@ -41,7 +41,7 @@ pub fn middle(tab: BrowserTab, target: Str) -> Point {
 }
 
 // The points that are a pixel inside its left and right ends.
-pub fn ends(tab: BrowserTab, target: Str) -> [Point; 2] {
+pub fn ends(tab: BrowserTab, target: Str) -> List<Point> {
   box = tab.bounding_box(target)
   y = box.y + box.height / 2.0
   [Point { x: box.x + 1.0, y }, Point { x: box.x + box.width - 1.0, y }]
@@ -76,4 +76,30 @@ test "on the smallest screen, a drag to the next stall is one move" {
   expect stocked(tab) == ["Poppy200"] and is_hand_empty(tab)
   tab.click("Undo")
   expect stocked(tab) == as_baked and tab.is_disabled("Undo")
+}
+
+test "what strays 10 pixels at most is a press where it began, and what strays further is a drag" {
+  set_time_limit(8m)
+  (device, is_holding) = (each(Device.all), each(false, true))
+  tab = open_without_picture(width: 568, height: 320)
+  violet = middle(tab, stall("Violet"))
+  for start in ends(tab, stall("Poppy")) + ends(tab, sign("Poppy")) {
+    for (x, y) in [(0.0, 0.0), (-10.0, 0.0), (6.0, 8.0), (0.0, -11.0)] {
+      if is_holding { device.trace(tab, [violet]) }
+      from = Point { x: start.x.floor(), y: start.y.floor() }
+      device.trace(tab, [from, from.plus(x, y)])
+      if y == -11.0 {
+        expect is_hand_empty(tab)
+      } else if is_holding {
+        expect stocked(tab) == ["Poppy200"] and is_hand_empty(tab)
+      } else {
+        expect stocked(tab) == as_baked and picked(tab) == ["Poppy100"]
+      }
+
+      // It made one move at most.
+      tab.press("u")
+      expect stocked(tab) == as_baked and tab.is_disabled("Undo")
+      tab.press("escape")
+    }
+  }
 }

@@ -103,3 +103,13 @@ test "what strays 10 pixels at most is a press where it began, and what strays f
     }
   }
 }
+
+test "cakes that are dragged back to where they began leave the hand" {
+  tab = open_without_picture(width: 1280, height: 800)
+  (violet, poppy) = (middle(tab, stall("Violet")), middle(tab, stall("Poppy")))
+  Device.mouse.trace(tab, [violet, middle(tab, stall("Peach")), violet])
+  expect is_hand_empty(tab) and tab.is_disabled("Undo")
+  Device.mouse.trace(tab, [poppy, poppy.plus(3.0, 0.0)])
+  tab.click(stall("Lime"))
+  expect stocked(tab) == ["Lime100", "Violet100"]
+}

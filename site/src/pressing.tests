@@ -113,3 +113,63 @@ test "cakes that are dragged back to where they began leave the hand" {
   tab.click(stall("Lime"))
   expect stocked(tab) == ["Lime100", "Violet100"]
 }
+
+test "a drag ends with an empty hand, whatever was in it and wherever the pointer has been" {
+  set_time_limit(8m)
+  (device, held) = (each(Device.all), each("", "Violet", "Poppy"))
+  tab = open_without_picture()
+  for name in ["Violet", "Mint"] {
+    start = middle(tab, stall(name))
+    (near, panel) = (start.plus(20.0, 0.0), middle(tab, css(".news")))
+    for path in [
+      [start, start, near],
+      [start, near, start],
+      [start, panel, start],
+      [start, near, panel],
+    ] {
+      if held != "" { tab.click(stall(held)) }
+      device.trace(tab, path)
+      expect is_hand_empty(tab) and stocked(tab) == as_baked and tab.is_disabled("Undo")
+    }
+  }
+}
+
+// Cakes are only in hand because the latest press picked them up.
+test "a press on anything else on the map puts the cakes back" {
+  set_time_limit(8m)
+  tab = open_without_picture()
+  for (tool, target) in [
+    ("Cakes", "Chart the turns at Mill Fork"),
+    ("Hedges", "Hedge the left corner of Market Cross"),
+    ("Decoys", "Send decoys left at Market Cross"),
+  ] {
+    tab.click(tool)
+    for way in 0..3 {
+      tab.click(stall("Violet"))
+      expect picked(tab) == ["Violet100"]
+      match way {
+        0 => tab.click(target)
+        1 => tab.tap(target)
+        else => tab.press_in(target, "enter")
+      }
+
+      expect is_hand_empty(tab) and stocked(tab) == as_baked
+    }
+
+    expect tab.attribute(target, "aria-pressed") == "true"
+  }
+
+  for device in Device.all {
+    tab.click(stall("Violet"))
+    device.trace(tab, [middle(tab, sign("Mint")).plus(0.0, 30.0)])
+    expect is_hand_empty(tab) and stocked(tab) == as_baked
+  }
+}
+
+test "the panels can be used with cakes in hand" {
+  tab = open_without_picture()
+  tab.click(stall("Violet"))
+  looking.run_for(tab, 100ms)
+  tab.click(stall("Mint"))
+  expect stocked(tab) == ["Mint100", "Poppy100"]
+}

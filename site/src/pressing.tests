@@ -1,6 +1,6 @@
 // Presses and drags on the stalls, and what each leaves in the hand.
 import test_tabs { BrowserTab, css }
-import ./looking { as_baked, open_without_picture, stall, stocked }
+import ./looking { as_baked, move_cakes, open_without_picture, stall, stocked }
 
 with test_tabs
 
@@ -172,4 +172,27 @@ test "the panels can be used with cakes in hand" {
   looking.run_for(tab, 100ms)
   tab.click(stall("Mint"))
   expect stocked(tab) == ["Mint100", "Poppy100"]
+}
+
+test "a hand that's emptied during a press stays empty" {
+  (key, other) = each(("u", "Violet100"), ("r", "Violet100"), ("escape", "Cherry100"))
+  tab = open_without_picture()
+  move_cakes(tab, "Violet", "Cherry")
+  Device.mouse.land(tab, middle(tab, stall("Poppy")))
+  tab.press(key)
+  tab.pointer_up()
+  expect is_hand_empty(tab)
+  tab.click(stall("Mint"))
+  expect is_hand_empty(tab) and stocked(tab) == [other, "Poppy100"]
+  move_cakes(tab, "Poppy", "Mint")
+  expect stocked(tab).has(other) and stocked(tab).has("Mint100")
+}
+
+test "with nothing to undo, U doesn't interrupt a press" {
+  tab = open_without_picture()
+  Device.mouse.land(tab, middle(tab, stall("Poppy")))
+  tab.press("u")
+  tab.pointer_up()
+  tab.click(stall("Mint"))
+  expect stocked(tab) == ["Mint100", "Violet100"]
 }

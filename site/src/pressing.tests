@@ -196,3 +196,66 @@ test "with nothing to undo, U doesn't interrupt a press" {
   tab.click(stall("Mint"))
   expect stocked(tab) == ["Mint100", "Violet100"]
 }
+
+type Pressing = mouse | finger | space_bar
+
+test "whatever key empties the hand, no press that had already begun can fill it or move cakes" {
+  set_time_limit(8m)
+  (key, pressing) = (each("escape", "2", "u", "r", "n"), each(Pressing.all))
+  device = if pressing == :finger { Device.finger } else { Device.mouse }
+  tab = open_without_picture()
+  for (is_holding, drags) in [(false, false), (true, false), (false, true), (true, true)] {
+    if drags and pressing == :space_bar { continue }
+
+    // This leaves a move to undo. Each evening has its cakes at other stalls.
+    tab.press("r")
+    names = stocked(tab).map(text => text.replace("100", ""))
+    bare = tab.texts(css(".stall:not(.stocked)"))
+    move_cakes(tab, names[0], bare[0])
+    if is_holding { tab.click(stall(bare[0])) }
+
+    if pressing == :space_bar {
+      tab.focus(stall(names[1]))
+      tab.key_down("space")
+    } else {
+      device.land(tab, middle(tab, stall(names[1])))
+    }
+
+    tab.press(key)
+    (emptied, can_undo) = (stocked(tab), tab.is_enabled("Undo"))
+    expect is_hand_empty(tab)
+    if drags { device.slide(tab, middle(tab, stall(bare[1]))) }
+    expect is_hand_empty(tab)
+    if pressing == :space_bar { tab.key_up("space") } else { device.lift(tab) }
+    expect is_hand_empty(tab) and stocked(tab) == emptied and tab.is_enabled("Undo") == can_undo
+  }
+}
+
+test "if the cakes in hand run out during a press, it doesn't pick up others" {
+  set_time_limit(8m)
+  drags = each(false, true)
+  tab = open_without_picture()
+  tab.click("Hurry")
+  tab.click(stall("Violet"))
+  Device.mouse.land(tab, middle(tab, stall("Poppy")))
+  tab.press("p")
+  test_tabs.wait(22s)
+  tab.press("p")
+  left = stocked(tab)
+  expect left.size == 1 and left[0].starts_with("Poppy")
+  if drags { Device.mouse.slide(tab, middle(tab, stall("Mint"))) }
+  tab.pointer_up()
+  expect is_hand_empty(tab) and stocked(tab) == left
+}
+
+test "Enter and the space bar each make one press, and so does a click with Ctrl held" {
+  way = each("enter", "space", "ctrl")
+  tab = open_without_picture()
+  if way == "ctrl" { tab.key_down("ctrl") }
+  for (name, held) in [("Violet", 1), ("Mint", 0)] {
+    if way == "ctrl" { tab.click(stall(name)) } else { tab.press_in(stall(name), way) }
+    expect picked(tab).size == held
+  }
+
+  expect stocked(tab) == ["Mint100", "Poppy100"]
+}

@@ -55,6 +55,17 @@ is simply someone whose hint counts 7, and takes no cake.
   the dares were last cleared.
 - **Hedges, decoys and sight aren't kept.** Every visit opens on the same first evening.
 
+### Pressing and dragging
+- **One rule, for mouse, pen and finger.** A press that never strays more than **10 pixels** from where
+  it began is a press on that stall, and a stall's sign is part of the stall. Anything else is a drag.
+  Enter and the space bar press a stall as they go down.
+- One press, or one drag, makes at most one move. A press that begins with an empty hand moves no cakes.
+- A drag takes the cakes of the stall where it began, and always ends with an empty hand.
+- Cakes are in hand only while you drag them, or because your latest press on the map picked them up.
+  They go back if the next press is on a lawn, a signpost or anything else there but a stall. Pause and
+  the panels' other controls don't count as presses on the map.
+- Whatever empties the hand, it stays empty until a new press begins.
+
 ### Undoing a move
 - **"Undo"** takes the latest move's cakes back to the stall that they came from, and empties the
   hand. If that move joined two piles, they part again. It goes back a move at a time, as far as the

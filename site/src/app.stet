@@ -67,7 +67,7 @@ view Page() {
   >
     <div
       class="map"
-      on.mount={pointing.hear_every_release()}
+      on.mount={pointing.hear_whole_window()}
       on.pointermove={pointing.move(event)}
       on.pointerup={pointing.lift(event)}
       on.pointercancel={hand.let_go()}

@@ -24,23 +24,42 @@ fn pile_at(gate: GateId) -> Pile? {
   if play.evening.cakes.stalls[gate] > 0 { Pile { run: play.visit.run, gate } } else { none }
 }
 
-// The gate that a pile is behind, if it's still there.
-fn gate_of(held: Pile?) -> GateId? {
-  pile = try held
-  if pile_at(pile.gate) == pile { pile.gate } else { none }
+// A pointer that ever strays further than this from where it went down, in pixels, is dragging.
+const press_limit: F32 = 10
+
+// A pointer went down on this gate's stall, at this point of the window.
+data Press { pointer: Int, gate: GateId, start: Vec2 }
+
+type Hold = picking_up(Press) | picked_up | putting_down(Press) | dragging(pointer: Int)
+
+// A press is only remembered along with the cakes in hand. So once they've gone, it can do nothing.
+data Grip { pile: Pile, hold: Hold }
+
+var latest_grip: Grip? = none
+var tray_position = Vec2.zero()
+
+// Nothing is in hand once the pile has gone.
+fn if_still_there(latest: Grip?) -> Grip? {
+  held = try latest
+  if pile_at(held.pile.gate) == held.pile { held } else { none }
 }
 
-var pointer = Vec2.zero()
-var dragged_pile: Pile? = none
-var picked_pile: Pile? = none
-pub live dragged = gate_of(@dragged_pile)
-pub live picked = gate_of(@picked_pile)
+fn picked_gate(current: Grip?) -> GateId? {
+  held = try current
+  if held.hold is :picked_up | :putting_down(_) { held.pile.gate } else { none }
+}
+
+live grip = if_still_there(@latest_grip)
+
+// The stall whose cakes the next press will put down.
+pub live picked = picked_gate(@grip)
+
+// Whether a pointer is down with cakes under it.
+pub live is_gripping = @grip is some(held) and held.hold != :picked_up
 
 // The cakes go on being handed out at their old stall until they're put down.
-pub live tray: Tray? = (if @dragged is none { @picked } else { @dragged }).map(gate => Tray {
-  at: @pointer,
-  stock: play.evening.cakes.stalls[gate],
-})
+pub live tray: Tray? =
+  @grip.map(held => Tray { at: @tray_position, stock: play.evening.cakes.stalls[held.pile.gate] })
 
 pub fn pick_up(tool_wanted: Tool) {
   @tool = tool_wanted
@@ -49,30 +68,57 @@ pub fn pick_up(tool_wanted: Tool) {
 
 pub fn watch(fork: ForkId) { @watched = fork }
 
-pub fn point(at: Vec2) { @pointer = at }
+pub fn point(at: Vec2) { @tray_position = at }
 
-pub fn start_drag(gate: GateId) {
-  @pointer = gates.stall_position(gate)
-  @dragged_pile = pile_at(gate)
+fn grasp(gate: GateId, hold: Hold) {
+  @latest_grip = pile_at(gate).map(pile => Grip { pile, hold })
 }
 
-// `at` is none if the drag didn't end on the map.
-pub fn end_drag(at: Vec2?) {
-  from = gate_of(@dragged_pile.take()) else return
-  to = if at is some(point) { gates.gate_under(point) } else { none }
-
-  // One that ends where it began is only a press, and its click comes next.
-  if to == from { return }
+fn put_down(from: GateId, to: GateId?) {
   let_go()
   if to is some(gate) { play.move_cakes(from, gate) }
 }
 
+// A whole press at once, as a keyboard makes.
 pub fn press_stall(gate: GateId) {
-  if gate_of(@picked_pile.take()) is some(from) {
-    play.move_cakes(from, gate)
+  point(gates.stall_position(gate))
+  if @picked is some(from) { put_down(from, gate) } else { grasp(gate, :picked_up) }
+}
+
+pub fn begin_press(pointer: Int, gate: GateId, start: Vec2) {
+  point(gates.stall_position(gate))
+  press = Press { pointer, gate, start }
+  if @picked is some(from) {
+    grasp(from, :putting_down(press))
   } else {
-    @picked_pile = pile_at(gate)
-    @pointer = gates.stall_position(gate)
+    grasp(gate, :picking_up(press))
+  }
+}
+
+// A drag takes the cakes of the stall that it began on, and any that were picked up go back.
+pub fn follow(pointer: Int, in_window: Vec2) {
+  held = @grip else return
+  press = match held.hold {
+    :picking_up(begun) | :putting_down(begun) => begun
+    else => return
+  }
+
+  if press.pointer == pointer and (in_window - press.start).length() > press_limit {
+    grasp(press.gate, :dragging(pointer))
+  }
+}
+
+// `on_map` is none if the pointer isn't over the map.
+pub fn release(pointer: Int, in_window: Vec2, on_map: Vec2?) {
+  follow(pointer, in_window)
+  held = @grip else return
+  from = held.pile.gate
+  match held.hold {
+    :picking_up(press) if press.pointer == pointer => grasp(from, :picked_up)
+    :putting_down(press) if press.pointer == pointer => put_down(from, press.gate)
+    :dragging(dragger) if dragger == pointer =>
+      put_down(from, if on_map is some(at) { gates.gate_under(at) } else { none })
+    else => {}
   }
 }
 
@@ -83,4 +129,4 @@ pub fn undo() {
   play.undo_move()
 }
 
-pub fn let_go() { (@dragged_pile, @picked_pile) = (none, none) }
+pub fn let_go() { @latest_grip = none }

@@ -129,21 +129,21 @@ test "cakes that were picked up on one evening don't move the next one's" {
   expect tab.texts(css(".stocked")) == ["Lime100", "Poppy100"]
 }
 
-type Grip = press | drag
+type Gesture = press | drag
 
 // All that can take cakes out of the viewer's hand before they're put down.
 type Parting = escape | other_tool | run_again | next_evening | evening_ends | stall_runs_out
 
 test "once the cakes in hand are gone, the hand is empty and moves nothing" {
   set_time_limit(8m)
-  (grip, parting) = (each(Grip.all), each(Parting.all))
+  (gesture, parting) = (each(Gesture.all), each(Parting.all))
   tab = open_without_picture()
   tab.click("Hurry")
 
   // On the first evening Violet runs out, and Poppy doesn't.
   point_at(tab, gates.stall_position(if parting == :stall_runs_out { 6 } else { 7 }))
   tab.pointer_down()
-  if grip == :press { tab.pointer_up() }
+  if gesture == :press { tab.pointer_up() }
   point_at(tab, gates.stall_position(0))
   expect tab.count(css(".carrying")) == 1
 
@@ -158,7 +158,7 @@ test "once the cakes in hand are gone, the hand is empty and moves nothing" {
 
   expect tab.count(css(".carrying")) == 0 and tab.count(css(".stall[aria-pressed=true]")) == 0
   stocked = tab.texts(css(".stocked"))
-  if grip == :press { tab.pointer_down() }
+  if gesture == :press { tab.pointer_down() }
   tab.pointer_up()
   expect tab.texts(css(".stocked")) == stocked
 }

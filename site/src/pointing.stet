@@ -1,12 +1,9 @@
 // What a mouse, a pen or a finger does on the map. It carries cakes, or else it moves the view.
 import browser
-import shading { Vec2 }
+import shading { Vec2, vec2 }
 import ./camera
 import ./hand
 import ./rules/paths { GateId }
-
-// The pointer that last pressed a stall, which is the only one that can drag its cakes.
-var dragger = 0
 
 // The page never hears the end of a press that opens the browser's menu, as Ctrl does on a Mac.
 fn opens_menu(event: PointerEvent) -> Bool { event.button == 2 or event.ctrl }
@@ -17,9 +14,13 @@ pub fn press_meadow(event: PointerEvent) {
 }
 
 pub fn press_stall(gate: GateId, event: PointerEvent) {
-  if opens_menu(event) { return }
-  @dragger = event.id
-  hand.start_drag(gate)
+  if event.button != 0 { return hand.let_go() }
+  hand.begin_press(event.id, gate, in_window(event.client_x, event.client_y))
+}
+
+// A pointer's click only repeats a press that has been dealt with. Enter's has a count of 0.
+pub fn click_stall(gate: GateId, event: PointerEvent) {
+  if event.click_count == 0 { hand.press_stall(gate) }
 }
 
 // A finger on a button may be half of a pinch. On a stall, this comes after `press_stall`.
@@ -30,12 +31,14 @@ pub fn press_button(event: PointerEvent) {
 
 pub fn move(event: PointerEvent) {
   hand.point(camera.point_of(event))
-  camera.move(event, holds_still: hand.dragged is not none)
+  camera.move(event, holds_still: hand.is_gripping)
 }
 
 pub fn lift(event: PointerEvent) {
-  if event.id == @dragger { hand.end_drag(point_in_sight(event)) }
+  hand.release(event.id, in_window(event.client_x, event.client_y), point_in_sight(event))
 }
+
+fn in_window(x: F64, y: F64) -> Vec2 { vec2(F32(x), F32(y)) }
 
 // A finger's events come to the map even when it has slid off it, or onto a panel.
 fn point_in_sight(event: PointerEvent) -> Vec2? {
@@ -43,7 +46,12 @@ fn point_in_sight(event: PointerEvent) -> Vec2? {
   if touched.closest(".map") is none { none } else { camera.point_of(event) }
 }
 
-// A mouse that's let go over a panel, or outside the window, is never heard by the map.
-pub fn hear_every_release() {
-  window.on_pointerup(event => if event.pointer_id == @dragger { hand.end_drag(none) })
+// A mouse that's over a panel, or outside the window, is never heard by the map.
+pub fn hear_whole_window() {
+  window.on_pointermove(
+    event => hand.follow(event.pointer_id, in_window(event.client_x, event.client_y))
+  )
+  window.on_pointerup(
+    event => hand.release(event.pointer_id, in_window(event.client_x, event.client_y), none)
+  )
 }

@@ -40,7 +40,16 @@ view Stall(gate: GateId) {
     aria-label="{names.gates[gate]} stall, {@stock.with_noun("cake", "cakes")}"
     aria-pressed={hand.picked == gate}
     on.pointerdown={pointing.press_stall(gate, event)}
-    on.click={hand.press_stall(gate)}
+    on.click={pointing.click_stall(gate, event)}
+    // On a Mac, a press with Ctrl opens the browser's menu, and its end is never heard.
+    on.contextmenu={if event.ctrl { hand.let_go() }}
+    // The space bar would click as it came up, by when another key may have emptied the hand.
+    on.keydown={
+      if event.key != " " { return }
+      event.prevent_default()
+      if not event.repeat { hand.press_stall(gate) }
+    }
+    on.keyup.space={event.prevent_default()}
   >
     <span class="sign">
       {names.gates[gate]} if @stock > 0 { <b>"{@stock}"</b> }
@@ -99,12 +108,15 @@ pub view Spots() {
     on.pointerdown={pointing.press_button(event)}
   >
     for gate in 0..gate_count { <Stall gate={gate}/> }
-    for fork in 0..fork_count {
-      <Signpost fork={fork}/>
-      for side in Side.all {
-        if hand.tool == :hedges { <HedgeCorner fork={fork} side={side}/> }
-        if hand.tool == :decoys { <DecoyLane fork={fork} side={side}/> }
+    // A press on any other button of the map puts the cakes back.
+    <div role="presentation" on.pointerdown={hand.let_go()} on.click={hand.let_go()}>
+      for fork in 0..fork_count {
+        <Signpost fork={fork}/>
+        for side in Side.all {
+          if hand.tool == :hedges { <HedgeCorner fork={fork} side={side}/> }
+          if hand.tool == :decoys { <DecoyLane fork={fork} side={side}/> }
+        }
       }
-    }
+    </div>
   </div>
 }

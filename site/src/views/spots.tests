@@ -1,5 +1,6 @@
 import test_tabs { BrowserTab, css, role, wait }
-import ../looking { open_without_picture }
+import ../looking { open_without_picture, stall }
+import ../pressing { Device, Point, middle }
 
 with test_tabs
 
@@ -27,4 +28,73 @@ test "a signpost's tooltip leaves its fork's buttons in sight, and the first pre
     tab.pointer_up()
     expect tab.count(css(".round[aria-pressed=true]")) == fork + 1
   }
+}
+
+fn hides_a_corner(tab: BrowserTab, fork: ForkId) -> Bool {
+  if tab.count(role(:tooltip)) == 0 { return false }
+  tip = tab.bounding_box(css(".floating-panel"))
+  tab.bounding_boxes(corners(fork)).any(button => button.overlaps(tip))
+}
+
+test "on any screen, by mouse or by keyboard, no tooltip hides its own fork's buttons" {
+  set_time_limit(8m)
+  (width, height) = each((568, 320), (320, 568), (1920, 1080))
+  tab = open_without_picture(width: width, height: height)
+  for (tool, by_mouse) in [("2", true), ("3", false)] {
+    tab.press(tool)
+    for fork in 0..fork_count {
+      if by_mouse { tab.hover(signpost(fork)) } else { tab.focus(signpost(fork)) }
+      wait(500ms)
+      expect tab.has_text(role(:tooltip), names.forks[fork]) and not hides_a_corner(tab, fork)
+    }
+  }
+}
+
+test "nor does it in a zoomed view, when the signpost is at the top of the window" {
+  set_time_limit(8m)
+  tab = open_without_picture()
+  tab.press(each("2", "3"))
+  for _ in 0..3 { tab.scroll_by(signpost(4), 0.0, -300.0) }
+  for top in [100.0, 50.0, 10.0] {
+    box = tab.bounding_box(signpost(4))
+    meadow = Point { x: 560.0, y: 600.0 }
+    Device.mouse.trace(tab, [meadow, Point { x: meadow.x, y: meadow.y + top - box.y }])
+    expect (tab.bounding_box(signpost(4)).y - top).abs() < 2.0
+    tab.hover(signpost(4))
+    wait(500ms)
+    expect not hides_a_corner(tab, 4)
+  }
+}
+
+test "a press goes through a tooltip to whichever button of the map is under it" {
+  set_time_limit(8m)
+  tab = open_without_picture(width: 568, height: 320)
+  tab.click("Hedges")
+  targets = [
+    stall("Violet"),
+    signpost(5),
+    "Hedge the left corner of Chapel Fork",
+    "Hedge the left corner of Market Cross",
+  ]
+
+  var tried = Set<Text>()
+  for fork in 0..fork_count {
+    for target in targets {
+      tab.hover(signpost(fork))
+      wait(500ms)
+      at = middle(tab, target)
+      spot = test_tabs.BoundingBox { x: at.x, y: at.y, width: 1.0, height: 1.0 }
+      if tried.has(target) or not tab.bounding_box(css(".floating-panel")).overlaps(spot) {
+        continue
+      }
+
+      tab.point_at(css("html"), at.x, at.y)
+      tab.pointer_down()
+      tab.pointer_up()
+      expect tab.attribute(target, "aria-pressed") == "true"
+      tried.add(target)
+    }
+  }
+
+  expect tried.size >= 3
 }

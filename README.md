@@ -65,6 +65,8 @@ is simply someone whose hint counts 7, and takes no cake.
   They go back if the next press is on a lawn, a signpost or anything else there but a stall. Pause and
   the panels' other controls don't count as presses on the map.
 - Whatever empties the hand, it stays empty until a new press begins.
+- **A tooltip never takes a press.** A signpost's shows above it, clear of its fork's hedge and decoy
+  buttons. While those buttons are out, it isn't shown if a zoomed view leaves no room there.
 
 ### Undoing a move
 - **"Undo"** takes the latest move's cakes back to the stall that they came from, and empties the

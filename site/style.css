@@ -17,7 +17,11 @@ main { min-height: 100dvh; background: var(--night); color: var(--cream); }
 .map canvas { display: block; width: 100%; height: 100%; outline-offset: -3px; }
 .map [role="alert"] { position: absolute; inset: 40% 1rem auto; text-align: center; }
 
+/* A press on a tooltip is meant for what's under it. */
+.floating-panel:has([role="tooltip"]) { pointer-events: none; }
 
+/* With no room above a signpost, its tooltip would go below, over the fork's own buttons. */
+main:has(.round):has(.signpost[aria-describedby]) .floating-panel:not([data-side="top"]) { visibility: hidden; }
 
 /* The panels sit in the woods on either side of the high street, and shrink with the map. */
 .panel {

@@ -64,6 +64,7 @@ view Signpost(fork: ForkId) {
     class="signpost"
     aria-label="Chart the turns at {names.forks[fork]}"
     data-tip="What the next walker sees at {names.forks[fork]}. Press to chart its turns."
+    data-tip-side="top"
     aria-pressed={hand.watched == fork}
     on.click={hand.watch(fork)}
   ></Spot>

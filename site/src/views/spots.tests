@@ -30,6 +30,19 @@ test "a signpost's tooltip leaves its fork's buttons in sight, and the first pre
   }
 }
 
+// With no GPU at all, the notice that says so would lie across a small map.
+fn open_undrawn(width: Int, height: Int) -> BrowserTab {
+  tab = test_tabs.open_blank_tab()
+  tab.add_gpu()
+  tab.set_gpu_drawing(false)
+  tab.resize(width, height)
+  tab.set_frame_rate(10)
+  tab.visit("/")
+  tab.press("p")
+  wait(100ms)
+  tab
+}
+
 fn hides_a_corner(tab: BrowserTab, fork: ForkId) -> Bool {
   if tab.count(role(:tooltip)) == 0 { return false }
   tip = tab.bounding_box(css(".floating-panel"))
@@ -39,7 +52,7 @@ fn hides_a_corner(tab: BrowserTab, fork: ForkId) -> Bool {
 test "on any screen, by mouse or by keyboard, no tooltip hides its own fork's buttons" {
   set_time_limit(8m)
   (width, height) = each((568, 320), (320, 568), (1920, 1080))
-  tab = open_without_picture(width: width, height: height)
+  tab = open_undrawn(width, height)
   for (tool, by_mouse) in [("2", true), ("3", false)] {
     tab.press(tool)
     for fork in 0..fork_count {
@@ -68,7 +81,7 @@ test "nor does it in a zoomed view, when the signpost is at the top of the windo
 
 test "a press goes through a tooltip to whichever button of the map is under it" {
   set_time_limit(8m)
-  tab = open_without_picture(width: 568, height: 320)
+  tab = open_undrawn(568, 320)
   tab.click("Hedges")
   targets = [
     stall("Violet"),

@@ -1,6 +1,6 @@
-import test_tabs { BrowserTab, css, role, wait }
-import ../looking { open_without_picture, stall }
-import ../pressing { Device, Point, middle }
+import test_tabs { BoundingBox, BrowserTab, css, role, wait }
+import ../looking { move_cakes, open_without_picture, stall, stocked }
+import ../pressing { Device, Point, ends, middle, sign }
 
 with test_tabs
 
@@ -96,7 +96,7 @@ test "a press goes through a tooltip to whichever button of the map is under it"
       tab.hover(signpost(fork))
       wait(500ms)
       at = middle(tab, target)
-      spot = test_tabs.BoundingBox { x: at.x, y: at.y, width: 1.0, height: 1.0 }
+      spot = BoundingBox { x: at.x, y: at.y, width: 1.0, height: 1.0 }
       if tried.has(target) or not tab.bounding_box(css(".floating-panel")).overlaps(spot) {
         continue
       }
@@ -110,4 +110,45 @@ test "a press goes through a tooltip to whichever button of the map is under it"
   }
 
   expect tried.size >= 3
+}
+
+fn is_within(inner: BoundingBox, outer: BoundingBox) -> Bool {
+  outer.x <= inner.x
+    and inner.x + inner.width <= outer.x + outer.width
+    and outer.y <= inner.y
+    and inner.y + inner.height <= outer.y + outer.height
+}
+
+fn expect_readable_signs(tab: BrowserTab) {
+  signs = tab.bounding_boxes(css(".sign"))
+  expect signs.size == 8
+  for i, one in signs { expect not signs[..i].any(other => other.overlaps(one)) }
+
+  (map, width) = (tab.bounding_box(css(".map")), tab.bounding_box(stall("Mint")).width)
+  expect signs.all(one => is_within(one, map)) and not tab.overflows_horizontally(css(".sign"))
+  stocked_signs = tab.bounding_boxes(css(".stocked .sign"))
+  for i, count in tab.bounding_boxes(css(".sign b")) {
+    expect is_within(count, stocked_signs[i]) and count.height >= max(7.0, width * 0.095)
+  }
+}
+
+test "on a small phone, the counts can be read in full, at both ends of the row" {
+  set_time_limit(8m)
+  (width, height) = each((568, 320), (640, 360), (667, 375), (320, 568))
+  tab = open_without_picture(width: width, height: height)
+  expect tab.texts(css(".sign b")) == ["100", "100"]
+  expect_readable_signs(tab)
+  for (from, to) in [("Violet", "Poppy"), ("Poppy", "Cherry")] {
+    move_cakes(tab, from, to)
+    expect stocked(tab) == ["{to}200"]
+    expect_readable_signs(tab)
+  }
+}
+
+test "the right end of Violet's sign is Violet's to press" {
+  device = each(Device.all)
+  tab = open_without_picture(width: 568, height: 320)
+  device.trace(tab, [ends(tab, sign("Violet"))[1]])
+  device.trace(tab, [middle(tab, stall("Mint"))])
+  expect stocked(tab) == ["Mint100", "Poppy100"]
 }

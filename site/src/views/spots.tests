@@ -152,3 +152,29 @@ test "the right end of Violet's sign is Violet's to press" {
   device.trace(tab, [middle(tab, stall("Mint"))])
   expect stocked(tab) == ["Mint100", "Poppy100"]
 }
+
+// A sign that keeps to its own gate's strip of the map can't meet another, whatever they both say.
+test "on any screen, whichever stalls have the cakes, each sign keeps to its own gate" {
+  set_time_limit(8m)
+  tab = open_without_picture()
+  for first in [6, 4, 2, 0] {
+    if first < 6 {
+      for gate in [first, first + 1] { move_cakes(tab, names.gates[gate + 2], names.gates[gate]) }
+    }
+
+    for (width, height) in [
+      (568, 320), (600, 320), (640, 360), (680, 375), (700, 320), (740, 360), (320, 568),
+      (344, 882), (360, 740), (390, 844), (960, 600), (2560, 1080),
+    ] {
+      tab.resize(width, height)
+      wait(200ms)
+      expect_readable_signs(tab)
+      stalls = tab.bounding_boxes(css(".stall"))
+      pitch = stalls[1].x - stalls[0].x
+      for gate, one in tab.bounding_boxes(css(".sign")) {
+        left = stalls[gate].x + (stalls[gate].width - pitch) / 2.0
+        expect left < one.x and one.x + one.width < left + pitch
+      }
+    }
+  }
+}

@@ -67,6 +67,8 @@ is simply someone whose hint counts 7, and takes no cake.
 - Whatever empties the hand, it stays empty until a new press begins.
 - **A tooltip never takes a press.** A signpost's shows above it, clear of its fork's hedge and decoy
   buttons. While those buttons are out, it isn't shown if a zoomed view leaves no room there.
+- **No sign covers another,** down to 568 by 320 or 320 by 568. A count that doesn't fit beside its
+  stall's name goes below it.
 
 ### Undoing a move
 - **"Undo"** takes the latest move's cakes back to the stall that they came from, and empties the

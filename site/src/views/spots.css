@@ -8,18 +8,30 @@
 .carrying .stall { cursor: grabbing; outline: 2px dashed #fff1dc70; }
 .stall.stocked:hover, .carrying .stall:hover { background: #fff1dc20; }
 
+/* The gates are 118.75cqw apart. A count that doesn't fit beside the name hangs below it. */
 .sign {
+  box-sizing: border-box;
+  width: max-content;
+  max-width: 114cqw;
   margin-bottom: 5cqw;
   padding: 0.1em 0.6em;
-  border-radius: 1em;
+  overflow: clip;
+  border-radius: 0.75em;
   background: #1c1628d8;
   color: #fff1dcc0;
   font: max(9.5cqw, 7px) / 1.3 var(--font-heading);
-  white-space: nowrap;
+  text-align: center;
+  white-space: normal;
+  overflow-wrap: normal;
+  translate: 0 calc(100% - 1.5em);
 }
 
+/* On a phone the letters stop shrinking with the stall, so the margins give way. */
+@container (width < 40px) { .sign { padding-inline: 0.2em; } }
+
 .stocked .sign { background: var(--cream); color: var(--night); }
-.sign b { margin-left: 0.4em; font-variant-numeric: tabular-nums; }
+.name::after { content: " "; word-spacing: 0.15em; }
+.sign b { font-variant-numeric: tabular-nums; }
 
 .round { display: grid; grid-template: 100% / 100%; place-items: center; border-radius: 50%; color: var(--cream); cursor: pointer; }
 

@@ -52,7 +52,8 @@ view Stall(gate: GateId) {
     on.keyup.space={event.prevent_default()}
   >
     <span class="sign">
-      {names.gates[gate]} if @stock > 0 { <b>"{@stock}"</b> }
+      <span class="name">{names.gates[gate]}</span>
+      if @stock > 0 { <b>"{@stock}"</b> }
     </span>
   </Spot>
 }

@@ -28,6 +28,9 @@ claim before trophies.award(dare) { Dare.is_met(dare, _) returned true }
 claim before trophies.clear() { dialog.confirm returned true }
 claim never uses Storage.set except [trophies.award, trophies.clear]
 
+// Cakes are only moved as a press or a drag ends.
+claim never uses play.move_cakes except [hand.press_stall, hand.release]
+
 var screen: HTMLCanvasElement? = none
 var has_gpu: Bool? = none
 

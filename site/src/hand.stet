@@ -81,6 +81,9 @@ fn put_down(from: GateId, to: GateId?) {
 
 // A whole press at once, as a keyboard makes.
 pub fn press_stall(gate: GateId) {
+  claim play.move_cakes.calls.size <= 1
+  claim if play.move_cakes called { @grip is none }
+
   point(gates.stall_position(gate))
   if @picked is some(from) { put_down(from, gate) } else { grasp(gate, :picked_up) }
 }
@@ -97,6 +100,8 @@ pub fn begin_press(pointer: Int, gate: GateId, start: Vec2) {
 
 // A drag takes the cakes of the stall that it began on, and any that were picked up go back.
 pub fn follow(pointer: Int, in_window: Vec2) {
+  claim if old @grip is none { @grip is none }
+
   held = @grip else return
   press = match held.hold {
     :picking_up(begun) | :putting_down(begun) => begun
@@ -110,6 +115,11 @@ pub fn follow(pointer: Int, in_window: Vec2) {
 
 // `on_map` is none if the pointer isn't over the map.
 pub fn release(pointer: Int, in_window: Vec2, on_map: Vec2?) {
+  claim play.move_cakes.calls.size <= 1
+  claim if play.move_cakes called { @grip is none }
+  claim if old @grip is none { @grip is none and play.move_cakes never called }
+  claim if old @grip is some(held) and held.hold == :dragging(pointer) { @grip is none }
+
   follow(pointer, in_window)
   held = @grip else return
   from = held.pile.gate

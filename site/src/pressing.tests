@@ -259,3 +259,33 @@ test "Enter and the space bar each make one press, and so does a click with Ctrl
 
   expect stocked(tab) == ["Mint100", "Poppy100"]
 }
+
+test "a press that opens the browser's menu leaves the hand empty, and moves nothing" {
+  tab = open_without_picture()
+  tab.click(stall("Violet"))
+  tab.right_click(stall("Mint"))
+  expect is_hand_empty(tab) and stocked(tab) == as_baked
+
+  // The menu can open with the main button down too, as it does for Ctrl on a Mac.
+  tab.hover(stall("Poppy"))
+  tab.pointer_down()
+  expect not is_hand_empty(tab)
+  tab.fire_event(stall("Poppy"), "contextmenu")
+  expect is_hand_empty(tab)
+}
+
+test "a held U goes on undoing, and a held space bar is one press" {
+  tab = open_without_picture()
+  move_cakes(tab, "Violet", "Cherry")
+  move_cakes(tab, "Poppy", "Lime")
+  tab.key_down("u")
+  tab.key_repeat("u")
+  tab.key_up("u")
+  expect stocked(tab) == as_baked
+
+  tab.focus(stall("Poppy"))
+  tab.key_down("space")
+  tab.key_repeat("space")
+  tab.key_up("space")
+  expect picked(tab) == ["Poppy100"]
+}

@@ -41,8 +41,8 @@ view Stall(gate: GateId) {
     aria-pressed={hand.picked == gate}
     on.pointerdown={pointing.press_stall(gate, event)}
     on.click={pointing.click_stall(gate, event)}
-    // On a Mac, a press with Ctrl opens the browser's menu, and its end is never heard.
-    on.contextmenu={if event.ctrl { hand.let_go() }}
+    // A mouse's release is never heard once the browser's menu is open. A resting finger opens none.
+    on.contextmenu={if not event.touch { hand.let_go() }}
     // The space bar would click as it came up, by when another key may have emptied the hand.
     on.keydown={
       if event.key != " " { return }

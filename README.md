@@ -21,8 +21,10 @@ gone that way whatever their hint said. A tie leaves one foot of each.
 - Set how many turns the walkers see, from none to six. Press a signpost to chart its fork.
 - **Run it again** (R) to see what a change does. The same people set out with the same luck, and
   those whom you sway carry a white balloon. The **Logbook** lists the runs that have finished.
-- Zoom and look around by mouse, by fingers, or by keys once you've tabbed to the map.
-- Pause, hurry, or try the four dares. `?` explains it all and lists the keys.
+- Zoom and look around by mouse, by fingers, or by keys once you've tabbed to the map. A zoomed view
+  doesn't follow the keyboard's focus, and 0 on the map shows it all again.
+- Pause, hurry, or try the four dares. `?` explains it all and lists the keys. A key that's held down
+  repeats, U and R included.
 
 An evening lasts about a minute and a half, and then the bakers bring a new supply to new gates.
 Hedges and decoys stay. The first evening is always the same one. It starts wrong, rights itself and
@@ -58,7 +60,7 @@ is simply someone whose hint counts 7, and takes no cake.
 ### Pressing and dragging
 - **One rule, for mouse, pen and finger.** A press that never strays more than **10 pixels** from where
   it began is a press on that stall, and a stall's sign is part of the stall. Anything else is a drag.
-  Enter and the space bar press a stall as they go down.
+  Enter and the space bar press a stall as they go down. A mouse's other buttons only put cakes back.
 - One press, or one drag, makes at most one move. A press that begins with an empty hand moves no cakes.
 - A drag takes the cakes of the stall where it began, and always ends with an empty hand.
 - Cakes are in hand only while you drag them, or because your latest press on the map picked them up.
@@ -83,11 +85,12 @@ is simply someone whose hint counts 7, and takes no cake.
 - **Cakes that were handed out stay handed out.** A stall hands out its own before any that were
   brought to it. So if 28 join 99 and ten are handed out, Undo leaves 28 and 89. A move whose cakes
   have all gone still takes a press to undo, and nothing goes back.
+- When a joined pile is moved, all of it counts as brought, even to the stall that some of it came from.
 
 ### Running an evening again
 - **"Run it again"** starts the current evening from its first moment, at any time. Everyone is home,
   the footprints are gone, and the cakes are where the bakers left them, with none in hand. Hedges,
-  decoys, sight, pause and hurry stay. Any run can win dares.
+  decoys, sight, pause and hurry stay. Any run can win dares, even one that nobody touched.
 - **Decoys** that stand when any run starts, a new evening's included, march as if planted just then.
 - **Numbers.** A first run is headed "Evening 1", and the next "Evening 1, run 2". Abandoned runs keep
   their numbers. A new evening follows the fireworks, and takes the next unused number.
@@ -155,6 +158,14 @@ is simply someone whose hint counts 7, and takes no cake.
 These say what a move or an undo does. That the viewer gets just the one that they asked for, and
 gets it once, is only tested.
 
+*The cakes in hand*
+- The page only moves cakes when it hears a pointer let go, or a key press a stall. Each time, it makes
+  one move at most, and a move leaves the hand empty.
+- Letting go of the pointer that's dragging cakes empties the hand.
+- While the hand is empty, moving a pointer or letting it go picks up nothing and moves no cakes.
+
+Telling a press from a drag, and which of the browser's events count as what, is only tested.
+
 *Luck and runs*
 - Nothing changes an evening's luck. It alone says when each townsperson leaves home, and how their
   coin lands at each fork.
@@ -177,9 +188,9 @@ have a cake, and more than half of the townspeople's choices were hunches (minds
 The page only awards a dare after finding that a run meets it, and only clears the dares after the
 viewer has agreed to a question. That it judges the right run, and only as that ends, is only tested.
 
-**Where the proofs stop.** Apart from awarding and clearing dares, they're about the festival's rules,
-in rules/. They don't cover the controls, the cakes in hand or anything that's shown, and REVIEWS.md
-has two known bugs there. Nor do they say that the luck is fair.
+**Where the proofs stop.** Apart from the dares and the cakes in hand, they're about the festival's
+rules, in rules/. They don't cover the other controls or anything that's shown. Nor do they say that the
+luck is fair.
 
 If you add code to rules/, the proofs of what may change from one moment to the next may not cover it.
 They cover every method of Festival and Visit, but no plain function. Those about serving guests,
@@ -215,6 +226,10 @@ of the festival, nothing proves that those checks never fail.
 - That the Undo button and its key ask for an undo, and empty the hand, just when there's a move to
   take back, and that the panels are no taller for the button.
 - That a drag moves just the cakes that it began on, and that a pinch moves none.
+- The limit of 10 pixels, that a press with an empty hand moves nothing, and all that empties the hand,
+  even in the middle of a press. These are tried by mouse, finger and keys, but not by pen.
+- That signs keep apart on thirteen screens, and that a tooltip neither hides its fork's buttons nor
+  takes a press.
 - Everything on the screen. The tests open the page with a software GPU, look in the picture for
   walkers, footprints, cakes, hedges, decoys, balloons and the rest, and read the panels' text. It
   hasn't been run on a real GPU or a real touch screen.
@@ -232,5 +247,6 @@ It's all in site/src.
 
 The page uses Stet's look, icons, dialog, data table, toasts, tooltips, shortcuts and gestures. It
 leaves out extra/zoomable, which enlarges markup inside a frame, because the canvas has to be drawn
-again at each zoom and the meadow has no edges. The dares are saved under a key each, and not in a
-`storage.slot`, where one tab's save can lose another's.
+again at each zoom and the meadow has no edges. A press on a stall isn't one of gestures' taps, whose
+limit can't be chosen. The dares are saved under a key each, and not in a `storage.slot`, where one
+tab's save can lose another's.

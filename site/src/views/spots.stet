@@ -41,7 +41,7 @@ view Stall(gate: GateId) {
     aria-pressed={hand.picked == gate}
     on.pointerdown={pointing.press_stall(gate, event)}
     on.click={pointing.click_stall(gate, event)}
-    // A mouse's release is never heard once the browser's menu is open. A resting finger opens none.
+    // A mouse's release is never heard once the browser's menu is open. A finger opens none here.
     on.contextmenu={if not event.touch { hand.let_go() }}
     // The space bar would click as it came up, by when another key may have emptied the hand.
     on.keydown={

@@ -1,8 +1,8 @@
 import shading { vec2 }
 import test_tabs { css, open_tab, role, wait }
-import ./looking {
-  color_at, evening_after, is_blue, is_cobble, is_gold, is_green, look, open_festival, resembles,
-  run_for, shows_cakes,
+import ./helpers/browsing { open_festival, run_for }
+import ./helpers/looking {
+  color_at, evening_after, is_blue, is_cobble, is_gold, is_green, look, resembles, shows_cakes,
 }
 import ./scene/cast { Actor }
 import ./scene/crowd

@@ -1,5 +1,6 @@
 import test_tabs { css, wait }
-import ./looking { look, open_festival, point_at }
+import ./helpers/browsing { open_festival, open_without_picture }
+import ./helpers/looking { look, point_at, resembles }
 import ./scene/gates
 
 with test_tabs
@@ -23,7 +24,7 @@ test "the picture and its buttons zoom and pan together" {
 
   // The awning's middle stripe is a fifth of the way down the button.
   awning = tab.color_at(css("canvas"), stall.x + stall.width / 2.0, stall.y + stall.height * 0.22)
-  expect looking.resembles(awning, gates.colors[2])
+  expect resembles(awning, gates.colors[2])
 }
 
 test "no panel covers the lanes, on a phone or on a desk" {
@@ -41,7 +42,7 @@ test "no panel covers the lanes, on a phone or on a desk" {
 }
 
 test "the buttons fit the window even while there's no GPU" {
-  tab = looking.open_without_picture()
+  tab = open_without_picture()
   for (width, height) in [(1120, 700), (1920, 1080)] {
     tab.resize(width, height)
     wait(200ms)
@@ -53,7 +54,7 @@ test "the buttons fit the window even while there's no GPU" {
 }
 
 test "a keyboard can zoom in, look around and zoom out again" {
-  tab = looking.open_without_picture()
+  tab = open_without_picture()
   whole = tab.bounding_box("Plum stall, 0 cakes")
   tab.focus(css("canvas"))
   expect tab.is_focused(css("canvas"))

@@ -1,5 +1,5 @@
 import test_tabs { css }
-import ./looking { open_without_picture }
+import ./helpers/browsing { open_without_picture }
 
 with test_tabs
 

@@ -1,9 +1,10 @@
 // One run set beside another, as the page shows it.
 import shading { vec2 }
 import test_tabs { BrowserTab, css }
-import ./looking {
-  color_at, finish_run, heading, look, news, open_festival, open_without_picture, run_for,
+import ./helpers/browsing {
+  finish_run, heading, news, open_festival, open_without_picture, read_logbook, run_for,
 }
+import ./helpers/looking { color_at, is_blue, is_cobble, look }
 import ./rules/festival { Festival, whole_evening }
 import ./rules/forks { Hedges }
 import ./rules/luck { opening_seed }
@@ -15,7 +16,6 @@ import ./scene/cast { Actor }
 import ./scene/crowd
 import ./scene/footprints
 import ./scene/guests
-import ./views/logbook { read_logbook }
 import ./names
 import ./chart
 
@@ -220,13 +220,13 @@ test "a run starts with no footprints, and then white balloons show who has been
   prints = footprints.prints(earlier.festival, F32(earlier.festival.now))
     .filter(print => 10 < print.at.x < 14 and print.at.y > 65)
   look(tab)
-  expect prints.any(print => looking.is_blue(color_at(tab, print.at)))
+  expect prints.any(print => is_blue(color_at(tab, print.at)))
 
   toggle_market_hedges(tab)
   tab.click("Cakes")
   tab.press("r")
   look(tab)
-  expect prints.all(print => looking.is_cobble(color_at(tab, print.at)))
+  expect prints.all(print => is_cobble(color_at(tab, print.at)))
 
   run_for(tab, 6s)
   look(tab)

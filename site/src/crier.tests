@@ -1,5 +1,5 @@
 import test_tabs { css }
-import ./looking { open_without_picture, run_for }
+import ./helpers/browsing { open_without_picture, run_for }
 import ./rules/forks { Hedges, allows_imitation }
 import ./rules/luck { opening_seed }
 import ./rules/setup { Setup }

@@ -1,15 +1,16 @@
 import shading { vec2 }
 import test_tabs { css }
+import ./helpers/browsing { open_festival, open_without_picture, run_for, zoom_in_on }
+import ./helpers/looking {
+  color_at, is_blue, is_gold, is_green, look, on_screen, point_at, resembles, shows_cakes,
+}
+import ./helpers/pointers { Device }
 import ./rules/paths
 import ./scene/crowd
 import ./scene/hedges
 import ./scene/map
 import ./scene/signposts
 import ./scene/troupes { scarlet }
-import ./looking {
-  is_gold, is_blue, is_green, run_for, color_at, look, open_festival, open_without_picture,
-  point_at, resembles, shows_cakes,
-}
 
 with test_tabs
 
@@ -100,7 +101,7 @@ test "a finger can drag cakes too" {
   tab.visit("/")
   test_tabs.wait(100ms)
 
-  (from, to) = (looking.on_screen(vec2(66, 6)), looking.on_screen(vec2(-10, 6)))
+  (from, to) = (on_screen(vec2(66, 6)), on_screen(vec2(-10, 6)))
   tab.finger_down(css(".map"), from.0, from.1)
   tab.finger_move(css(".map"), to.0, to.1)
   tab.finger_up()
@@ -191,14 +192,13 @@ test "cakes that have been picked up can still be dragged" {
 
 test "cakes that a finger lets go over a panel don't land on a lawn that's behind it" {
   tab = open_without_picture()
-  looking.zoom_in_on(tab, "Violet stall, 100 cakes")
+  zoom_in_on(tab, "Violet stall, 100 cakes")
   tab.finger_down("Violet stall, 100 cakes", 200.0, 250.0)
   tab.finger_move(css(".news"), 5.0, 5.0)
   tab.finger_up()
   expect tab.texts(css(".stocked")) == ["Violet100", "Poppy100"]
 }
 
-type Device = mouse | finger
 type Earlier = nothing | picked_these | picked_others | unheard_release
 type Ending = stall | lawn | meadow | panel
 
@@ -215,11 +215,11 @@ test "a drag takes its own stall's cakes to the gate in sight where it ends, or 
   }
 
   // This brings Rose's lawn behind the panel.
-  if ending == :panel { looking.zoom_in_on(tab, violet) }
+  if ending == :panel { zoom_in_on(tab, violet) }
   (x, y) = match ending {
-    :stall => looking.on_screen(gates.stall_position(5))
-    :lawn => looking.on_screen(gates.stall_position(5) + vec2(0, 10))
-    :meadow => looking.on_screen(vec2(28, 50))
+    :stall => on_screen(gates.stall_position(5))
+    :lawn => on_screen(gates.stall_position(5) + vec2(0, 10))
+    :meadow => on_screen(vec2(28, 50))
     :panel => (100.0, 600.0)
   }
 

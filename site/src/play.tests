@@ -1,8 +1,7 @@
 import test_tabs { css }
-import ./looking { finish_run, heading, news, open_without_picture, run_for }
+import ./helpers/browsing { finish_run, heading, news, open_without_picture, read_logbook, run_for }
 import ./names
 import ./rules/hints { Motive }
-import ./views/logbook { read_logbook }
 
 with test_tabs
 

@@ -1,6 +1,7 @@
 import shading { vec2 }
 import test_tabs { BrowserTab, css }
-import ./looking { on_screen, open_without_picture }
+import ./helpers/browsing { open_without_picture }
+import ./helpers/looking { on_screen }
 import ./scene/hedges
 import ./scene/signposts
 

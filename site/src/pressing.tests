@@ -1,56 +1,11 @@
 // Presses and drags on the stalls, and what each leaves in the hand.
 import test_tabs { BrowserTab, css }
-import ./looking { as_baked, move_cakes, open_without_picture, stall, stocked }
+import ./helpers/browsing {
+  as_baked, is_hand_empty, move_cakes, open_without_picture, picked, run_for, sign, stall, stocked,
+}
+import ./helpers/pointers { Device, Point, ends, middle }
 
 with test_tabs
-
-pub type Device = mouse | finger
-
-// In pixels, from the window's top left corner.
-pub data Point { x: F64, y: F64 }
-
-fn Point.plus(self, x: F64, y: F64) -> Point { Point { x: @x + x, y: @y + y } }
-
-fn Device.land(self, tab: BrowserTab, at: Point) {
-  if self == :finger { return tab.finger_down(css(".map"), at.x, at.y) }
-  tab.point_at(css(".map"), at.x, at.y)
-  tab.pointer_down()
-}
-
-fn Device.slide(self, tab: BrowserTab, to: Point) {
-  if self == :finger { return tab.finger_move(css(".map"), to.x, to.y) }
-  tab.point_at(css(".map"), to.x, to.y)
-}
-
-fn Device.lift(self, tab: BrowserTab) {
-  if self == :finger { tab.finger_up() } else { tab.pointer_up() }
-}
-
-// Goes down at the first point, through the others, and up at the last.
-pub fn Device.trace(self, tab: BrowserTab, points: [Point]) {
-  @land(tab, points[0])
-  for point in points[1..] { @slide(tab, point) }
-  @lift(tab)
-}
-
-pub fn sign(name: Str) -> Text { css(".stall[aria-label^={name}] .sign") }
-
-pub fn middle(tab: BrowserTab, target: Str) -> Point {
-  box = tab.bounding_box(target)
-  Point { x: box.x + box.width / 2.0, y: box.y + box.height / 2.0 }
-}
-
-// The points that are a pixel inside its left and right ends.
-pub fn ends(tab: BrowserTab, target: Str) -> List<Point> {
-  box = tab.bounding_box(target)
-  y = box.y + box.height / 2.0
-  [Point { x: box.x + 1.0, y }, Point { x: box.x + box.width - 1.0, y }]
-}
-
-// The stall whose cakes a press has picked up.
-pub fn picked(tab: BrowserTab) -> List<Text> { tab.texts(css(".stall[aria-pressed=true]")) }
-
-fn is_hand_empty(tab: BrowserTab) -> Bool { tab.count(css(".carrying")) == 0 and picked(tab) == [] }
 
 test "a tap that rolls off the edge of a stall picks up its cakes" {
   (width, height) = each((360, 740), (390, 844))
@@ -169,7 +124,7 @@ test "a press on anything else on the map puts the cakes back" {
 test "the panels can be used with cakes in hand" {
   tab = open_without_picture()
   tab.click(stall("Violet"))
-  looking.run_for(tab, 100ms)
+  run_for(tab, 100ms)
   tab.click(stall("Mint"))
   expect stocked(tab) == ["Mint100", "Poppy100"]
 }

@@ -1,5 +1,5 @@
 import test_tabs { BrowserTab, css, wait }
-import ./looking { open_without_picture, run_for }
+import ./helpers/browsing { open_without_picture, run_for }
 import ./rules/paths { Side }
 
 with test_tabs

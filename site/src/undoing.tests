@@ -1,16 +1,16 @@
 // Taking back moves of the cakes, as the page shows it.
 import shading { vec2 }
 import test_tabs { BrowserTab, css, wait }
-import ./looking {
-  as_baked, color_at, finish_run, heading, is_blue, is_gold, look, move_cakes, news, open_festival,
-  open_without_picture, point_at, run_for, shows_cakes, stall, stocked,
+import ./helpers/browsing {
+  as_baked, finish_run, heading, move_cakes, news, open_festival, open_without_picture,
+  read_logbook, run_for, stall, stocked,
 }
+import ./helpers/looking { color_at, is_blue, is_gold, look, point_at, shows_cakes }
 import ./rules/festival { Festival, play_out }
 import ./rules/luck { opening_seed }
 import ./rules/setup { Setup }
 import ./scene/footprints
 import ./scene/gates
-import ./views/logbook { read_logbook }
 
 with test_tabs
 

@@ -1,5 +1,6 @@
 import test_tabs { css }
-import ../looking { open_without_picture, run_for }
+import ../helpers/browsing { open_without_picture, run_for }
+import ../helpers/looking { evening_after }
 
 with test_tabs
 
@@ -9,7 +10,7 @@ test "the ledger accounts for every cake and every guest" {
 
   tab.click("Hurry")
   run_for(tab, 10s)
-  evening = looking.evening_after(40s)
+  evening = evening_after(40s)
   (fed, hungry) = (
     evening.arrivals.count(guest => guest.has_cake),
     evening.arrivals.count(guest => not guest.has_cake),

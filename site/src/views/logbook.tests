@@ -1,19 +1,12 @@
 import test_tabs { BrowserTab, css }
-import ../looking { finish_run, heading, news, open_without_picture, run_for }
+import ../helpers/browsing {
+  finish_run, heading, news, open_without_picture, read_logbook, run_for,
+}
 import ../rules/festival { whole_evening }
 import ../rules/luck { opening_seed }
 import ../rules/setup { Setup }
 
 with test_tabs
-
-// Each line's run, then its fed, hunches, sight, hedges and troupes.
-pub fn read_logbook(tab: BrowserTab) -> List<List<Text>> {
-  tab.click("Logbook")
-  lines = tab.texts(css("dialog td")).chunks(7).map(cells => cells[..6].map(cell => Text(cell)))
-  expect tab.is_visible("No runs have finished yet.") == lines.is_empty()
-  tab.click("Close")
-  lines
-}
 
 fn runs_listed(tab: BrowserTab) -> List<Text> { read_logbook(tab).map(line => line[0]) }
 

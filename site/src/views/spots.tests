@@ -1,6 +1,6 @@
 import test_tabs { BoundingBox, BrowserTab, css, role, wait }
-import ../looking { move_cakes, open_without_picture, stall, stocked }
-import ../pressing { Device, Point, ends, middle, sign }
+import ../helpers/browsing { move_cakes, open_without_picture, sign, stall, stocked }
+import ../helpers/pointers { Device, Point, ends, middle }
 
 with test_tabs
 

@@ -1,0 +1,82 @@
+// Helpers for tests that open the page, work its controls and read its text.
+import test_tabs { BrowserTab, css, open_blank_tab, role, wait }
+
+// Opens the page and pauses it, so that it shows exactly `evening_after(0s)`. The GPU is slow, so
+// once the page has charted its lanes, nothing is drawn until a test calls `look`.
+pub fn open_festival() -> BrowserTab {
+  tab = open_blank_tab()
+  tab.add_gpu()
+  tab.resize(1120, 700)
+  tab.set_frame_rate(10)
+  tab.visit("/")
+  tab.click("Pause")
+  wait(100ms)
+  tab.set_gpu_drawing(false)
+  tab
+}
+
+// Opens the page with no GPU, paused, which is much quicker for a test that only reads its text.
+pub fn open_without_picture(width: Int = 1120, height: Int = 700) -> BrowserTab {
+  tab = open_blank_tab()
+  tab.resize(width, height)
+  tab.set_frame_rate(10)
+  tab.visit("/")
+  tab.click("Pause")
+  wait(100ms)
+  tab
+}
+
+pub fn run_for(tab: BrowserTab, time: Duration) {
+  click_button(tab, "Play")
+  wait(time)
+  click_button(tab, "Pause")
+}
+
+// A button's tooltip may be showing, and has the same words.
+fn click_button(tab: BrowserTab, label: Str) { tab.click(role(:button, label)) }
+
+// Hurries a paused page until its run has finished, and leaves it paused in the fireworks.
+pub fn finish_run(tab: BrowserTab) {
+  if tab.attribute(role(:button, "Hurry"), "aria-pressed") != "true" { click_button(tab, "Hurry") }
+  click_button(tab, "Play")
+  while not news(tab).starts_with("The evening is over.") { wait(1s) }
+  click_button(tab, "Pause")
+}
+
+// Zooms in as far as the view goes, and leaves the target's middle where it is on the screen.
+pub fn zoom_in_on(tab: BrowserTab, target: Str) {
+  for _ in 0..8 { tab.scroll_by(target, 0.0, -300.0) }
+}
+
+pub fn stall(name: Str) -> Text { css(".stall[aria-label^={name}]") }
+
+pub fn sign(name: Str) -> Text { css(".stall[aria-label^={name}] .sign") }
+
+pub fn move_cakes(tab: BrowserTab, from: Str, to: Str) {
+  tab.click(stall(from))
+  tab.click(stall(to))
+}
+
+pub fn news(tab: BrowserTab) -> Text { tab.texts(css(".news")).join("") }
+
+pub fn heading(tab: BrowserTab) -> Text { tab.texts(css(".ledger header h2")).join("") }
+
+pub const as_baked: List<Text> = ["Violet100", "Poppy100"]
+
+pub fn stocked(tab: BrowserTab) -> List<Text> { tab.texts(css(".stocked")) }
+
+// The stall whose cakes a press has picked up.
+pub fn picked(tab: BrowserTab) -> List<Text> { tab.texts(css(".stall[aria-pressed=true]")) }
+
+pub fn is_hand_empty(tab: BrowserTab) -> Bool {
+  tab.count(css(".carrying")) == 0 and picked(tab) == []
+}
+
+// Each line's run, then its fed, hunches, sight, hedges and troupes.
+pub fn read_logbook(tab: BrowserTab) -> List<List<Text>> {
+  tab.click("Logbook")
+  lines = tab.texts(css("dialog td")).chunks(7).map(cells => cells[..6].map(cell => Text(cell)))
+  expect tab.is_visible("No runs have finished yet.") == lines.is_empty()
+  tab.click("Close")
+  lines
+}

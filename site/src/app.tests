@@ -1,8 +1,8 @@
 import shading { vec2 }
 import test_tabs { css, open_tab, role, wait }
-import ./helpers/browsing { open_festival, run_for }
+import ./helpers/browsing { festival_after, move_cakes, news, open_page, run_for }
 import ./helpers/looking {
-  color_at, evening_after, is_blue, is_cobble, is_gold, is_green, look, resembles, shows_cakes,
+  color_at, is_blue, is_cobble, is_gold, is_green, look, resembles, shows_cakes,
 }
 import ./scene/cast { Actor }
 import ./scene/crowd
@@ -20,14 +20,14 @@ import ./scene/townsfolk { Looks }
 with test_tabs
 
 test "a browser without WebGPU is told so" {
-  tab = open_tab("/")
+  tab = open_page()
   wait(1s)
   expect tab.texts(role(:alert)) == ["This page needs a browser with WebGPU."]
 }
 
 test "cobbled lanes cross a green meadow, between the town and the big wheel" {
   set_time_limit(8m)
-  tab = open_festival()
+  tab = open_page(gpu: :drawing)
   look(tab)
   expect is_green(color_at(tab, vec2(8, 87)))
   expect resembles(color_at(tab, scenery.wheel_at - vec2(0, scenery.wheel_hub)), gates.colors[0])
@@ -48,8 +48,8 @@ test "cobbled lanes cross a green meadow, between the town and the big wheel" {
 
 test "a walker is drawn in their own coat, as far along the lane as they've walked" {
   set_time_limit(8m)
-  tab = open_festival()
-  leader = evening_after(1s).walking[0]
+  tab = open_page(gpu: :drawing)
+  leader = festival_after(1s).walking[0]
   chest = crowd.on_lane(leader.id, leader.lane, F32(14 * 60 - leader.since) / 250) - vec2(0, 1.4)
   look(tab)
   expect not resembles(color_at(tab, chest), Looks.of(leader.id).coat)
@@ -61,9 +61,9 @@ test "a walker is drawn in their own coat, as far along the lane as they've walk
 
 test "the one who went right left gold prints, and those who follow the crowd left leave blue" {
   set_time_limit(8m)
-  tab = open_festival()
+  tab = open_page(gpu: :drawing)
   look(tab)
-  found = footprints.prints(evening_after(0s), 780)
+  found = footprints.prints(festival_after(0s), 780)
   right = found.filter(print => 8 < print.at.x < 16).map(print => color_at(tab, print.at))
   expect right.size >= 5 and right.all(is_gold)
 
@@ -74,16 +74,16 @@ test "the one who went right left gold prints, and those who follow the crowd le
 
 test "a lane that decoys march down is still blue to its end when the evening is over" {
   set_time_limit(32m)
-  tab = open_festival()
+  tab = open_page(gpu: :drawing)
   tab.click("Decoys")
   tab.click("Send decoys right at Market Cross")
   tab.click("Cakes")
   tab.click("Hurry")
   run_for(tab, 21.5s)
   look(tab)
-  expect tab.texts(css(".news")) == ["The evening is over. 69 of 200 found a cake."]
+  expect news(tab) == "The evening is over. 69 of 200 found a cake."
 
-  var twin = evening_after(0s)
+  var twin = festival_after(0s)
   twin.toggle_decoys(0, :right)
   for _ in 0..86 * 60 { twin.step() }
   far_end = footprints.prints(twin, 99 * 60).filter(print => print.at.x > 35 and print.at.y > 65)
@@ -92,7 +92,7 @@ test "a lane that decoys march down is still blue to its end when the evening is
 
 test "every gate has an arch and a stall, and only the last two have cakes" {
   set_time_limit(8m)
-  tab = open_festival()
+  tab = open_page(gpu: :drawing)
   look(tab)
   for gate in 0..8 {
     expect not is_green(color_at(tab, vec2(map.gate_x(gate) + 4, map.wall_y - 4.1)))
@@ -103,10 +103,10 @@ test "every gate has an arch and a stall, and only the last two have cakes" {
 
 test "a guest at a bare stall gets a rain cloud, and one at a stocked stall holds up a cake" {
   set_time_limit(32m)
-  tab = open_festival()
+  tab = open_page(gpu: :drawing)
   run_for(tab, 8s)
   look(tab)
-  cloud = guests.actors(evening_after(8s), Set(), 21 * 60)
+  cloud = guests.actors(festival_after(8s), Set(), 21 * 60)
       .first_where(figure => figure.subject is :rain_cloud and figure.opacity == 1)
     else panic("the first guests find nothing")
   expect resembles(color_at(tab, cloud.at - vec2(0, cloud.lift + 1.6)), shading.srgb(0x8c8ca4))
@@ -114,7 +114,7 @@ test "a guest at a bare stall gets a rain cloud, and one at a stocked stall hold
   tab.click("Hurry")
   run_for(tab, 6.5s)
   look(tab)
-  cake = guests.actors(evening_after(34s), Set(), 47 * 60)
+  cake = guests.actors(festival_after(34s), Set(), 47 * 60)
       .first_where(figure => figure.subject is :cupcake(_))
     else panic("the crowd has come round by now")
   :cupcake(icing) = cake.subject else panic("it was chosen as a cupcake")
@@ -123,7 +123,7 @@ test "a guest at a bare stall gets a rain cloud, and one at a stocked stall hold
 
 test "night falls on the meadow, but the bulbs and the footprints stay bright" {
   set_time_limit(32m)
-  tab = open_festival()
+  tab = open_page(gpu: :drawing)
   look(tab)
   at_sunset = color_at(tab, vec2(-22, 86))
   tab.click("Hurry")
@@ -131,14 +131,14 @@ test "night falls on the meadow, but the bulbs and the footprints stay bright" {
   look(tab)
   expect 10 < color_at(tab, vec2(-22, 86)).g < at_sunset.g * 2 / 3
   expect color_at(tab, light.festoons(0)[3].at).r > 200
-  lane = footprints.prints(evening_after(70s), 83 * 60)
+  lane = footprints.prints(festival_after(70s), 83 * 60)
     .filter(print => -25 < print.at.x < -20 and print.at.y > 65)
   expect lane.any(print => is_blue(color_at(tab, print.at)))
 }
 
 test "a signpost has an arrow for each turn in view, and a hunch shows as a spark" {
   set_time_limit(8m)
-  tab = open_festival()
+  tab = open_page(gpu: :drawing)
   look(tab)
 
   // An arrow's head is taller than its tail, so this tells which way the first one points.
@@ -149,7 +149,7 @@ test "a signpost has an arrow for each turn in view, and a hunch shows as a spar
 
   run_for(tab, 1.4s)
   look(tab)
-  spark = thoughts.actors(evening_after(1.4s), 864)
+  spark = thoughts.actors(festival_after(1.4s), 864)
       .first_where(figure => figure.subject == :spark and figure.scale > 0.9)
     else panic("someone has just had a hunch")
   expect resembles(color_at(tab, spark.at - vec2(0, spark.lift)), shading.srgb(0xffe07a))
@@ -157,18 +157,18 @@ test "a signpost has an arrow for each turn in view, and a hunch shows as a spar
 
 test "fireworks burst over the meadow when the evening ends" {
   set_time_limit(32m)
-  tab = open_festival()
+  tab = open_page(gpu: :drawing)
   tab.click("Hurry")
   run_for(tab, 22s)
   look(tab)
-  stars = finale.fireworks(evening_after(88s), 101 * 60)
+  stars = finale.fireworks(festival_after(88s), 101 * 60)
     .filter(star => star.radius > 0.3 and star.color.g > 0.5)
   expect stars.size > 10 and stars[..10].all(star => color_at(tab, star.at).g > 170)
 }
 
 test "a tie is shown by a spinning coin" {
   set_time_limit(8m)
-  tab = open_festival()
+  tab = open_page(gpu: :drawing)
   time = List.filled_by(250, k => 100ms * k).first_where(time => coin_at(time) is not none)
     else panic("there's a tie soon after the page opens")
   run_for(tab, time)
@@ -179,16 +179,15 @@ test "a tie is shown by a spinning coin" {
 
 // A coin that's high in the air after this long, with its gold face showing.
 fn coin_at(time: Duration) -> Actor? {
-  evening = evening_after(time)
+  evening = festival_after(time)
   thoughts.actors(evening, F32(evening.now))
     .first_where(actor => actor.lift > 7 and actor.subject is :coin(spin) and spin.cos() > 0.5)
 }
 
 test "the picture comes back, with the same evening, after the GPU is lost" {
   set_time_limit(8m)
-  tab = open_festival()
-  tab.click("Poppy stall, 100 cakes")
-  tab.click("Lime stall, 0 cakes")
+  tab = open_page(gpu: :drawing)
+  move_cakes(tab, "Poppy", "Lime")
   tab.set_frame_rate(1)
   tab.set_gpu_drawing(true)
   tab.lose_gpu(missing_for: 1s)
@@ -199,8 +198,8 @@ test "the picture comes back, with the same evening, after the GPU is lost" {
 
 test "a paused picture is lit, at any moment from the fireworks to the next evening" {
   set_time_limit(32m)
-  tab = open_festival()
-  var evening = evening_after(0s)
+  tab = open_page(gpu: :drawing)
+  var evening = festival_after(0s)
   while not evening.is_over() { evening.step() }
 
   // A hurried frame takes 24 ticks, and this stops two short of the evening's last one.

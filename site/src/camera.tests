@@ -1,5 +1,5 @@
 import test_tabs { css, wait }
-import ./helpers/browsing { open_festival, open_without_picture }
+import ./helpers/browsing { open_page }
 import ./helpers/looking { look, point_at, resembles }
 import ./scene/gates
 
@@ -7,7 +7,7 @@ with test_tabs
 
 test "the picture and its buttons zoom and pan together" {
   set_time_limit(8m)
-  tab = open_festival()
+  tab = open_page(gpu: :drawing)
   before = tab.bounding_box("Plum stall, 0 cakes")
 
   tab.scroll_by(css(".map"), 0.0, -300.0)
@@ -29,7 +29,7 @@ test "the picture and its buttons zoom and pan together" {
 
 test "no panel covers the lanes, on a phone or on a desk" {
   set_time_limit(8m)
-  tab = open_festival()
+  tab = open_page(gpu: :drawing)
   tab.click("Hedges")
   for (width, height) in [(390, 800), (844, 390), (960, 600), (1024, 768), (1920, 1080)] {
     tab.resize(width, height)
@@ -42,7 +42,7 @@ test "no panel covers the lanes, on a phone or on a desk" {
 }
 
 test "the buttons fit the window even while there's no GPU" {
-  tab = open_without_picture()
+  tab = open_page()
   for (width, height) in [(1120, 700), (1920, 1080)] {
     tab.resize(width, height)
     wait(200ms)
@@ -54,7 +54,7 @@ test "the buttons fit the window even while there's no GPU" {
 }
 
 test "a keyboard can zoom in, look around and zoom out again" {
-  tab = open_without_picture()
+  tab = open_page()
   whole = tab.bounding_box("Plum stall, 0 cakes")
   tab.focus(css("canvas"))
   expect tab.is_focused(css("canvas"))

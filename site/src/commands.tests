@@ -1,10 +1,10 @@
 import test_tabs { css }
-import ./helpers/browsing { open_without_picture }
+import ./helpers/browsing { as_baked, open_page, stocked }
 
 with test_tabs
 
 test "keys choose a tool, control time and open the explanation" {
-  tab = open_without_picture()
+  tab = open_page()
   tab.press("3")
   expect tab.texts(css(".tools [aria-pressed=true]")) == ["Decoys"]
   tab.press("p")
@@ -21,20 +21,20 @@ test "keys choose a tool, control time and open the explanation" {
 }
 
 test "escape puts back cakes that were picked up" {
-  tab = open_without_picture()
+  tab = open_page()
   tab.click("Poppy stall, 100 cakes")
   tab.press("escape")
   tab.click("Mint stall, 0 cakes")
-  expect tab.texts(css(".stocked")) == ["Violet100", "Poppy100"]
+  expect stocked(tab) == as_baked
 }
 
 test "joined piles move as one, and another run parts them" {
-  tab = open_without_picture()
+  tab = open_page()
   tab.click("Poppy stall, 100 cakes")
   tab.click("Violet stall, 100 cakes")
   tab.click("Violet stall, 200 cakes")
   tab.click("Mint stall, 0 cakes")
-  expect tab.texts(css(".stocked")) == ["Mint200"]
+  expect stocked(tab) == ["Mint200"]
 
   tab.press(each("n", "r"))
   expect tab.texts(css(".stocked b")) == ["100", "100"]

@@ -2,10 +2,10 @@
 import shading { vec2 }
 import test_tabs { BrowserTab, css }
 import ./helpers/browsing {
-  finish_run, heading, news, open_festival, open_without_picture, read_logbook, run_for,
+  as_baked, finish_run, heading, move_cakes, news, open_page, read_logbook, run_for, stocked,
 }
 import ./helpers/looking { color_at, is_blue, is_cobble, look }
-import ./rules/festival { Festival, whole_evening }
+import ./rules/festival { first_evening_at, whole_evening }
 import ./rules/forks { Hedges }
 import ./rules/luck { opening_seed }
 import ./rules/paths { Side }
@@ -36,14 +36,14 @@ fn market_hedged() -> Setup {
 
 test "an evening that's left alone twice goes the same way twice" {
   set_time_limit(5m)
-  tab = open_without_picture()
+  tab = open_page()
   finish_run(tab)
   expect comparison(tab) == [] and news(tab) == "The evening is over. 104 of 200 found a cake."
 
   tab.click("Run it again")
   expect heading(tab) == "Evening 1, run 2"
   expect tab.texts(css(".cakes")) == ["0 handed out + 200 remaining = 200 cakes"]
-  expect tab.texts(css(".stocked")) == ["Violet100", "Poppy100"]
+  expect stocked(tab) == as_baked
   for _ in 0..25 {
     fed = tab.texts(css(".cakes b"))[0]
     expect comparison(tab) == ["0 swayed", "Run 1 had fed {fed} by now"]
@@ -64,7 +64,7 @@ test "hedges at Market Cross sway those whose gate differs, and so does taking t
   differ = hedged.arrivals.count(guest => guest.gate != alone.arrivals[guest.walker].gate)
   expect (differ, hedged.cakes.handed_out) == (169, 98)
 
-  tab = open_without_picture()
+  tab = open_page()
   finish_run(tab)
   toggle_market_hedges(tab)
   tab.press("r")
@@ -89,7 +89,7 @@ test "hedges at Market Cross sway those whose gate differs, and so does taking t
 
 test "decoys and sight that nobody can use sway nobody, and an abandoned run isn't compared" {
   set_time_limit(5m)
-  tab = open_without_picture()
+  tab = open_page()
   tab.type("Turns in sight", "0")
   tab.press("r")
   finish_run(tab)
@@ -122,7 +122,7 @@ test "decoys and sight that nobody can use sway nobody, and an abandoned run isn
 
 test "decoys that are planted afresh between runs sway nobody" {
   set_time_limit(5m)
-  tab = open_without_picture()
+  tab = open_page()
   tab.click("Decoys")
   tab.click("Send decoys right at Market Cross")
   tab.press("r")
@@ -142,15 +142,14 @@ test "decoys that are planted afresh between runs sway nobody" {
 
 test "the same doings at the same moments give the same run" {
   set_time_limit(5m)
-  tab = open_without_picture()
+  tab = open_page()
   tab.click("Hurry")
   tab.click("Decoys")
   for _ in 0..2 {
     tab.press("r")
     run_for(tab, 1.3s)
     tab.click("Send decoys right at Market Cross")
-    tab.click("Poppy stall, 100 cakes")
-    tab.click("Lime stall, 0 cakes")
+    move_cakes(tab, "Poppy", "Lime")
     run_for(tab, 7s)
     tab.click("Send decoys right at Market Cross")
     finish_run(tab)
@@ -177,7 +176,7 @@ fn strip(tab: BrowserTab, number: Int) -> List<(Int, Int)> {
 
 test "the chart adds all the earlier run's turns, and at Market Cross they line up person by person" {
   set_time_limit(5m)
-  tab = open_without_picture()
+  tab = open_page()
   finish_run(tab)
   expect tab.count(css("figure svg")) == 1 and tab.texts(css("figure .run")) == []
 
@@ -214,7 +213,7 @@ fn shows_balloon(tab: BrowserTab, carrier: Actor) -> Bool {
 
 test "a run starts with no footprints, and then white balloons show who has been swayed" {
   set_time_limit(32m)
-  tab = open_festival()
+  tab = open_page(gpu: :drawing)
   finish_run(tab)
   earlier = first_run(opening_seed, Setup {})
   prints = footprints.prints(earlier.festival, F32(earlier.festival.now))
@@ -230,8 +229,7 @@ test "a run starts with no footprints, and then white balloons show who has been
 
   run_for(tab, 6s)
   look(tab)
-  var twin = Festival(opening_seed, market_hedged())
-  for _ in 0..1440 { twin.step() }
+  twin = first_evening_at(1440, setup: market_hedged())
   swayed = earlier.swayed_in(twin)
   expect comparison(tab)[0] == "{swayed.size} swayed"
 
@@ -258,7 +256,7 @@ fn expect_readable(tab: BrowserTab, selectors: [Str]) {
 
 test "on a phone, the comparison, the logbook and the dares can be read, and every button pressed" {
   set_time_limit(8m)
-  tab = open_without_picture()
+  tab = open_page()
   tab.resize(360, 740)
   finish_run(tab)
   for _ in 0..2 {
@@ -294,7 +292,7 @@ test "on a phone, the comparison, the logbook and the dares can be read, and eve
 
 test "no panel covers a fork, a corner or a stall while runs are compared" {
   set_time_limit(5m)
-  tab = open_without_picture()
+  tab = open_page()
   finish_run(tab)
   for _ in 0..10 { tab.press("r") }
   finish_run(tab)

@@ -1,25 +1,20 @@
 import test_tabs { css }
-import ./helpers/browsing { open_without_picture, run_for }
+import ./helpers/browsing { open_page, run_for }
+import ./rules/festival { first_evening_at }
 import ./rules/forks { Hedges, allows_imitation }
 import ./rules/luck { opening_seed }
 import ./rules/setup { Setup }
 
 // The cakes are behind the last two gates, and all but the first walker start by going left.
-fn evening_at(tick: Int) -> Festival {
-  var evening = Festival(opening_seed, Setup {})
-  for _ in 0..tick { evening.step() }
-  evening
-}
-
 test "the crier follows an evening from its first hunches to its end" {
-  expect news(evening_at(280)) == "There's no herd just now. A hunch or two could start one."
-  expect news(evening_at(780))
+  expect news(first_evening_at(280)) == "There's no herd just now. A hunch or two could start one."
+  expect news(first_evening_at(780))
     == "23 in a row have gone left at Market Cross. The cakes are to the right."
-  expect news(evening_at(9000)) == "The evening is over. 104 of 200 found a cake."
+  expect news(first_evening_at(9000)) == "The evening is over. 104 of 200 found a cake."
 }
 
 test "a herd isn't astray while there are cakes ahead of it" {
-  var evening = evening_at(780)
+  var evening = first_evening_at(780)
   evening.move_cakes(7, 2)
   expect news(evening)
     == "23 in a row have gone left at Market Cross, and the line is following itself."
@@ -30,33 +25,33 @@ const too_few_turns = "Walkers see too few turns to form a herd."
 const all_hedged = "With every corner hedged, no herd can form."
 
 test "the crier says when walkers see too little to form a herd" with test_tabs {
-  tab = open_without_picture()
+  tab = open_page()
   tab.type("Turns in sight", "1")
   run_for(tab, 2s)
-  expect tab.texts(css(".news")) == [too_few_turns]
+  expect browsing.news(tab) == too_few_turns
 
   tab.click("Hurry")
   run_for(tab, 18s)
-  expect tab.texts(css(".news")) == ["The last of the town is on its way."]
+  expect browsing.news(tab) == "The last of the town is on its way."
 }
 
 test "the crier says when every corner is hedged, unless walkers also see too little"
     with test_tabs {
-  tab = open_without_picture()
+  tab = open_page()
   tab.click("Hedges")
   for fork in names.forks {
     for side in Side.all { tab.click("Hedge the {side.name} corner of {fork}") }
   }
 
   run_for(tab, 1s)
-  expect tab.texts(css(".news")) == [all_hedged]
+  expect browsing.news(tab) == all_hedged
 
   tab.type("Turns in sight", "0")
-  expect tab.texts(css(".news")) == [too_few_turns]
+  expect browsing.news(tab) == too_few_turns
 
   tab.type("Turns in sight", "4")
   tab.click("Hedge the right corner of Wren Corner")
-  expect tab.texts(css(".news")) == [hopeful]
+  expect browsing.news(tab) == hopeful
 }
 
 test "with any sight and any hedges, the crier promises a herd just when someone could imitate" {
@@ -89,8 +84,7 @@ test "the crier's other news comes first, even when no new herd can form" {
     (0, 5200, "The last of the town is on its way."),
     (4, 9000, "found a cake."),
   )
-  var evening = Festival(opening_seed, Setup { sight })
-  for _ in 0..tick { evening.step() }
+  var evening = first_evening_at(tick, setup: Setup { sight })
   evening.set_sight(4)
   if is_hedged {
     for fork in 0..7 {

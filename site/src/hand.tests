@@ -1,6 +1,6 @@
 import shading { vec2 }
 import test_tabs { css }
-import ./helpers/browsing { open_festival, open_without_picture, run_for, zoom_in_on }
+import ./helpers/browsing { as_baked, open_page, run_for, stocked, zoom_in_on }
 import ./helpers/looking {
   color_at, is_blue, is_gold, is_green, look, on_screen, point_at, resembles, shows_cakes,
 }
@@ -15,28 +15,28 @@ import ./scene/troupes { scarlet }
 with test_tabs
 
 test "one press picks up a stall's cakes, and the next puts them down" {
-  tab = open_without_picture()
-  expect tab.texts(css(".stocked")) == ["Violet100", "Poppy100"]
+  tab = open_page()
+  expect stocked(tab) == as_baked
   tab.click("Cherry stall, 0 cakes")
   tab.click("Violet stall, 100 cakes")
   tab.click("Plum stall, 0 cakes")
-  expect tab.texts(css(".stocked")) == ["Plum100", "Poppy100"]
+  expect stocked(tab) == ["Plum100", "Poppy100"]
 
   tab.click("Poppy stall, 100 cakes")
   tab.click("Plum stall, 100 cakes")
-  expect tab.texts(css(".stocked")) == ["Plum200"]
+  expect stocked(tab) == ["Plum200"]
 }
 
 test "dragged cakes follow the pointer, and land on a stall but not in the meadow" {
   set_time_limit(8m)
-  tab = open_festival()
+  tab = open_page(gpu: :drawing)
   point_at(tab, gates.stall_position(7))
   tab.pointer_down()
   point_at(tab, vec2(38, 40))
   look(tab)
   expect resembles(color_at(tab, vec2(34, 39.75)), gates.icing(0))
   tab.pointer_up()
-  expect tab.count(css(".stocked")) == 2
+  expect stocked(tab) == as_baked
 
   point_at(tab, gates.stall_position(7))
   tab.pointer_down()
@@ -48,7 +48,7 @@ test "dragged cakes follow the pointer, and land on a stall but not in the meado
 
 test "hedges on both corners grow up, and turn a blue lane gold" {
   set_time_limit(8m)
-  tab = open_festival()
+  tab = open_page(gpu: :drawing)
   tab.click("Hedges")
   tab.click("Hedge the left corner of Market Cross")
   tab.click("Hedge the right corner of Market Cross")
@@ -67,7 +67,7 @@ test "hedges on both corners grow up, and turn a blue lane gold" {
 }
 
 test "the slider sets how many turns the walkers see" {
-  tab = open_without_picture()
+  tab = open_page()
   expect tab.is_visible("Walkers see the last 4 turns")
   tab.type("Turns in sight", "1")
   expect tab.is_visible("Walkers see the last 1 turn")
@@ -77,7 +77,7 @@ test "the slider sets how many turns the walkers see" {
 
 test "decoys in scarlet march round the corner where they're planted" {
   set_time_limit(8m)
-  tab = open_festival()
+  tab = open_page(gpu: :drawing)
   tab.click("Decoys")
   tab.click("Send decoys left at Chapel Fork")
   tab.click("Send decoys right at Chapel Fork")
@@ -93,41 +93,37 @@ test "decoys in scarlet march round the corner where they're planted" {
 
 test "a finger can drag cakes too" {
   set_time_limit(8m)
-  tab = test_tabs.open_blank_tab()
-  tab.add_gpu()
-  tab.add_touch_screen()
-  tab.set_gpu_drawing(false)
-  tab.resize(1120, 700)
-  tab.visit("/")
+  tab = open_page(gpu: :idle, has_touch_screen: true)
+  tab.press("p")
   test_tabs.wait(100ms)
 
   (from, to) = (on_screen(vec2(66, 6)), on_screen(vec2(-10, 6)))
   tab.finger_down(css(".map"), from.0, from.1)
   tab.finger_move(css(".map"), to.0, to.1)
   tab.finger_up()
-  expect tab.texts(css(".stocked")) == ["Peach100", "Violet100"]
+  expect stocked(tab) == ["Peach100", "Violet100"]
   expect tab.count(css(".carrying")) == 0
 }
 
 test "cakes that are let go over a panel go back to their stall" {
   set_time_limit(8m)
-  tab = open_festival()
+  tab = open_page(gpu: :drawing)
   point_at(tab, gates.stall_position(7))
   tab.pointer_down()
   expect tab.count(css(".carrying")) == 1
   tab.point_at(css(".news"), 5.0, 5.0)
   tab.pointer_up()
   expect tab.count(css(".carrying")) == 0
-  expect tab.texts(css(".stocked")) == ["Violet100", "Poppy100"]
+  expect stocked(tab) == as_baked
 }
 
 test "cakes that were picked up on one evening don't move the next one's" {
-  tab = open_without_picture()
+  tab = open_page()
   tab.click("Poppy stall, 100 cakes")
   tab.click("Next evening")
-  expect tab.texts(css(".stocked")) == ["Lime100", "Poppy100"]
+  expect stocked(tab) == ["Lime100", "Poppy100"]
   tab.click("Cherry stall, 0 cakes")
-  expect tab.texts(css(".stocked")) == ["Lime100", "Poppy100"]
+  expect stocked(tab) == ["Lime100", "Poppy100"]
 }
 
 type Gesture = press | drag
@@ -138,7 +134,7 @@ type Parting = escape | other_tool | run_again | next_evening | evening_ends | s
 test "once the cakes in hand are gone, the hand is empty and moves nothing" {
   set_time_limit(8m)
   (gesture, parting) = (each(Gesture.all), each(Parting.all))
-  tab = open_without_picture()
+  tab = open_page()
   tab.click("Hurry")
 
   // On the first evening Violet runs out, and Poppy doesn't.
@@ -158,10 +154,10 @@ test "once the cakes in hand are gone, the hand is empty and moves nothing" {
   }
 
   expect tab.count(css(".carrying")) == 0 and tab.count(css(".stall[aria-pressed=true]")) == 0
-  stocked = tab.texts(css(".stocked"))
+  left = stocked(tab)
   if gesture == :press { tab.pointer_down() }
   tab.pointer_up()
-  expect tab.texts(css(".stocked")) == stocked
+  expect stocked(tab) == left
 }
 
 // The pointer is left as it is.
@@ -177,26 +173,26 @@ fn press_without_release(tab: test_tabs.BrowserTab, stall: Str) {
 }
 
 test "a press on a bare stall doesn't finish a drag whose release was never heard" {
-  tab = open_without_picture()
+  tab = open_page()
   press_without_release(tab, "Poppy stall, 100 cakes")
   tab.click("Lime stall, 0 cakes")
-  expect tab.texts(css(".stocked")) == ["Violet100", "Poppy100"]
+  expect stocked(tab) == as_baked
 }
 
 test "cakes that have been picked up can still be dragged" {
-  tab = open_without_picture()
+  tab = open_page()
   tab.click("Poppy stall, 100 cakes")
   tab.drag("Poppy stall, 100 cakes", "Lime stall, 0 cakes")
-  expect tab.texts(css(".stocked")) == ["Lime100", "Violet100"]
+  expect stocked(tab) == ["Lime100", "Violet100"]
 }
 
 test "cakes that a finger lets go over a panel don't land on a lawn that's behind it" {
-  tab = open_without_picture()
+  tab = open_page()
   zoom_in_on(tab, "Violet stall, 100 cakes")
   tab.finger_down("Violet stall, 100 cakes", 200.0, 250.0)
   tab.finger_move(css(".news"), 5.0, 5.0)
   tab.finger_up()
-  expect tab.texts(css(".stocked")) == ["Violet100", "Poppy100"]
+  expect stocked(tab) == as_baked
 }
 
 type Earlier = nothing | picked_these | picked_others | unheard_release
@@ -206,7 +202,7 @@ test "a drag takes its own stall's cakes to the gate in sight where it ends, or 
   set_time_limit(8m)
   (device, earlier, ending) = (each(Device.all), each(Earlier.all), each(Ending.all))
   (violet, poppy) = ("Violet stall, 100 cakes", "Poppy stall, 100 cakes")
-  tab = open_without_picture()
+  tab = open_page()
   match earlier {
     :nothing => {}
     :picked_these => tab.click(violet)
@@ -235,13 +231,13 @@ test "a drag takes its own stall's cakes to the gate in sight where it ends, or 
     tab.finger_up()
   }
 
-  expect tab.texts(css(".stocked"))
+  expect stocked(tab)
     == [if ending is :stall | :lawn { "Rose100" } else { "Violet100" }, "Poppy100"]
   expect tab.count(css(".carrying")) == 0
 }
 
 test "a drag ends when it's let go outside the window" {
-  tab = open_without_picture()
+  tab = open_page()
   press_without_release(tab, "Poppy stall, 100 cakes")
   expect tab.count(css(".carrying")) == 1
   tab.fire_event(css("html"), "pointerup")

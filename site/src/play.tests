@@ -1,17 +1,19 @@
 import test_tabs { css }
-import ./helpers/browsing { finish_run, heading, news, open_without_picture, read_logbook, run_for }
+import ./helpers/browsing {
+  as_baked, festival_after, finish_run, heading, news, open_page, read_logbook, run_for, stocked,
+}
 import ./names
 import ./rules/hints { Motive }
 
 with test_tabs
 
 test "after the fireworks comes a new evening, with a new supply and the same hedges" {
-  tab = open_without_picture()
+  tab = open_page()
   tab.click("Hedges")
   tab.click("Hedge the left corner of Owl Corner")
   tab.click("Hurry")
   run_for(tab, 22s)
-  expect tab.texts(css(".news")) == ["The evening is over. 104 of 200 found a cake."]
+  expect news(tab) == "The evening is over. 104 of 200 found a cake."
   expect tab.is_visible("Evening 1")
 
   run_for(tab, 3s)
@@ -24,7 +26,7 @@ test "after the fireworks comes a new evening, with a new supply and the same he
 }
 
 test "a dare is won when an evening that meets it ends" {
-  tab = open_without_picture()
+  tab = open_page()
   expect tab.texts("Dares") == ["0/4"]
 
   // The cakes are on the right, and this keeps the crowd going left.
@@ -43,7 +45,7 @@ test "a dare is won when an evening that meets it ends" {
 }
 
 test "the decoys and the sight stay for the next evening too" {
-  tab = open_without_picture()
+  tab = open_page()
   tab.click("Decoys")
   tab.click("Send decoys right at Wren Corner")
   tab.type("Turns in sight", "2")
@@ -58,12 +60,11 @@ test "the decoys and the sight stay for the next evening too" {
 }
 
 test "what the viewer does on the page is what happens to the evening, and nothing else does" {
-  tab = open_without_picture()
-  var twin = opening()
+  tab = open_page()
+  var twin = festival_after(0s)
   tab.click("Hurry")
 
-  tab.click("Poppy stall, 100 cakes")
-  tab.click("Lime stall, 0 cakes")
+  browsing.move_cakes(tab, "Poppy", "Lime")
   twin.move_cakes(7, 1)
   tab.click("Hedges")
   tab.click("Hedge the left corner of Market Cross")
@@ -107,16 +108,15 @@ fn run_both(tab: test_tabs.BrowserTab, edit twin: Festival) {
 
 test "running it again puts the cakes back and empties the hand, and the evening goes as before" {
   set_time_limit(5m)
-  tab = open_without_picture()
-  tab.click("Violet stall, 100 cakes")
-  tab.click("Cherry stall, 0 cakes")
+  tab = open_page()
+  browsing.move_cakes(tab, "Violet", "Cherry")
   tab.click("Poppy stall, 100 cakes")
   expect tab.count(css(".carrying")) == 1
 
   tab.press("r")
   expect heading(tab) == "Evening 1, run 2" and tab.is_visible("Play")
   expect tab.count(css(".carrying")) == 0
-  expect tab.texts(css(".stocked")) == ["Violet100", "Poppy100"]
+  expect stocked(tab) == as_baked
   expect tab.texts(css("figure li")) == ["hunch 0", "imitation 0", "coin toss 0", "decoy 0"]
   expect read_logbook(tab) == []
 
@@ -128,7 +128,7 @@ test "running it again puts the cakes back and empties the hand, and the evening
 
 test "running it again keeps the hedges, decoys, sight and pace, and any run can win a dare" {
   set_time_limit(5m)
-  tab = open_without_picture()
+  tab = open_page()
   tab.click("Decoys")
   tab.click("Send decoys left at Market Cross")
   tab.click("Hedges")
@@ -150,10 +150,10 @@ test "running it again keeps the hedges, decoys, sight and pace, and any run can
 }
 
 test "a later evening is run again with its own cakes" {
-  tab = open_without_picture()
+  tab = open_page()
   tab.press("n")
-  stocked = tab.texts(css(".stocked"))
-  expect stocked != ["Violet100", "Poppy100"]
+  its_own = stocked(tab)
+  expect its_own != as_baked
   tab.press("r")
-  expect heading(tab) == "Evening 2, run 2" and tab.texts(css(".stocked")) == stocked
+  expect heading(tab) == "Evening 2, run 2" and stocked(tab) == its_own
 }

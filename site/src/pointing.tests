@@ -1,6 +1,6 @@
 import shading { vec2 }
 import test_tabs { BrowserTab, css }
-import ./helpers/browsing { open_without_picture }
+import ./helpers/browsing { as_baked, open_page, stocked }
 import ./helpers/looking { on_screen }
 import ./scene/hedges
 import ./scene/signposts
@@ -23,17 +23,17 @@ fn pinch(tab: BrowserTab, first: Vec2, second: Vec2, lifts: [Int]) {
 fn stall_width(tab: BrowserTab) -> F64 { tab.bounding_box(css(".stall:first-child")).width }
 
 test "a pinch whose second finger lands on the cakes zooms in, and doesn't move them" {
-  tab = open_without_picture()
+  tab = open_page()
   before = stall_width(tab)
   pinch(tab, vec2(20, 22), vec2(47, 6), [1, 2])
-  expect tab.texts(css(".stocked")) == ["Violet100", "Poppy100"]
+  expect stocked(tab) == as_baked
   expect stall_width(tab) > before * 1.2
 }
 
 test "a pinch zooms in and changes nothing else, wherever the fingers land and whichever lifts first" {
   set_time_limit(8m)
   lifts = each([1, 2], [2, 1])
-  tab = open_without_picture()
+  tab = open_page()
   tab.click("Hedges")
   (page, width) = (tab.screen(), stall_width(tab))
 
@@ -59,7 +59,7 @@ test "a pinch zooms in and changes nothing else, wherever the fingers land and w
 }
 
 test "a finger that's dragging cakes doesn't move the view, or drop them when another taps a panel" {
-  tab = open_without_picture()
+  tab = open_page()
   tab.scroll_by("Violet stall, 100 cakes", 0.0, -300.0)
   rose = tab.bounding_box("Rose stall, 0 cakes")
   tab.finger_down("Violet stall, 100 cakes", 50.0, 80.0)

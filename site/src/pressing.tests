@@ -1,7 +1,7 @@
 // Presses and drags on the stalls, and what each leaves in the hand.
 import test_tabs { BrowserTab, css }
 import ./helpers/browsing {
-  as_baked, is_hand_empty, move_cakes, open_without_picture, picked, run_for, sign, stall, stocked,
+  as_baked, is_hand_empty, move_cakes, open_page, picked, run_for, sign, stall, stocked,
 }
 import ./helpers/pointers { Device, Point, ends, middle }
 
@@ -9,7 +9,7 @@ with test_tabs
 
 test "a tap that rolls off the edge of a stall picks up its cakes" {
   (width, height) = each((360, 740), (390, 844))
-  tab = open_without_picture(width: width, height: height)
+  tab = open_page(width: width, height: height)
   edge = ends(tab, stall("Violet"))[1].plus(-1.0, 0.0)
   Device.finger.trace(tab, [edge, edge.plus(6.0, 0.0)])
   expect stocked(tab) == as_baked and picked(tab) == ["Violet100"] and tab.is_disabled("Undo")
@@ -19,14 +19,14 @@ test "a tap that rolls off the edge of a stall picks up its cakes" {
 
 test "a press on the end of a sign picks up that stall's cakes" {
   device = each(Device.all)
-  tab = open_without_picture(width: 568, height: 320)
+  tab = open_page(width: 568, height: 320)
   device.trace(tab, [ends(tab, sign("Poppy"))[0]])
   device.trace(tab, [middle(tab, stall("Mint"))])
   expect stocked(tab) == ["Mint100", "Violet100"]
 }
 
 test "on the smallest screen, a drag to the next stall is one move" {
-  tab = open_without_picture(width: 568, height: 320)
+  tab = open_page(width: 568, height: 320)
   Device.finger.trace(tab, [middle(tab, stall("Violet")), middle(tab, stall("Poppy"))])
   expect stocked(tab) == ["Poppy200"] and is_hand_empty(tab)
   tab.click("Undo")
@@ -36,7 +36,7 @@ test "on the smallest screen, a drag to the next stall is one move" {
 test "what strays 10 pixels at most is a press where it began, and what strays further is a drag" {
   set_time_limit(8m)
   (device, is_holding) = (each(Device.all), each(false, true))
-  tab = open_without_picture(width: 568, height: 320)
+  tab = open_page(width: 568, height: 320)
   violet = middle(tab, stall("Violet"))
   for start in ends(tab, stall("Poppy")) + ends(tab, sign("Poppy")) {
     for (x, y) in [(0.0, 0.0), (-10.0, 0.0), (6.0, 8.0), (0.0, -11.0)] {
@@ -60,7 +60,7 @@ test "what strays 10 pixels at most is a press where it began, and what strays f
 }
 
 test "cakes that are dragged back to where they began leave the hand" {
-  tab = open_without_picture(width: 1280, height: 800)
+  tab = open_page(width: 1280, height: 800)
   (violet, poppy) = (middle(tab, stall("Violet")), middle(tab, stall("Poppy")))
   Device.mouse.trace(tab, [violet, middle(tab, stall("Peach")), violet])
   expect is_hand_empty(tab) and tab.is_disabled("Undo")
@@ -72,7 +72,7 @@ test "cakes that are dragged back to where they began leave the hand" {
 test "a drag ends with an empty hand, whatever was in it and wherever the pointer has been" {
   set_time_limit(8m)
   (device, held) = (each(Device.all), each("", "Violet", "Poppy"))
-  tab = open_without_picture()
+  tab = open_page()
   for name in ["Violet", "Mint"] {
     start = middle(tab, stall(name))
     (near, panel) = (start.plus(20.0, 0.0), middle(tab, css(".news")))
@@ -92,7 +92,7 @@ test "a drag ends with an empty hand, whatever was in it and wherever the pointe
 // Cakes are only in hand because the latest press picked them up.
 test "a press on anything else on the map puts the cakes back" {
   set_time_limit(8m)
-  tab = open_without_picture()
+  tab = open_page()
   for (tool, target) in [
     ("Cakes", "Chart the turns at Mill Fork"),
     ("Hedges", "Hedge the left corner of Market Cross"),
@@ -122,7 +122,7 @@ test "a press on anything else on the map puts the cakes back" {
 }
 
 test "the panels can be used with cakes in hand" {
-  tab = open_without_picture()
+  tab = open_page()
   tab.click(stall("Violet"))
   run_for(tab, 100ms)
   tab.click(stall("Mint"))
@@ -131,7 +131,7 @@ test "the panels can be used with cakes in hand" {
 
 test "a hand that's emptied during a press stays empty" {
   (key, other) = each(("u", "Violet100"), ("r", "Violet100"), ("escape", "Cherry100"))
-  tab = open_without_picture()
+  tab = open_page()
   move_cakes(tab, "Violet", "Cherry")
   Device.mouse.land(tab, middle(tab, stall("Poppy")))
   tab.press(key)
@@ -144,7 +144,7 @@ test "a hand that's emptied during a press stays empty" {
 }
 
 test "with nothing to undo, U doesn't interrupt a press" {
-  tab = open_without_picture()
+  tab = open_page()
   Device.mouse.land(tab, middle(tab, stall("Poppy")))
   tab.press("u")
   tab.pointer_up()
@@ -158,7 +158,7 @@ test "whatever key empties the hand, no press that had already begun can fill it
   set_time_limit(8m)
   (key, pressing) = (each("escape", "2", "u", "r", "n"), each(Pressing.all))
   device = if pressing == :finger { Device.finger } else { Device.mouse }
-  tab = open_without_picture()
+  tab = open_page()
   for (is_holding, drags) in [(false, false), (true, false), (false, true), (true, true)] {
     if drags and pressing == :space_bar { continue }
 
@@ -189,7 +189,7 @@ test "whatever key empties the hand, no press that had already begun can fill it
 test "if the cakes in hand run out during a press, it doesn't pick up others" {
   set_time_limit(8m)
   drags = each(false, true)
-  tab = open_without_picture()
+  tab = open_page()
   tab.click("Hurry")
   tab.click(stall("Violet"))
   Device.mouse.land(tab, middle(tab, stall("Poppy")))
@@ -205,7 +205,7 @@ test "if the cakes in hand run out during a press, it doesn't pick up others" {
 
 test "Enter and the space bar each make one press, and so does a click with Ctrl held" {
   way = each("enter", "space", "ctrl")
-  tab = open_without_picture()
+  tab = open_page()
   if way == "ctrl" { tab.key_down("ctrl") }
   for (name, held) in [("Violet", 1), ("Mint", 0)] {
     if way == "ctrl" { tab.click(stall(name)) } else { tab.press_in(stall(name), way) }
@@ -216,7 +216,7 @@ test "Enter and the space bar each make one press, and so does a click with Ctrl
 }
 
 test "a press that opens the browser's menu leaves the hand empty, and moves nothing" {
-  tab = open_without_picture()
+  tab = open_page()
   tab.click(stall("Violet"))
   tab.right_click(stall("Mint"))
   expect is_hand_empty(tab) and stocked(tab) == as_baked
@@ -230,7 +230,7 @@ test "a press that opens the browser's menu leaves the hand empty, and moves not
 }
 
 test "a held U goes on undoing, and a held space bar is one press" {
-  tab = open_without_picture()
+  tab = open_page()
   move_cakes(tab, "Violet", "Cherry")
   move_cakes(tab, "Poppy", "Lime")
   tab.key_down("u")

@@ -1,5 +1,5 @@
 import test_tabs { BrowserTab, css, wait }
-import ./helpers/browsing { open_without_picture, run_for }
+import ./helpers/browsing { move_cakes, news, open_page, run_for }
 import ./rules/paths { Side }
 
 with test_tabs
@@ -20,11 +20,7 @@ fn plan_goose_chase(tab: BrowserTab) {
 }
 
 fn plan_feast(tab: BrowserTab) {
-  for stall in ["Violet", "Poppy"] {
-    tab.click("{stall} stall, 100 cakes")
-    tab.click(css(".stall", showing: "Plum"))
-  }
-
+  for from in ["Violet", "Poppy"] { move_cakes(tab, from, "Plum") }
   steer(tab, "Market Cross", :left)
   steer(tab, "Mill Fork", :right)
   steer(tab, "Hare Corner", :left)
@@ -38,7 +34,7 @@ const until_fireworks = 22s
 fn win_goose_chase(tab: BrowserTab) {
   plan_goose_chase(tab)
   run_for(tab, until_fireworks)
-  expect tab.texts(css(".news")) == ["The evening is over. 0 of 200 found a cake."]
+  expect news(tab) == "The evening is over. 0 of 200 found a cake."
 }
 
 fn reload(tab: BrowserTab) {
@@ -57,7 +53,7 @@ fn expect_won(tab: BrowserTab, dares: [Dare]) {
 }
 
 test "a reload keeps a won dare, and nothing else" {
-  tab = open_without_picture()
+  tab = open_page()
   win_goose_chase(tab)
   expect is_announced(tab)
   tab.click("Next evening")
@@ -80,19 +76,19 @@ test "a reload keeps a won dare, and nothing else" {
 }
 
 test "dares that were saved on an earlier visit show as won" {
-  tab = open_without_picture()
+  tab = open_page()
   for name in ["feast", "goose_chase", "grand_tour", "own_minds"] {
     tab.store(:local, "dares/{name}", "won")
   }
 
   tab.close()
-  expect_won(open_without_picture(), Dare.all)
+  expect_won(open_page(), Dare.all)
 }
 
 test "a win in one tab never loses a win from another, even at the same moment" {
   set_time_limit(5m)
   is_at_once = each(false, true)
-  (one, other) = (open_without_picture(), open_without_picture())
+  (one, other) = (open_page(), open_page())
   plan_feast(one)
   plan_goose_chase(other)
   if is_at_once {
@@ -113,7 +109,7 @@ test "a win in one tab never loses a win from another, even at the same moment" 
 }
 
 test "a tab that hasn't heard of other tabs' wins keeps them, and doesn't announce them" {
-  tab = open_without_picture()
+  tab = open_page()
   for name in ["feast", "goose_chase"] { tab.store(:local, "dares/{name}", "won", is_heard: false) }
   win_goose_chase(tab)
   expect not is_announced(tab)
@@ -122,7 +118,7 @@ test "a tab that hasn't heard of other tabs' wins keeps them, and doesn't announ
 }
 
 test "if what was saved is nonsense, no dare shows as won, and one can be won and kept" {
-  tab = open_without_picture()
+  tab = open_page()
   for i, nonsense in ["\{nonsense", "", "true", "wont"] {
     tab.store(:local, key_of(Dare.all[i]), nonsense)
   }
@@ -137,7 +133,7 @@ test "if what was saved is nonsense, no dare shows as won, and one can be won an
 }
 
 test "if nothing can be saved, a dare is won for that visit" {
-  tab = open_without_picture()
+  tab = open_page()
   tab.set_storage_full(true)
   win_goose_chase(tab)
   expect is_announced(tab) and tab.stored_keys(:local) == []
@@ -159,7 +155,7 @@ fn start_again(tab: BrowserTab, answer: Str) {
 }
 
 test "starting again asks first, and an evening that has ended doesn't win the dares back" {
-  tab = open_without_picture()
+  tab = open_page()
   win_goose_chase(tab)
   start_again(tab, "Keep them")
   expect_won(tab, [:goose_chase])
@@ -175,7 +171,7 @@ test "starting again asks first, and an evening that has ended doesn't win the d
 }
 
 test "starting again clears every dare, even in full storage" {
-  tab = open_without_picture()
+  tab = open_page()
   for dare in Dare.all { tab.store(:local, key_of(dare), "won") }
   expect_won(tab, Dare.all)
   tab.set_storage_full(each(false, true))
@@ -187,7 +183,7 @@ test "starting again clears every dare, even in full storage" {
 
 test "starting again in any tab clears a win for good, whether or not it could be saved" {
   set_time_limit(5m)
-  (winner, other) = (open_without_picture(), open_without_picture())
+  (winner, other) = (open_page(), open_page())
   is_full = each(false, true)
   for tab in [winner, other] { tab.set_storage_full(is_full) }
   win_goose_chase(winner)
@@ -201,7 +197,7 @@ test "starting again in any tab clears a win for good, whether or not it could b
 }
 
 test "an evening that's still going when the dares are cleared can win one afresh" {
-  tab = open_without_picture()
+  tab = open_page()
   for dare in Dare.all { tab.store(:local, key_of(dare), "won") }
   plan_goose_chase(tab)
   run_for(tab, 20s)
@@ -213,7 +209,7 @@ test "an evening that's still going when the dares are cleared can win one afres
 }
 
 test "a tab that slept through a clearing stops showing the dares when it's shown again" {
-  tab = open_without_picture()
+  tab = open_page()
   tab.store(:local, key_of(:feast), "won")
   expect_won(tab, [:feast])
   tab.hide()

@@ -2,8 +2,7 @@
 import shading { vec2 }
 import test_tabs { BrowserTab, css, wait }
 import ./helpers/browsing {
-  as_baked, finish_run, heading, move_cakes, news, open_festival, open_without_picture,
-  read_logbook, run_for, stall, stocked,
+  as_baked, finish_run, heading, move_cakes, news, open_page, read_logbook, run_for, stall, stocked,
 }
 import ./helpers/looking { color_at, is_blue, is_gold, look, point_at, shows_cakes }
 import ./rules/festival { Festival, play_out }
@@ -23,7 +22,7 @@ fn expect_nothing_to_undo(tab: BrowserTab) {
 }
 
 test "a move is taken back, and then there's nothing to undo" {
-  tab = open_without_picture()
+  tab = open_page()
   expect_nothing_to_undo(tab)
   move_cakes(tab, "Violet", "Cherry")
   expect stocked(tab) == ["Cherry100", "Poppy100"]
@@ -34,7 +33,7 @@ test "a move is taken back, and then there's nothing to undo" {
 
 test "U goes back a move at a time with any tool, and the run stays changed on the way" {
   set_time_limit(5m)
-  tab = open_without_picture()
+  tab = open_page()
   move_cakes(tab, "Violet", "Poppy")
   move_cakes(tab, "Poppy", "Lime")
   expect stocked(tab) == ["Lime200"]
@@ -63,7 +62,7 @@ fn join_uneven_piles(tab: BrowserTab) {
 
 test "uneven piles part as they were joined" {
   set_time_limit(5m)
-  tab = open_without_picture()
+  tab = open_page()
   join_uneven_piles(tab)
   tab.click("Undo")
   expect stocked(tab) == ["Violet28", "Poppy99"]
@@ -73,7 +72,7 @@ test "uneven piles part as they were joined" {
 
 test "cakes that were handed out from a joined pile stay handed out" {
   set_time_limit(5m)
-  tab = open_without_picture()
+  tab = open_page()
   join_uneven_piles(tab)
   finish_run(tab)
   expect stocked(tab) == ["Poppy124"]
@@ -87,7 +86,7 @@ test "cakes that were handed out from a joined pile stay handed out" {
 
 test "an undo during play leaves the walkers where they were, with their hints and footprints" {
   set_time_limit(16m)
-  tab = open_festival()
+  tab = open_page(gpu: :drawing)
   tab.press("r")
   move_cakes(tab, "Violet", "Cherry")
   tab.press("p")
@@ -118,7 +117,7 @@ test "an undo during play leaves the walkers where they were, with their hints a
 
 test "an undo empties the hand, and leaves hedges, decoys and sight alone" {
   is_dragging = each(false, true)
-  tab = open_without_picture()
+  tab = open_page()
   move_cakes(tab, "Violet", "Cherry")
   tab.click("Decoys")
   tab.click("Send decoys left at Owl Corner")
@@ -142,7 +141,7 @@ test "an undo empties the hand, and leaves hedges, decoys and sight alone" {
 }
 
 test "with nothing to undo, U leaves the cakes in hand" {
-  tab = open_without_picture()
+  tab = open_page()
   tab.click(stall("Poppy"))
   expect_nothing_to_undo(tab)
   tab.click(stall("Lime"))
@@ -150,7 +149,7 @@ test "with nothing to undo, U leaves the cakes in hand" {
 }
 
 test "cakes that went back weren't moved, and every run starts with nothing to undo" {
-  tab = open_without_picture()
+  tab = open_page()
   move_cakes(tab, "Violet", "Violet")
   point_at(tab, gates.stall_position(7))
   tab.pointer_down()
@@ -171,7 +170,7 @@ test "cakes that went back weren't moved, and every run starts with nothing to u
 }
 
 test "the keys still work once the button has disabled itself under the focus" {
-  tab = open_without_picture()
+  tab = open_page()
   move_cakes(tab, "Violet", "Cherry")
   tab.press_in("Undo", "enter")
   expect tab.is_disabled("Undo")
@@ -183,7 +182,7 @@ test "the keys still work once the button has disabled itself under the focus" {
 test "the three buttons can be read and pressed, and the panels are no taller for Undo" {
   // The heights are those of the tools' panel and the ledger before there was an Undo.
   (width, height, tools, ledger) = each((360, 740, 245.8, 171.9), (1280, 800, 230.3, 163.9))
-  tab = open_without_picture()
+  tab = open_page()
   tab.resize(width, height)
   wait(200ms)
   expect tab.bounding_box(css(".desk")).height <= tools

@@ -1,29 +1,36 @@
 // Helpers for tests that open the page, work its controls and read its text.
 import test_tabs { BrowserTab, css, open_blank_tab, role, wait }
+import ../rules/festival { Festival, first_evening_at }
 
-// Opens the page and pauses it, so that it shows exactly `evening_after(0s)`. The GPU is slow, so
-// once the page has charted its lanes, nothing is drawn until a test calls `look`.
-pub fn open_festival() -> BrowserTab {
-  tab = open_blank_tab()
-  tab.add_gpu()
-  tab.resize(1120, 700)
-  tab.set_frame_rate(10)
-  tab.visit("/")
-  tab.click("Pause")
-  wait(100ms)
-  tab.set_gpu_drawing(false)
-  tab
-}
+// A test that only reads text is much quicker with no GPU. The notice that there's none lies across
+// a small map, and an idle GPU avoids that. A drawing GPU is slow, so once the page has charted its
+// lanes, it draws nothing until a test calls `look`.
+pub type Gpu = absent | idle | drawing
 
-// Opens the page with no GPU, paused, which is much quicker for a test that only reads its text.
-pub fn open_without_picture(width: Int = 1120, height: Int = 700) -> BrowserTab {
+// Opens the page and pauses it, before any of the festival's time has passed.
+pub fn open_page(
+  width: Int = 1120,
+  height: Int = 700,
+  gpu: Gpu = :absent,
+  has_touch_screen: Bool = false,
+) -> BrowserTab {
   tab = open_blank_tab()
+  if gpu != :absent { tab.add_gpu() }
+  if gpu == :idle { tab.set_gpu_drawing(false) }
+  if has_touch_screen { tab.add_touch_screen() }
   tab.resize(width, height)
   tab.set_frame_rate(10)
   tab.visit("/")
   tab.click("Pause")
   wait(100ms)
+  if gpu == :drawing { tab.set_gpu_drawing(false) }
   tab
+}
+
+// What the page should be showing when it has run for this long, if nobody has meddled. It opens 13
+// seconds in.
+pub fn festival_after(time: Duration) -> Festival {
+  first_evening_at((13s + time).ms() * 60 / 1000)
 }
 
 pub fn run_for(tab: BrowserTab, time: Duration) {

@@ -1,18 +1,9 @@
 // Helpers for tests that look at the picture.
 import shading { Vec2, vec2 }
 import test_tabs { BrowserTab, TestColor, css, open_blank_tab, role, wait }
-import ../play
-import ../rules/festival { Festival }
 import ../rules/paths { GateId }
 import ../scene/gates
 import ../scene/viewport { Viewport }
-
-// What the page should be showing when it has run for this long, if nobody has meddled.
-pub fn evening_after(time: Duration) -> Festival {
-  var evening = play.opening()
-  for _ in 0..time.ms() * 60 / 1000 { evening.step() }
-  evening
-}
 
 pub fn look(tab: BrowserTab) {
   tab.set_gpu_drawing(true)

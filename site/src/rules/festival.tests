@@ -15,6 +15,13 @@ pub fn whole_evening(seed: Int, setup: Setup) -> Festival {
   evening
 }
 
+// The evening that every visit opens on, as it stands at this tick if nobody meddles.
+pub fn first_evening_at(tick: Int, setup: Setup = Setup {}) -> Festival {
+  var evening = Festival(opening_seed, setup)
+  for _ in 0..tick { evening.step() }
+  evening
+}
+
 // Other files' tests get a walker's hint through this, as the program itself can't.
 pub fn hint_of(walker: Walker) -> Hint { walker.hint }
 

@@ -1,21 +1,16 @@
 import random
+import ../rules/festival { first_evening_at }
 import ../rules/luck { opening_seed }
 import ../rules/replay { any_meddling, meddle }
 import ../rules/setup { Setup }
 
-fn evening_at(tick: Int, setup: Setup) -> Festival {
-  var evening = Festival(opening_seed, setup)
-  for _ in 0..tick { evening.step() }
-  evening
-}
-
 test "people who can see nobody leave only gold prints" {
-  found = prints(evening_at(1200, Setup { sight: 0 }), 1200)
+  found = prints(first_evening_at(1200, setup: Setup { sight: 0 }), 1200)
   expect found.size > 500 and found.all(print => print.color == gold)
 }
 
 test "no print is ahead of the walker who makes it" {
-  evening = evening_at(240, Setup { sight: 0 })
+  evening = first_evening_at(240, setup: Setup { sight: 0 })
   expect evening.passages.size <= 3
   expect 2 <= prints(evening, 240).size <= 6
 }
@@ -28,13 +23,13 @@ test "a coin toss leaves a print of each color in turn" {
 }
 
 test "old trails are trodden out, so the prints never pile up" {
-  expect prints(evening_at(5000, Setup { sight: 0 }), 5000).size < 5000
+  expect prints(first_evening_at(5000, setup: Setup { sight: 0 }), 5000).size < 5000
 }
 
 test "decoys leave scarlet prints, and never gold ones" {
   var setup = Setup {}
   setup.toggle_decoys(6, :left, 0)
-  found = prints(evening_at(200, setup), 200)
+  found = prints(first_evening_at(200, setup: setup), 200)
   expect found.size > 20 and found.all(print => print.color == scarlet)
 }
 
@@ -65,7 +60,7 @@ fn prints_of(trails: [Passage], evening: Festival) -> List<Print> {
 }
 
 test "a lane that decoys march down ends the evening with its last five townspeople's trails" {
-  var evening = evening_at(780, Setup {})
+  var evening = first_evening_at(780)
   evening.toggle_decoys(0, :right)
   festival.play_out(edit evening)
   trails = townspeople_in(2, evening)

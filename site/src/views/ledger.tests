@@ -1,16 +1,15 @@
 import test_tabs { css }
-import ../helpers/browsing { open_without_picture, run_for }
-import ../helpers/looking { evening_after }
+import ../helpers/browsing { festival_after, open_page, run_for }
 
 with test_tabs
 
 test "the ledger accounts for every cake and every guest" {
-  tab = open_without_picture()
+  tab = open_page()
   expect tab.texts(css(".figures p")) == ["0 handed out + 200 remaining = 200 cakes", "0 got none"]
 
   tab.click("Hurry")
   run_for(tab, 10s)
-  evening = evening_after(40s)
+  evening = festival_after(40s)
   (fed, hungry) = (
     evening.arrivals.count(guest => guest.has_cake),
     evening.arrivals.count(guest => not guest.has_cake),
@@ -21,7 +20,7 @@ test "the ledger accounts for every cake and every guest" {
 }
 
 test "the chart is of the fork whose signpost was pressed" {
-  tab = open_without_picture()
+  tab = open_page()
   expect tab.is_visible("Every turn at Market Cross")
   expect tab.texts(css("figure li")) == ["hunch 4", "imitation 19", "coin toss 1", "decoy 0"]
 

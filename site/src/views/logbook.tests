@@ -1,6 +1,6 @@
 import test_tabs { BrowserTab, css }
 import ../helpers/browsing {
-  finish_run, heading, news, open_without_picture, read_logbook, run_for,
+  finish_run, heading, move_cakes, news, open_page, read_logbook, run_for,
 }
 import ../rules/festival { whole_evening }
 import ../rules/luck { opening_seed }
@@ -18,7 +18,7 @@ fn run_from_logbook(tab: BrowserTab, run: Str) {
 
 test "the logbook lists the last 20 finished runs, newest first, until a reload" {
   set_time_limit(30m)
-  tab = open_without_picture()
+  tab = open_page()
   expect runs_listed(tab) == []
   for next in ["Evening 2", "Evening 3"] {
     finish_run(tab)
@@ -52,7 +52,7 @@ test "the logbook lists the last 20 finished runs, newest first, until a reload"
 
 test "a line gives the setup as its run finished, says if it changed on the way, and then stays" {
   set_time_limit(5m)
-  tab = open_without_picture()
+  tab = open_page()
   tab.press("r")
   tab.click("Hedges")
   tab.click("Hedge the left corner of Owl Corner")
@@ -85,11 +85,6 @@ test "a line gives the setup as its run finished, says if it changed on the way,
   expect tab.count(css(".round[aria-pressed=true]")) == 2
 }
 
-fn press_both(tab: BrowserTab, first: Str, second: Str) {
-  tab.click(first)
-  tab.click(second)
-}
-
 type Doing = move_cakes | put_cakes_back | hedge | decoys | sight | same_sight
 
 test "moving cakes is always a change on the way, and the setup is once anybody has left home" {
@@ -104,16 +99,22 @@ test "moving cakes is always a change on the way, and the setup is once anybody 
     (Doing.sight, true, true),
     (Doing.same_sight, true, false),
   )
-  tab = open_without_picture()
+  tab = open_page()
   tab.press("r")
 
   // That's long enough for just the first to leave.
   if has_anybody_left { run_for(tab, 100ms) }
   match doing {
-    :move_cakes => press_both(tab, "Poppy stall, 100 cakes", "Lime stall, 0 cakes")
-    :put_cakes_back => press_both(tab, "Poppy stall, 100 cakes", "Poppy stall, 100 cakes")
-    :hedge => press_both(tab, "Hedges", "Hedge the left corner of Owl Corner")
-    :decoys => press_both(tab, "Decoys", "Send decoys left at Owl Corner")
+    :move_cakes => move_cakes(tab, "Poppy", "Lime")
+    :put_cakes_back => move_cakes(tab, "Poppy", "Poppy")
+    :hedge => {
+      tab.click("Hedges")
+      tab.click("Hedge the left corner of Owl Corner")
+    }
+    :decoys => {
+      tab.click("Decoys")
+      tab.click("Send decoys left at Owl Corner")
+    }
     :sight => tab.type("Turns in sight", "5")
     :same_sight => tab.fire_event("Turns in sight", "input")
   }

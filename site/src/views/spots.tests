@@ -1,5 +1,5 @@
 import test_tabs { BoundingBox, BrowserTab, css, role, wait }
-import ../helpers/browsing { move_cakes, open_without_picture, sign, stall, stocked }
+import ../helpers/browsing { move_cakes, open_page, sign, stall, stocked }
 import ../helpers/pointers { Device, Point, ends, middle }
 
 with test_tabs
@@ -12,7 +12,7 @@ fn corners(fork: ForkId) -> Text { css(".round[aria-label$='{names.forks[fork]}'
 test "a signpost's tooltip leaves its fork's buttons in sight, and the first press on one works" {
   set_time_limit(8m)
   tool = each("Decoys", "Hedges")
-  tab = open_without_picture(width: 1280, height: 800)
+  tab = open_page(width: 1280, height: 800)
   tab.click(tool)
   for fork in 0..fork_count {
     tab.hover(signpost(fork))
@@ -30,19 +30,6 @@ test "a signpost's tooltip leaves its fork's buttons in sight, and the first pre
   }
 }
 
-// With no GPU at all, the notice that says so would lie across a small map.
-fn open_undrawn(width: Int, height: Int) -> BrowserTab {
-  tab = test_tabs.open_blank_tab()
-  tab.add_gpu()
-  tab.set_gpu_drawing(false)
-  tab.resize(width, height)
-  tab.set_frame_rate(10)
-  tab.visit("/")
-  tab.press("p")
-  wait(100ms)
-  tab
-}
-
 fn hides_a_corner(tab: BrowserTab, fork: ForkId) -> Bool {
   if tab.count(role(:tooltip)) == 0 { return false }
   tip = tab.bounding_box(css(".floating-panel"))
@@ -52,7 +39,7 @@ fn hides_a_corner(tab: BrowserTab, fork: ForkId) -> Bool {
 test "on any screen, by mouse or by keyboard, no tooltip hides its own fork's buttons" {
   set_time_limit(8m)
   (width, height) = each((568, 320), (320, 568), (1920, 1080))
-  tab = open_undrawn(width, height)
+  tab = open_page(width: width, height: height, gpu: :idle)
   for (tool, by_mouse) in [("2", true), ("3", false)] {
     tab.press(tool)
     for fork in 0..fork_count {
@@ -65,7 +52,7 @@ test "on any screen, by mouse or by keyboard, no tooltip hides its own fork's bu
 
 test "nor does it in a zoomed view, when the signpost is at the top of the window" {
   set_time_limit(8m)
-  tab = open_without_picture()
+  tab = open_page()
   tab.press(each("2", "3"))
   for _ in 0..3 { tab.scroll_by(signpost(4), 0.0, -300.0) }
   for top in [100.0, 50.0, 10.0] {
@@ -81,7 +68,7 @@ test "nor does it in a zoomed view, when the signpost is at the top of the windo
 
 test "a press goes through a tooltip to whichever button of the map is under it" {
   set_time_limit(8m)
-  tab = open_undrawn(568, 320)
+  tab = open_page(width: 568, height: 320, gpu: :idle)
   tab.click("Hedges")
   targets = [
     stall("Violet"),
@@ -135,7 +122,7 @@ fn expect_readable_signs(tab: BrowserTab) {
 test "on a small phone, the counts can be read in full, at both ends of the row" {
   set_time_limit(8m)
   (width, height) = each((568, 320), (640, 360), (667, 375), (320, 568))
-  tab = open_without_picture(width: width, height: height)
+  tab = open_page(width: width, height: height)
   expect tab.texts(css(".sign b")) == ["100", "100"]
   expect_readable_signs(tab)
   for (from, to) in [("Violet", "Poppy"), ("Poppy", "Cherry")] {
@@ -147,7 +134,7 @@ test "on a small phone, the counts can be read in full, at both ends of the row"
 
 test "the right end of Violet's sign is Violet's to press" {
   device = each(Device.all)
-  tab = open_without_picture(width: 568, height: 320)
+  tab = open_page(width: 568, height: 320)
   device.trace(tab, [ends(tab, sign("Violet"))[1]])
   device.trace(tab, [middle(tab, stall("Mint"))])
   expect stocked(tab) == ["Mint100", "Poppy100"]
@@ -156,7 +143,7 @@ test "the right end of Violet's sign is Violet's to press" {
 // A sign that keeps to its own gate's strip of the map can't meet another, whatever they both say.
 test "on any screen, whichever stalls have the cakes, each sign keeps to its own gate" {
   set_time_limit(8m)
-  tab = open_without_picture()
+  tab = open_page()
   for first in [6, 4, 2, 0] {
     if first < 6 {
       for gate in [first, first + 1] { move_cakes(tab, names.gates[gate + 2], names.gates[gate]) }

@@ -1,6 +1,7 @@
 import test_tabs { css, wait }
 import ./helpers/browsing { open_page }
-import ./helpers/looking { look, point_at, resembles }
+import ./helpers/looking { look, resembles }
+import ./helpers/pointers { Device, on_screen }
 import ./scene/gates
 
 with test_tabs
@@ -13,10 +14,7 @@ test "the picture and its buttons zoom and pan together" {
   tab.scroll_by(css(".map"), 0.0, -300.0)
 
   // That takes the stalls off the top of the window, and a drag brings them back.
-  point_at(tab, shading.vec2(0, 40))
-  tab.pointer_down()
-  point_at(tab, shading.vec2(0, 70))
-  tab.pointer_up()
+  Device.mouse.trace(tab, [on_screen(shading.vec2(0, 40)), on_screen(shading.vec2(0, 70))])
   look(tab)
 
   stall = tab.bounding_box("Plum stall, 0 cakes")

@@ -1,10 +1,8 @@
 import shading { vec2 }
 import test_tabs { css }
-import ./helpers/browsing { as_baked, open_page, run_for, stocked, zoom_in_on }
-import ./helpers/looking {
-  color_at, is_blue, is_gold, is_green, look, on_screen, point_at, resembles, shows_cakes,
-}
-import ./helpers/pointers { Device }
+import ./helpers/browsing { as_baked, open_page, run_for, stall, stocked, zoom_in_on }
+import ./helpers/looking { color_at, is_blue, is_gold, is_green, look, resembles, shows_cakes }
+import ./helpers/pointers { Device, Point, middle, on_screen }
 import ./rules/paths
 import ./scene/crowd
 import ./scene/hedges
@@ -30,18 +28,14 @@ test "one press picks up a stall's cakes, and the next puts them down" {
 test "dragged cakes follow the pointer, and land on a stall but not in the meadow" {
   set_time_limit(8m)
   tab = open_page(gpu: :drawing)
-  point_at(tab, gates.stall_position(7))
-  tab.pointer_down()
-  point_at(tab, vec2(38, 40))
+  Device.mouse.land(tab, middle(tab, stall("Poppy")))
+  Device.mouse.slide(tab, on_screen(vec2(38, 40)))
   look(tab)
   expect resembles(color_at(tab, vec2(34, 39.75)), gates.icing(0))
-  tab.pointer_up()
+  Device.mouse.lift(tab)
   expect stocked(tab) == as_baked
 
-  point_at(tab, gates.stall_position(7))
-  tab.pointer_down()
-  point_at(tab, gates.stall_position(1))
-  tab.pointer_up()
+  Device.mouse.trace(tab, [middle(tab, stall("Poppy")), middle(tab, stall("Lime"))])
   look(tab)
   expect [1, 6, 7].map(gate => shows_cakes(tab, gate)) == [true, true, false]
 }
@@ -97,10 +91,7 @@ test "a finger can drag cakes too" {
   tab.press("p")
   test_tabs.wait(100ms)
 
-  (from, to) = (on_screen(vec2(66, 6)), on_screen(vec2(-10, 6)))
-  tab.finger_down(css(".map"), from.0, from.1)
-  tab.finger_move(css(".map"), to.0, to.1)
-  tab.finger_up()
+  Device.finger.trace(tab, [middle(tab, stall("Poppy")), middle(tab, stall("Peach"))])
   expect stocked(tab) == ["Peach100", "Violet100"]
   expect tab.count(css(".carrying")) == 0
 }
@@ -108,11 +99,10 @@ test "a finger can drag cakes too" {
 test "cakes that are let go over a panel go back to their stall" {
   set_time_limit(8m)
   tab = open_page(gpu: :drawing)
-  point_at(tab, gates.stall_position(7))
-  tab.pointer_down()
+  Device.mouse.land(tab, middle(tab, stall("Poppy")))
   expect tab.count(css(".carrying")) == 1
-  tab.point_at(css(".news"), 5.0, 5.0)
-  tab.pointer_up()
+  Device.mouse.slide(tab, middle(tab, css(".news")))
+  Device.mouse.lift(tab)
   expect tab.count(css(".carrying")) == 0
   expect stocked(tab) == as_baked
 }
@@ -138,10 +128,12 @@ test "once the cakes in hand are gone, the hand is empty and moves nothing" {
   tab.click("Hurry")
 
   // On the first evening Violet runs out, and Poppy doesn't.
-  point_at(tab, gates.stall_position(if parting == :stall_runs_out { 6 } else { 7 }))
-  tab.pointer_down()
-  if gesture == :press { tab.pointer_up() }
-  point_at(tab, gates.stall_position(0))
+  Device.mouse.land(
+    tab,
+    middle(tab, stall(if parting == :stall_runs_out { "Violet" } else { "Poppy" })),
+  )
+  if gesture == :press { Device.mouse.lift(tab) }
+  Device.mouse.slide(tab, middle(tab, stall("Cherry")))
   expect tab.count(css(".carrying")) == 1
 
   match parting {
@@ -155,8 +147,8 @@ test "once the cakes in hand are gone, the hand is empty and moves nothing" {
 
   expect tab.count(css(".carrying")) == 0 and tab.count(css(".stall[aria-pressed=true]")) == 0
   left = stocked(tab)
-  if gesture == :press { tab.pointer_down() }
-  tab.pointer_up()
+  if gesture == :press { Device.mouse.land(tab, middle(tab, stall("Cherry"))) }
+  Device.mouse.lift(tab)
   expect stocked(tab) == left
 }
 
@@ -189,9 +181,7 @@ test "cakes that have been picked up can still be dragged" {
 test "cakes that a finger lets go over a panel don't land on a lawn that's behind it" {
   tab = open_page()
   zoom_in_on(tab, "Violet stall, 100 cakes")
-  tab.finger_down("Violet stall, 100 cakes", 200.0, 250.0)
-  tab.finger_move(css(".news"), 5.0, 5.0)
-  tab.finger_up()
+  Device.finger.trace(tab, [middle(tab, stall("Violet")), middle(tab, css(".news"))])
   expect stocked(tab) == as_baked
 }
 
@@ -212,25 +202,14 @@ test "a drag takes its own stall's cakes to the gate in sight where it ends, or 
 
   // This brings Rose's lawn behind the panel.
   if ending == :panel { zoom_in_on(tab, violet) }
-  (x, y) = match ending {
+  end = match ending {
     :stall => on_screen(gates.stall_position(5))
     :lawn => on_screen(gates.stall_position(5) + vec2(0, 10))
     :meadow => on_screen(vec2(28, 50))
-    :panel => (100.0, 600.0)
+    :panel => Point { x: 100.0, y: 600.0 }
   }
 
-  if device == :mouse {
-    tab.hover(violet)
-    tab.pointer_down()
-    tab.point_at(css(".map"), x, y)
-    tab.pointer_up()
-  } else {
-    box = tab.bounding_box(violet)
-    tab.finger_down(violet, box.width / 2.0, box.height / 2.0)
-    tab.finger_move(css(".map"), x, y)
-    tab.finger_up()
-  }
-
+  device.trace(tab, [middle(tab, violet), end])
   expect stocked(tab)
     == [if ending is :stall | :lawn { "Rose100" } else { "Violet100" }, "Poppy100"]
   expect tab.count(css(".carrying")) == 0

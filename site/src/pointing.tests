@@ -1,7 +1,7 @@
 import shading { vec2 }
 import test_tabs { BrowserTab, css }
-import ./helpers/browsing { as_baked, open_page, stocked }
-import ./helpers/looking { on_screen }
+import ./helpers/browsing { as_baked, open_page, stall, stocked }
+import ./helpers/pointers { Device, middle, on_screen }
 import ./scene/hedges
 import ./scene/signposts
 
@@ -9,15 +9,12 @@ with test_tabs
 
 // Two fingers land at these points of the map, spread to the first and last lawns, and lift.
 fn pinch(tab: BrowserTab, first: Vec2, second: Vec2, lifts: [Int]) {
-  for i, at in [first, second] {
-    tab.finger_down(css(".map"), on_screen(at).0, on_screen(at).1, finger: i + 1)
-  }
-
+  for i, at in [first, second] { Device.finger.land(tab, on_screen(at), finger: i + 1) }
   for i, at in [vec2(-70, 20), vec2(70, 28)] {
-    tab.finger_move(css(".map"), on_screen(at).0, on_screen(at).1, finger: i + 1)
+    Device.finger.slide(tab, on_screen(at), finger: i + 1)
   }
 
-  for finger in lifts { tab.finger_up(finger: finger) }
+  for finger in lifts { Device.finger.lift(tab, finger: finger) }
 }
 
 fn stall_width(tab: BrowserTab) -> F64 { tab.bounding_box(css(".stall:first-child")).width }
@@ -62,10 +59,12 @@ test "a finger that's dragging cakes doesn't move the view, or drop them when an
   tab = open_page()
   tab.scroll_by("Violet stall, 100 cakes", 0.0, -300.0)
   rose = tab.bounding_box("Rose stall, 0 cakes")
-  tab.finger_down("Violet stall, 100 cakes", 50.0, 80.0)
-  tab.finger_move("Rose stall, 0 cakes", 50.0, 80.0)
+  Device.finger.land(tab, middle(tab, stall("Violet")))
+  Device.finger.slide(tab, middle(tab, stall("Rose")))
+
+  // A Device only lands on the map.
   tab.finger_down(css(".news"), 5.0, 5.0, finger: 2)
-  tab.finger_up(finger: 2)
-  tab.finger_up()
+  Device.finger.lift(tab, finger: 2)
+  Device.finger.lift(tab)
   expect tab.bounding_box("Rose stall, 100 cakes") == rose
 }

@@ -135,7 +135,7 @@ test "a hand that's emptied during a press stays empty" {
   move_cakes(tab, "Violet", "Cherry")
   Device.mouse.land(tab, middle(tab, stall("Poppy")))
   tab.press(key)
-  tab.pointer_up()
+  Device.mouse.lift(tab)
   expect is_hand_empty(tab)
   tab.click(stall("Mint"))
   expect is_hand_empty(tab) and stocked(tab) == [other, "Poppy100"]
@@ -147,7 +147,7 @@ test "with nothing to undo, U doesn't interrupt a press" {
   tab = open_page()
   Device.mouse.land(tab, middle(tab, stall("Poppy")))
   tab.press("u")
-  tab.pointer_up()
+  Device.mouse.lift(tab)
   tab.click(stall("Mint"))
   expect stocked(tab) == ["Mint100", "Violet100"]
 }
@@ -199,7 +199,7 @@ test "if the cakes in hand run out during a press, it doesn't pick up others" {
   left = stocked(tab)
   expect left.size == 1 and left[0].starts_with("Poppy")
   if drags { Device.mouse.slide(tab, middle(tab, stall("Mint"))) }
-  tab.pointer_up()
+  Device.mouse.lift(tab)
   expect is_hand_empty(tab) and stocked(tab) == left
 }
 
@@ -222,8 +222,7 @@ test "a press that opens the browser's menu leaves the hand empty, and moves not
   expect is_hand_empty(tab) and stocked(tab) == as_baked
 
   // The menu can open with the main button down too, as it does for Ctrl on a Mac.
-  tab.hover(stall("Poppy"))
-  tab.pointer_down()
+  Device.mouse.land(tab, middle(tab, stall("Poppy")))
   expect not is_hand_empty(tab)
   tab.fire_event(stall("Poppy"), "contextmenu")
   expect is_hand_empty(tab)

@@ -4,7 +4,8 @@ import test_tabs { BrowserTab, css, wait }
 import ./helpers/browsing {
   as_baked, finish_run, heading, move_cakes, news, open_page, read_logbook, run_for, stall, stocked,
 }
-import ./helpers/looking { color_at, is_blue, is_gold, look, point_at, shows_cakes }
+import ./helpers/looking { color_at, is_blue, is_gold, look, shows_cakes }
+import ./helpers/pointers { Device, middle, on_screen }
 import ./rules/festival { Festival, play_out }
 import ./rules/luck { opening_seed }
 import ./rules/setup { Setup }
@@ -124,16 +125,15 @@ test "an undo empties the hand, and leaves hedges, decoys and sight alone" {
   tab.click("Hedges")
   tab.click("Hedge the left corner of Market Cross")
   tab.type("Turns in sight", "2")
-  point_at(tab, gates.stall_position(7))
-  tab.pointer_down()
-  if not is_dragging { tab.pointer_up() }
-  point_at(tab, gates.stall_position(1))
+  Device.mouse.land(tab, middle(tab, stall("Poppy")))
+  if not is_dragging { Device.mouse.lift(tab) }
+  Device.mouse.slide(tab, middle(tab, stall("Lime")))
   expect tab.count(css(".carrying")) == 1
 
   tab.press("u")
   expect tab.count(css(".carrying")) == 0
-  if not is_dragging { tab.pointer_down() }
-  tab.pointer_up()
+  if not is_dragging { Device.mouse.land(tab, middle(tab, stall("Lime"))) }
+  Device.mouse.lift(tab)
   expect stocked(tab) == as_baked and tab.is_visible("Walkers see the last 2 turns")
   expect tab.attribute("Hedge the left corner of Market Cross", "aria-pressed") == "true"
   tab.click("Decoys")
@@ -151,10 +151,7 @@ test "with nothing to undo, U leaves the cakes in hand" {
 test "cakes that went back weren't moved, and every run starts with nothing to undo" {
   tab = open_page()
   move_cakes(tab, "Violet", "Violet")
-  point_at(tab, gates.stall_position(7))
-  tab.pointer_down()
-  point_at(tab, vec2(38, 40))
-  tab.pointer_up()
+  Device.mouse.trace(tab, [middle(tab, stall("Poppy")), on_screen(vec2(38, 40))])
   expect_nothing_to_undo(tab)
 
   move_cakes(tab, "Violet", "Cherry")

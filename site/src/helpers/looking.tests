@@ -1,9 +1,9 @@
 // Helpers for tests that look at the picture.
 import shading { Vec2, vec2 }
 import test_tabs { BrowserTab, TestColor, css, open_blank_tab, role, wait }
+import ./pointers { on_screen }
 import ../rules/paths { GateId }
 import ../scene/gates
-import ../scene/viewport { Viewport }
 
 pub fn look(tab: BrowserTab) {
   tab.set_gpu_drawing(true)
@@ -11,15 +11,10 @@ pub fn look(tab: BrowserTab) {
   tab.set_gpu_drawing(false)
 }
 
-pub fn on_screen(at: Vec2) -> (F64, F64) {
-  pixel = Viewport { size: vec2(1120, 700) }.to_screen(at)
-  (F64(pixel.x), F64(pixel.y))
-}
-
 // The color that's drawn at a point on the map.
 pub fn color_at(tab: BrowserTab, at: Vec2) -> TestColor {
-  (x, y) = on_screen(at)
-  tab.color_at(css("canvas"), x, y)
+  point = on_screen(at)
+  tab.color_at(css("canvas"), point.x, point.y)
 }
 
 pub fn is_green(color: TestColor) -> Bool { color.g > color.r + 10 and color.g > color.b }
@@ -41,9 +36,4 @@ pub fn is_blue(color: TestColor) -> Bool { color.b > 180 and color.r < 110 }
 // Whether the first cupcake on a stall's counter, which has pink icing, is in the picture.
 pub fn shows_cakes(tab: BrowserTab, gate: GateId) -> Bool {
   resembles(color_at(tab, gates.stall_position(gate) - vec2(4, 3.25)), gates.icing(0))
-}
-
-pub fn point_at(tab: BrowserTab, at: Vec2) {
-  (x, y) = on_screen(at)
-  tab.point_at(css(".map"), x, y)
 }

@@ -1,6 +1,6 @@
 import test_tabs { BoundingBox, BrowserTab, css, role, wait }
 import ../helpers/browsing { move_cakes, open_page, sign, stall, stocked }
-import ../helpers/pointers { Device, Point, ends, middle }
+import ../helpers/pointers { Device, Point, center, ends, middle }
 
 with test_tabs
 
@@ -22,10 +22,7 @@ test "a signpost's tooltip leaves its fork's buttons in sight, and the first pre
     buttons = tab.bounding_boxes(corners(fork))
     expect buttons.size == 2 and not buttons.any(button => button.overlaps(tip))
 
-    right = buttons[1]
-    tab.point_at(css("html"), right.x + right.width / 2.0, right.y + right.height / 2.0)
-    tab.pointer_down()
-    tab.pointer_up()
+    Device.mouse.trace(tab, [center(buttons[1])])
     expect tab.count(css(".round[aria-pressed=true]")) == fork + 1
   }
 }
@@ -88,9 +85,7 @@ test "a press goes through a tooltip to whichever button of the map is under it"
         continue
       }
 
-      tab.point_at(css("html"), at.x, at.y)
-      tab.pointer_down()
-      tab.pointer_up()
+      Device.mouse.trace(tab, [at])
       expect tab.attribute(target, "aria-pressed") == "true"
       tried.add(target)
     }

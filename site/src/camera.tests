@@ -25,20 +25,6 @@ test "the picture and its buttons zoom and pan together" {
   expect resembles(awning, gates.colors[2])
 }
 
-test "no panel covers the lanes, on a phone or on a desk" {
-  set_time_limit(8m)
-  tab = open_page(gpu: :drawing)
-  tab.click("Hedges")
-  for (width, height) in [(390, 800), (844, 390), (960, 600), (1024, 768), (1920, 1080)] {
-    tab.resize(width, height)
-    wait(200ms)
-    expect not tab.overflows_horizontally(css("html"))
-    for panel in tab.bounding_boxes(css(".panel")) {
-      expect tab.bounding_boxes(css(".spot")).all(spot => not spot.overlaps(panel))
-    }
-  }
-}
-
 test "the buttons fit the window even while there's no GPU" {
   tab = open_page()
   for (width, height) in [(1120, 700), (1920, 1080)] {

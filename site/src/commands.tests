@@ -38,8 +38,4 @@ test "joined piles move as one, and another run parts them" {
 
   tab.press(each("n", "r"))
   expect tab.texts(css(".stocked b")) == ["100", "100"]
-
-  tab.press("?")
-  expect tab.has_text(css("dialog"), "parts piles that you joined")
-  expect not tab.has_text(css("dialog"), "stay joined")
 }

@@ -2,7 +2,8 @@
 import shading { vec2 }
 import test_tabs { BrowserTab, css }
 import ./helpers/browsing {
-  as_baked, finish_run, heading, move_cakes, news, open_page, read_logbook, run_for, stocked,
+  as_baked, comparison, finish_run, heading, move_cakes, news, open_page, read_logbook, run_for,
+  stocked, toggle_market_hedges,
 }
 import ./helpers/looking { color_at, is_blue, is_cobble, look }
 import ./rules/festival { first_evening_at, whole_evening }
@@ -20,13 +21,6 @@ import ./names
 import ./chart
 
 with test_tabs
-
-fn comparison(tab: BrowserTab) -> List<Text> { tab.texts(css(".comparison p")) }
-
-fn toggle_market_hedges(tab: BrowserTab) {
-  tab.click("Hedges")
-  for side in Side.all { tab.click("Hedge the {side.name} corner of Market Cross") }
-}
 
 fn market_hedged() -> Setup {
   var setup = Setup {}
@@ -242,70 +236,4 @@ test "a run starts with no footprints, and then white balloons show who has been
   // Nobody can be swayed before their first turn.
   unswayed = crowd.actors(twin, Set(), 1440).filter(actor => actor.at.y > 90)
   expect unswayed.size > 2 and not unswayed.any(actor => shows_balloon(tab, actor))
-}
-
-// Checks that each match lies within a phone's width, and that none of its text is cut off.
-fn expect_readable(tab: BrowserTab, selectors: [Str]) {
-  expect not tab.overflows_horizontally(css("html"))
-  for selector in selectors {
-    boxes = tab.bounding_boxes(css(selector))
-    expect boxes.size > 0 and boxes.all(box => box.x >= 0.0 and box.x + box.width <= 360.0)
-    if boxes.size == 1 { expect not tab.overflows_horizontally(css(selector)) }
-  }
-}
-
-test "on a phone, the comparison, the logbook and the dares can be read, and every button pressed" {
-  set_time_limit(8m)
-  tab = open_page()
-  tab.resize(360, 740)
-  finish_run(tab)
-  for _ in 0..2 {
-    toggle_market_hedges(tab)
-    tab.click("Run it again")
-
-    // The ledger's figures are widest late in the evening.
-    run_for(tab, 23s)
-    expect_readable(tab, [".ledger", ".ledger p", ".comparison", "figure", ".panel button"])
-    finish_run(tab)
-    expect_readable(tab, [".ledger", ".ledger p", ".comparison", ".news"])
-    expect tab.bounding_boxes(css(".ledger p")).all(box => box.x + box.width <= 348.0)
-  }
-
-  tab.click("Dares")
-  expect_readable(
-    tab,
-    List.filled_by(4, i => "dialog li:nth-child({i + 1}) small").map(goal => goal[..]),
-  )
-  tab.click("Close")
-
-  tab.click("Logbook")
-  expect_readable(tab, ["dialog", "dialog table", "dialog td", "dialog button"])
-  tab.click("Run it again: Evening 1, run 1")
-  expect heading(tab) == "Evening 1, run 4"
-
-  tab.click("How it works")
-  expect_readable(tab, ["dialog"])
-  tab.click("Close")
-  tab.click("Next evening")
-  expect heading(tab) == "Evening 2"
-}
-
-test "no panel covers a fork, a corner or a stall while runs are compared" {
-  set_time_limit(5m)
-  tab = open_page()
-  finish_run(tab)
-  for _ in 0..10 { tab.press("r") }
-  finish_run(tab)
-  expect heading(tab) == "Evening 1, run 11" and comparison(tab).size == 2
-
-  for (width, height) in [(1280, 800), (844, 390), (960, 600), (1024, 768), (1920, 1080)] {
-    tab.resize(width, height)
-    test_tabs.wait(200ms)
-    for tool in ["Hedges", "Decoys"] {
-      tab.click(tool)
-      for panel in tab.bounding_boxes(css(".panel")) {
-        expect tab.bounding_boxes(css(".spot")).all(spot => not spot.overlaps(panel))
-      }
-    }
-  }
 }

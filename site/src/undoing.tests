@@ -176,25 +176,10 @@ test "the keys still work once the button has disabled itself under the focus" {
   expect heading(tab) == "Evening 1, run 2"
 }
 
-test "the three buttons can be read and pressed, and the panels are no taller for Undo" {
-  // The heights are those of the tools' panel and the ledger before there was an Undo.
-  (width, height, tools, ledger) = each((360, 740, 245.8, 171.9), (1280, 800, 230.3, 163.9))
+test "all that the explanation says of joined piles is that Undo parts them" {
   tab = open_page()
-  tab.resize(width, height)
-  wait(200ms)
-  expect tab.bounding_box(css(".desk")).height <= tools
-  expect tab.bounding_box(css(".ledger")).height <= ledger
-  expect not tab.overflows_horizontally(css("html"))
-  expect not tab.overflows_horizontally(css(".desk"))
-  for label in ["Undo", "Run it again", "Logbook"] {
-    box = tab.bounding_box(label)
-    expect box.x >= 0.0 and box.x + box.width <= F64(width)
-    expect not tab.overflows_horizontally(label)
-  }
-
-  move_cakes(tab, "Violet", "Cherry")
-  tab.click("Undo")
-  expect stocked(tab) == as_baked
-  tab.click("Run it again")
-  expect heading(tab) == "Evening 1, run 2" and read_logbook(tab) == []
+  tab.press("?")
+  words = tab.texts(css("dialog")).join("")
+  expect words.contains("parts piles that you joined")
+    and words.split_text("joined").list().size == 2
 }

@@ -1,6 +1,7 @@
 // Helpers for tests that open the page, work its controls and read its text.
 import test_tabs { BrowserTab, css, open_blank_tab, role, wait }
 import ../rules/festival { Festival, first_evening_at }
+import ../rules/paths { Side }
 
 // A test that only reads text is much quicker with no GPU. The notice that there's none lies across
 // a small map, and an idle GPU avoids that. A drawing GPU is slow, so once the page has charted its
@@ -64,9 +65,16 @@ pub fn move_cakes(tab: BrowserTab, from: Str, to: Str) {
   tab.click(stall(to))
 }
 
+pub fn toggle_market_hedges(tab: BrowserTab) {
+  tab.click("Hedges")
+  for side in Side.all { tab.click("Hedge the {side.name} corner of Market Cross") }
+}
+
 pub fn news(tab: BrowserTab) -> Text { tab.texts(css(".news")).join("") }
 
 pub fn heading(tab: BrowserTab) -> Text { tab.texts(css(".ledger header h2")).join("") }
+
+pub fn comparison(tab: BrowserTab) -> List<Text> { tab.texts(css(".comparison p")) }
 
 pub const as_baked: List<Text> = ["Violet100", "Poppy100"]
 

@@ -47,7 +47,7 @@ test "on any screen, by mouse or by keyboard, no tooltip hides its own fork's bu
   }
 }
 
-test "nor does it in a zoomed view, when the signpost is at the top of the window" {
+test "a signpost at the top of a zoomed view doesn't hide its fork's buttons with its tooltip" {
   set_time_limit(8m)
   tab = open_page()
   tab.press(each("2", "3"))

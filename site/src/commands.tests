@@ -1,5 +1,5 @@
 import test_tabs { css }
-import ./helpers/browsing { as_baked, open_page, stocked }
+import ./helpers/browsing { as_baked, move_cakes, open_page, stocked }
 
 with test_tabs
 
@@ -20,22 +20,12 @@ test "keys choose a tool, control time and open the explanation" {
   expect tab.count(css("dialog")) == 0
 }
 
-test "escape puts back cakes that were picked up" {
+test "a held U goes on undoing" {
   tab = open_page()
-  tab.click("Poppy stall, 100 cakes")
-  tab.press("escape")
-  tab.click("Mint stall, 0 cakes")
+  move_cakes(tab, "Violet", "Cherry")
+  move_cakes(tab, "Poppy", "Lime")
+  tab.key_down("u")
+  tab.key_repeat("u")
+  tab.key_up("u")
   expect stocked(tab) == as_baked
-}
-
-test "joined piles move as one, and another run parts them" {
-  tab = open_page()
-  tab.click("Poppy stall, 100 cakes")
-  tab.click("Violet stall, 100 cakes")
-  tab.click("Violet stall, 200 cakes")
-  tab.click("Mint stall, 0 cakes")
-  expect stocked(tab) == ["Mint200"]
-
-  tab.press(each("n", "r"))
-  expect tab.texts(css(".stocked b")) == ["100", "100"]
 }

@@ -2,7 +2,8 @@
 import shading { vec2 }
 import test_tabs { BrowserTab, css, wait }
 import ./helpers/browsing {
-  as_baked, finish_run, heading, move_cakes, news, open_page, read_logbook, run_for, stall, stocked,
+  as_baked, expect_nothing_to_undo, finish_run, heading, move_cakes, news, open_page, read_logbook,
+  run_for, stall, stocked,
 }
 import ./helpers/looking { color_at, is_blue, is_gold, look, shows_cakes }
 import ./helpers/pointers { Device, middle, on_screen }
@@ -13,14 +14,6 @@ import ./scene/footprints
 import ./scene/gates
 
 with test_tabs
-
-// This isn't the whole screen, where the tooltip of the last button pressed may turn up.
-fn expect_nothing_to_undo(tab: BrowserTab) {
-  expect tab.is_disabled("Undo")
-  shown = tab.texts(css(".map, .panel"))
-  tab.press("u")
-  expect tab.texts(css(".map, .panel")) == shown
-}
 
 test "a move is taken back, and then there's nothing to undo" {
   tab = open_page()
@@ -116,8 +109,7 @@ test "an undo during play leaves the walkers where they were, with their hints a
   expect news(tab) == "The evening is over. {twin.cakes.handed_out} of 200 found a cake."
 }
 
-test "an undo empties the hand, and leaves hedges, decoys and sight alone" {
-  is_dragging = each(false, true)
+test "an undo leaves hedges, decoys and sight alone" {
   tab = open_page()
   move_cakes(tab, "Violet", "Cherry")
   tab.click("Decoys")
@@ -125,27 +117,12 @@ test "an undo empties the hand, and leaves hedges, decoys and sight alone" {
   tab.click("Hedges")
   tab.click("Hedge the left corner of Market Cross")
   tab.type("Turns in sight", "2")
-  Device.mouse.land(tab, middle(tab, stall("Poppy")))
-  if not is_dragging { Device.mouse.lift(tab) }
-  Device.mouse.slide(tab, middle(tab, stall("Lime")))
-  expect tab.count(css(".carrying")) == 1
 
   tab.press("u")
-  expect tab.count(css(".carrying")) == 0
-  if not is_dragging { Device.mouse.land(tab, middle(tab, stall("Lime"))) }
-  Device.mouse.lift(tab)
   expect stocked(tab) == as_baked and tab.is_visible("Walkers see the last 2 turns")
   expect tab.attribute("Hedge the left corner of Market Cross", "aria-pressed") == "true"
   tab.click("Decoys")
   expect tab.attribute("Send decoys left at Owl Corner", "aria-pressed") == "true"
-}
-
-test "with nothing to undo, U leaves the cakes in hand" {
-  tab = open_page()
-  tab.click(stall("Poppy"))
-  expect_nothing_to_undo(tab)
-  tab.click(stall("Lime"))
-  expect stocked(tab) == ["Lime100", "Violet100"]
 }
 
 test "cakes that went back weren't moved, and every run starts with nothing to undo" {

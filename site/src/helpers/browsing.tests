@@ -95,3 +95,11 @@ pub fn read_logbook(tab: BrowserTab) -> List<List<Text>> {
   tab.click("Close")
   lines
 }
+
+// This isn't the whole screen, where the tooltip of the last button pressed may turn up.
+pub fn expect_nothing_to_undo(tab: BrowserTab) {
+  expect tab.is_disabled("Undo")
+  shown = tab.texts(css(".map, .panel"))
+  tab.press("u")
+  expect tab.texts(css(".map, .panel")) == shown
+}

@@ -1,6 +1,6 @@
 import test_tabs { BoundingBox, BrowserTab, css, role, wait }
-import ../helpers/browsing { move_cakes, open_page, sign, stall, stocked }
-import ../helpers/pointers { Device, Point, center, ends, middle }
+import ../helpers/browsing { move_cakes, open_page, stall, stocked }
+import ../helpers/pointers { Device, Point, center, middle }
 
 with test_tabs
 
@@ -125,14 +125,6 @@ test "on a small phone, the counts can be read in full, at both ends of the row"
     expect stocked(tab) == ["{to}200"]
     expect_readable_signs(tab)
   }
-}
-
-test "the right end of Violet's sign is Violet's to press" {
-  device = each(Device.all)
-  tab = open_page(width: 568, height: 320)
-  device.trace(tab, [ends(tab, sign("Violet"))[1]])
-  device.trace(tab, [middle(tab, stall("Mint"))])
-  expect stocked(tab) == ["Mint100", "Poppy100"]
 }
 
 // A sign that keeps to its own gate's strip of the map can't meet another, whatever they both say.

@@ -1,5 +1,5 @@
 import test_tabs { css, wait }
-import ./helpers/browsing { open_page }
+import ./helpers/browsing { open_page, stall, zoom_in_on }
 import ./helpers/looking { look, resembles }
 import ./helpers/pointers { Device, on_screen }
 import ./scene/gates
@@ -54,4 +54,17 @@ test "a keyboard can zoom in, look around and zoom out again" {
 
   tab.press("0")
   expect tab.bounding_box("Plum stall, 0 cakes") == whole
+}
+
+test "a zoomed view doesn't follow the keyboard's focus, and 0 shows it all again" {
+  tab = open_page(width: 1280, height: 800)
+  whole = tab.bounding_boxes(css(".spot"))
+  zoom_in_on(tab, stall("Violet"))
+  closest = tab.bounding_boxes(css(".spot"))
+  expect tab.bounding_box(stall("Cherry")).x < -1000.0
+
+  tab.focus(stall("Cherry"))
+  expect tab.is_focused(stall("Cherry")) and tab.bounding_boxes(css(".spot")) == closest
+  tab.press_in(css("canvas"), "0")
+  expect tab.bounding_boxes(css(".spot")) == whole
 }

@@ -1,5 +1,5 @@
 import test_tabs { css }
-import ./helpers/browsing { as_baked, move_cakes, open_page, stocked }
+import ./helpers/browsing { as_baked, heading, move_cakes, open_page, read_logbook, stocked }
 
 with test_tabs
 
@@ -28,4 +28,22 @@ test "a held U goes on undoing" {
   tab.key_repeat("u")
   tab.key_up("u")
   expect stocked(tab) == as_baked
+}
+
+test "a held R starts a run at each repeat" {
+  tab = open_page(width: 1280, height: 800)
+  tab.key_down("r")
+  for _ in 0..2 { tab.key_repeat("r") }
+  tab.key_up("r")
+  expect heading(tab) == "Evening 1, run 4" and read_logbook(tab) == []
+}
+
+test "the keys do nothing while the logbook is open" {
+  tab = open_page(width: 1280, height: 800)
+  move_cakes(tab, "Violet", "Cherry")
+  tab.click("Logbook")
+  for key in ["u", "r", "n", "2"] { tab.press(key) }
+  tab.click("Close")
+  expect heading(tab) == "Evening 1" and stocked(tab) == ["Cherry100", "Poppy100"]
+  expect tab.texts(css(".tools [aria-pressed=true]")) == ["Cakes"]
 }

@@ -3,7 +3,7 @@ import shading { vec2 }
 import test_tabs { BrowserTab, css }
 import ./helpers/browsing {
   as_baked, comparison, finish_run, heading, move_cakes, news, open_page, read_logbook, run_for,
-  stocked, toggle_market_hedges,
+  run_from_logbook, stocked, toggle_market_hedges,
 }
 import ./helpers/looking { color_at, is_blue, is_cobble, look }
 import ./rules/festival { first_evening_at, whole_evening }
@@ -236,4 +236,20 @@ test "a run starts with no footprints, and then white balloons show who has been
   // Nobody can be swayed before their first turn.
   unswayed = crowd.actors(twin, Set(), 1440).filter(actor => actor.at.y > 90)
   expect unswayed.size > 2 and not unswayed.any(actor => shows_balloon(tab, actor))
+}
+
+test "the README's first experiment goes just as it's shown" {
+  set_time_limit(5m)
+  tab = open_page(width: 1280, height: 800)
+  finish_run(tab)
+  expect news(tab) == "The evening is over. 104 of 200 found a cake."
+  run_for(tab, 3s)
+  expect heading(tab) == "Evening 2"
+
+  toggle_market_hedges(tab)
+  run_from_logbook(tab, "Evening 1, run 1")
+  expect heading(tab) == "Evening 1, run 2"
+  finish_run(tab)
+  expect comparison(tab)[0] == "169 swayed"
+  expect news(tab) == "The evening is over. 98 of 200 found a cake. That's 6 fewer than in run 1."
 }

@@ -2,8 +2,8 @@
 import shading { vec2 }
 import test_tabs { BrowserTab, css, wait }
 import ./helpers/browsing {
-  as_baked, expect_nothing_to_undo, is_hand_empty, move_cakes, open_page, picked, run_for, sign,
-  stall, stocked, zoom_in_on,
+  as_baked, expect_nothing_to_undo, is_hand_empty, move_cakes, open_page, picked, read_logbook,
+  run_for, sign, stall, stocked, zoom_in_on,
 }
 import ./helpers/looking { color_at, look, resembles, shows_cakes }
 import ./helpers/pointers { Device, Point, middle, on_screen }
@@ -134,6 +134,20 @@ test "a drag ends when it's let go outside the window" {
   expect tab.count(css(".carrying")) == 1
   tab.fire_event(css("html"), "pointerup")
   expect tab.count(css(".carrying")) == 0
+}
+
+test "a touch that's canceled in the middle of a drag puts the cakes back" {
+  tab = open_page(width: 390, height: 844, has_touch_screen: true)
+  Device.finger.land(tab, middle(tab, stall("Violet")))
+  Device.finger.slide(tab, middle(tab, stall("Mint")))
+  expect not is_hand_empty(tab)
+  tab.cancel_touch()
+  expect is_hand_empty(tab) and stocked(tab) == as_baked and tab.is_disabled("Undo")
+
+  tab.tap(stall("Mint"))
+  expect stocked(tab) == as_baked
+  for name in ["Violet", "Mint"] { tab.tap(stall(name)) }
+  expect stocked(tab) == ["Mint100", "Poppy100"]
 }
 
 test "a press on a bare stall doesn't finish a drag whose release was never heard" {
@@ -299,12 +313,26 @@ test "if the cakes in hand run out during a press, it doesn't pick up others" {
 
 // What leaves cakes in hand
 
-test "the panels can be used with cakes in hand" {
-  tab = open_page()
+test "Pause, Hurry, the slider and the logbook leave the cakes in hand" {
+  tab = open_page(width: 1280, height: 800)
   tab.click(stall("Violet"))
+  tab.press("h")
+  expect tab.attribute("Hurry", "aria-pressed") == "true"
+  tab.click("Hurry")
+  tab.type("Turns in sight", "2")
+  expect read_logbook(tab) == [] and picked(tab) == ["Violet100"]
+
   run_for(tab, 100ms)
   tab.click(stall("Mint"))
   expect stocked(tab) == ["Mint100", "Poppy100"]
+}
+
+test "Escape that closes a dialog leaves the cakes in hand" {
+  tab = open_page(width: 1280, height: 800)
+  tab.click(stall("Poppy"))
+  tab.click("Logbook")
+  tab.press("escape")
+  expect tab.count(css("dialog")) == 0 and picked(tab) == ["Poppy100"]
 }
 
 test "with nothing to undo, U leaves the cakes in hand, even in the middle of a press" {

@@ -1,4 +1,4 @@
-import test_tabs { css }
+import test_tabs { css, wait }
 import ./helpers/browsing {
   as_baked, festival_after, finish_run, heading, news, open_page, read_logbook, run_for, stocked,
 }
@@ -156,4 +156,15 @@ test "a later evening is run again with its own cakes" {
   expect its_own != as_baked
   tab.press("r")
   expect heading(tab) == "Evening 2, run 2" and stocked(tab) == its_own
+}
+
+test "the festival waits while its tab is hidden" {
+  tab = open_page(width: 1280, height: 800)
+  tab.click("Play")
+  tab.hide()
+  wait(2m)
+  tab.show()
+  wait(200ms)
+  expect heading(tab) == "Evening 1"
+  expect tab.texts(css(".figures p")) == ["0 handed out + 200 remaining = 200 cakes", "0 got none"]
 }

@@ -1,7 +1,9 @@
 // Which of the browser's events count as a press, a drag or a pinch.
 import shading { vec2 }
 import test_tabs { BrowserTab, css }
-import ./helpers/browsing { as_baked, is_hand_empty, open_page, picked, sign, stall, stocked }
+import ./helpers/browsing {
+  as_baked, is_hand_empty, open_page, picked, sign, stall, stocked, zoom_in_on,
+}
 import ./helpers/pointers { Device, Point, ends, middle, on_screen }
 import ./scene/hedges
 import ./scene/signposts
@@ -93,6 +95,17 @@ test "a press that opens the browser's menu leaves the hand empty, and moves not
   expect not is_hand_empty(tab)
   tab.fire_event(stall("Poppy"), "contextmenu")
   expect is_hand_empty(tab)
+}
+
+test "a drag on the meadow moves the view, unless Ctrl might have opened the browser's menu" {
+  holds_ctrl = each(false, true)
+  tab = open_page()
+  zoom_in_on(tab, stall("Mint"))
+  before = tab.bounding_box(stall("Mint"))
+  if holds_ctrl { tab.key_down("ctrl") }
+  meadow = Point { x: 560.0, y: 600.0 }
+  Device.mouse.trace(tab, [meadow, meadow.plus(80.0, 0.0)])
+  expect (tab.bounding_box(stall("Mint")) == before) == holds_ctrl
 }
 
 // Two fingers land at these points of the map, spread to the first and last lawns, and lift.

@@ -78,6 +78,20 @@ test "cakes that were handed out from a joined pile stay handed out" {
   expect tab.texts(css(".cakes")) == ["76 handed out + 124 remaining = 200 cakes"]
 }
 
+test "all of a joined pile counts as brought, even to the stall that some of it came from" {
+  set_time_limit(5m)
+  tab = open_page(width: 1280, height: 800)
+  move_cakes(tab, "Violet", "Poppy")
+  move_cakes(tab, "Poppy", "Violet")
+  run_for(tab, 45s)
+  expect stocked(tab) == ["Violet150"]
+  tab.click("Undo")
+  expect stocked(tab) == ["Poppy150"]
+  tab.click("Undo")
+  expect stocked(tab) == ["Violet100", "Poppy50"] and tab.is_disabled("Undo")
+  expect tab.texts(css(".cakes")) == ["50 handed out + 150 remaining = 200 cakes"]
+}
+
 test "an undo during play leaves the walkers where they were, with their hints and footprints" {
   set_time_limit(16m)
   tab = open_page(gpu: :drawing)

@@ -96,6 +96,12 @@ pub fn read_logbook(tab: BrowserTab) -> List<List<Text>> {
   lines
 }
 
+pub fn run_from_logbook(tab: BrowserTab, run: Str) {
+  tab.click("Logbook")
+  tab.click("Run it again: {run}")
+  expect tab.count(css("dialog")) == 0
+}
+
 // This isn't the whole screen, where the tooltip of the last button pressed may turn up.
 pub fn expect_nothing_to_undo(tab: BrowserTab) {
   expect tab.is_disabled("Undo")

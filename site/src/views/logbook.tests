@@ -1,6 +1,6 @@
 import test_tabs { BrowserTab, css }
 import ../helpers/browsing {
-  finish_run, heading, move_cakes, news, open_page, read_logbook, run_for,
+  finish_run, heading, move_cakes, news, open_page, read_logbook, run_for, run_from_logbook,
 }
 import ../rules/festival { whole_evening }
 import ../rules/luck { opening_seed }
@@ -9,12 +9,6 @@ import ../rules/setup { Setup }
 with test_tabs
 
 fn runs_listed(tab: BrowserTab) -> List<Text> { read_logbook(tab).map(line => line[0]) }
-
-fn run_from_logbook(tab: BrowserTab, run: Str) {
-  tab.click("Logbook")
-  tab.click("Run it again: {run}")
-  expect tab.count(css("dialog")) == 0
-}
 
 test "the logbook lists the last 20 finished runs, newest first, until a reload" {
   set_time_limit(30m)

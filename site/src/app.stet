@@ -29,7 +29,7 @@ claim before trophies.clear() { dialog.confirm returned true }
 claim never uses Storage.set except [trophies.award, trophies.clear]
 
 // Cakes are only moved as a press or a drag ends.
-claim never uses play.move_cakes except [hand.press_stall, hand.release]
+claim never uses play.move_cakes except [hand.whole_press, hand.pointer_up]
 
 var screen: HTMLCanvasElement? = none
 var has_gpu: Bool? = none
@@ -73,7 +73,7 @@ view Page() {
       on.mount={pointing.hear_whole_window()}
       on.pointermove={pointing.move(event)}
       on.pointerup={pointing.lift(event)}
-      on.pointercancel={hand.let_go()}
+      on.pointercancel={hand.put_back()}
       on.wheel.prevent={camera.turn_wheel(event)}
     >
       // The empty handler makes the canvas follow a drag beyond its edges.

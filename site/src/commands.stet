@@ -1,15 +1,16 @@
 // The keyboard's shortcuts.
 import widgets/shortcuts { Command }
-import ./hand { Tool }
+import ./hand
 import ./play
+import ./selection { Tool }
 
-pub type Action = use(Tool) | let_go | undo | pause | hurry | run_again | next_evening | help
+pub type Action = use(Tool) | put_back | undo | pause | hurry | run_again | next_evening | help
 
 pub live all = [
   Command { id: Action.use(:cakes), label: "Cakes", keys: "1" },
   Command { id: Action.use(:hedges), label: "Hedges", keys: "2" },
   Command { id: Action.use(:decoys), label: "Decoys", keys: "3" },
-  Command { id: Action.let_go, label: "Put the cakes back", keys: "escape" },
+  Command { id: Action.put_back, label: "Put the cakes back", keys: "escape" },
   Command { id: Action.undo, label: "Undo a move of the cakes", keys: "u" },
   Command { id: Action.pause, label: "Pause or play", keys: "p" },
   Command { id: Action.hurry, label: "Hurry", keys: "h" },
@@ -26,8 +27,8 @@ pub fn set_help(is_shown: Bool) { @shows_help = is_shown }
 pub fn press(key: KeyEvent) {
   wanted = @listener.press(key, @all) else return
   match wanted {
-    :use(tool) => hand.pick_up(tool)
-    :let_go => hand.let_go()
+    :use(tool) => selection.choose_tool(tool)
+    :put_back => hand.put_back()
     :undo => hand.undo()
     :pause => play.toggle_pause()
     :hurry => play.toggle_hurry()

@@ -1,21 +1,11 @@
-// What the viewer is in the middle of doing. Cakes can be dragged from one stall to another, or
-// picked up with one press and put down with the next, which also works from a keyboard.
+// The cakes in the viewer's hand. They can be dragged from one stall to another, or picked up with
+// one press and put down with the next. Only `whole_press` and `pointer_up` can make a move.
 import shading { Vec2 }
 import ./play
 import ./rules/paths { ForkId, GateId }
 import ./rules/runs { RunId }
 import ./scene/gates { Tray }
-
-pub table Tool | label: Str | advice: Str {
-  cakes        | "Cakes"    | "Drag the cakes to another stall. Those already on the road keep their old hints."
-  hedges       | "Hedges"   | "Press a corner to hide everyone who turns round it. Hedge both for pure hunches."
-  decoys       | "Decoys"   | "Press a lane to plant three decoys, who keep marching down it whatever they see."
-}
-
-pub var tool = Tool.cakes
-
-// The fork whose turns are charted.
-pub var watched: ForkId = 0
+import ./selection
 
 // A stall's cakes in one run. They may be eaten, or another run may start, while they're in hand.
 data Pile { run: RunId, gate: GateId }
@@ -61,35 +51,29 @@ pub live is_gripping = @grip is some(held) and held.hold != :picked_up
 pub live tray: Tray? =
   @grip.map(held => Tray { at: @tray_position, stock: play.evening.cakes.stalls[held.pile.gate] })
 
-pub fn pick_up(tool_wanted: Tool) {
-  @tool = tool_wanted
-  let_go()
-}
-
-pub fn watch(fork: ForkId) { @watched = fork }
-
-pub fn point(at: Vec2) { @tray_position = at }
+pub fn show_tray_at(at: Vec2) { @tray_position = at }
 
 fn grasp(gate: GateId, hold: Hold) {
   @latest_grip = pile_at(gate).map(pile => Grip { pile, hold })
 }
 
 fn put_down(from: GateId, to: GateId?) {
-  let_go()
+  put_back()
   if to is some(gate) { play.move_cakes(from, gate) }
 }
 
 // A whole press at once, as a keyboard makes.
-pub fn press_stall(gate: GateId) {
+pub fn whole_press(gate: GateId) {
   claim play.move_cakes.calls.size <= 1
   claim if play.move_cakes called { @grip is none }
 
-  point(gates.stall_position(gate))
+  show_tray_at(gates.stall_position(gate))
   if @picked is some(from) { put_down(from, gate) } else { grasp(gate, :picked_up) }
 }
 
-pub fn begin_press(pointer: Int, gate: GateId, start: Vec2) {
-  point(gates.stall_position(gate))
+// A pointer has gone down on a stall. It's too soon to tell a press from a drag.
+pub fn pointer_down(pointer: Int, gate: GateId, start: Vec2) {
+  show_tray_at(gates.stall_position(gate))
   press = Press { pointer, gate, start }
   if @picked is some(from) {
     grasp(from, :putting_down(press))
@@ -99,7 +83,7 @@ pub fn begin_press(pointer: Int, gate: GateId, start: Vec2) {
 }
 
 // A drag takes the cakes of the stall that it began on, and any that were picked up go back.
-pub fn follow(pointer: Int, in_window: Vec2) {
+pub fn pointer_move(pointer: Int, in_window: Vec2) {
   claim if old @grip is none { @grip is none }
 
   held = @grip else return
@@ -114,13 +98,13 @@ pub fn follow(pointer: Int, in_window: Vec2) {
 }
 
 // `on_map` is none if the pointer isn't over the map.
-pub fn release(pointer: Int, in_window: Vec2, on_map: Vec2?) {
+pub fn pointer_up(pointer: Int, in_window: Vec2, on_map: Vec2?) {
   claim play.move_cakes.calls.size <= 1
   claim if play.move_cakes called { @grip is none }
   claim if old @grip is none { @grip is none and play.move_cakes never called }
   claim if old @grip is some(held) and held.hold == :dragging(pointer) { @grip is none }
 
-  follow(pointer, in_window)
+  pointer_move(pointer, in_window)
   held = @grip else return
   from = held.pile.gate
   match held.hold {
@@ -135,8 +119,9 @@ pub fn release(pointer: Int, in_window: Vec2, on_map: Vec2?) {
 // With no move to take back, even the cakes in hand stay there.
 pub fn undo() {
   if not play.evening.cakes.can_undo() { return }
-  let_go()
+  put_back()
   play.undo_move()
 }
 
-pub fn let_go() { @latest_grip = none }
+// The cakes never left their stall, so emptying the hand moves nothing.
+pub fn put_back() { @latest_grip = none }

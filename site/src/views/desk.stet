@@ -1,10 +1,11 @@
 // The panel with the title and the viewer's tools.
 import icons { Icon }
 import ../crier
-import ../hand { Tool }
+import ../hand
 import ../play
 import ../rules/hints { longest_sight }
 import ./logbook { LogbookButton }
+import ../selection { Tool }
 
 table icon_of(tool: Tool) -> icons.Drawing {
   :cakes  => icons.cake_slice
@@ -20,12 +21,12 @@ pub view Desk() {
     <p class="news">{crier.news(play.evening, earlier: play.visit.earlier)}</p>
     <div class="tools" role="group" aria-label="Tool">
       for tool in Tool.all {
-        <button aria-pressed={hand.tool == tool} on.click={hand.pick_up(tool)}>
+        <button aria-pressed={selection.tool == tool} on.click={selection.choose_tool(tool)}>
           <Icon name={icon_of(tool)}/>{tool.label}
         </button>
       }
     </div>
-    <p class="advice">{hand.tool.advice}</p>
+    <p class="advice">{selection.tool.advice}</p>
     <div class="sight">
       <span>
         if @sight == 0 {

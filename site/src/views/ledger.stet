@@ -10,6 +10,7 @@ import ../rules/festival { Festival, Passage }
 import ../rules/paths { ForkId }
 import ../rules/runs { Run }
 import ./dares { DaresButton }
+import ../selection
 
 pub view Ledger() {
   live run = play.visit.run
@@ -75,12 +76,13 @@ fn turns_at(fork: ForkId, evening: Festival) -> List<Passage> {
 }
 
 view Turns() {
-  live turns = turns_at(hand.watched, play.evening)
-  live earlier_turns = play.visit.earlier.map(run => turns_at(hand.watched, run.festival)) else []
+  live turns = turns_at(selection.charted_fork, play.evening)
+  live earlier_turns =
+    play.visit.earlier.map(run => turns_at(selection.charted_fork, run.festival)) else []
   live columns = chart.line_up(@turns, @earlier_turns)
 
   <figure class.compared={play.visit.earlier is not none}>
-    <figcaption>"Every turn at {names.forks[hand.watched]}"</figcaption>
+    <figcaption>"Every turn at {names.forks[selection.charted_fork]}"</figcaption>
     if play.visit.earlier is some(earlier) {
       <span class="run">"Run {earlier.id.number}"</span>
       <Strip turns={@columns.map(column => column.earlier)}/>

@@ -11,6 +11,7 @@ import ../scene/gates
 import ../scene/hedges
 import ../scene/map
 import ../scene/signposts
+import ../selection
 
 // `at` is the middle of the button, and `size` is in the map's units too.
 view Spot(at: Vec2, size: Vec2, children: view(), ...button) {
@@ -42,12 +43,12 @@ view Stall(gate: GateId) {
     on.pointerdown={pointing.press_stall(gate, event)}
     on.click={pointing.click_stall(gate, event)}
     // A mouse's release is never heard once the browser's menu is open. A finger opens none here.
-    on.contextmenu={if not event.touch { hand.let_go() }}
+    on.contextmenu={if not event.touch { hand.put_back() }}
     // The space bar would click as it came up, by when another key may have emptied the hand.
     on.keydown={
       if event.key != " " { return }
       event.prevent_default()
-      if not event.repeat { hand.press_stall(gate) }
+      if not event.repeat { hand.whole_press(gate) }
     }
     on.keyup.space={event.prevent_default()}
   >
@@ -66,8 +67,8 @@ view Signpost(fork: ForkId) {
     aria-label="Chart the turns at {names.forks[fork]}"
     data-tip="What the next walker sees at {names.forks[fork]}. Press to chart its turns."
     data-tip-side="top"
-    aria-pressed={hand.watched == fork}
-    on.click={hand.watch(fork)}
+    aria-pressed={selection.charted_fork == fork}
+    on.click={selection.chart_fork(fork)}
   ></Spot>
 }
 
@@ -111,12 +112,12 @@ pub view Spots() {
   >
     for gate in 0..gate_count { <Stall gate={gate}/> }
     // A press on any other button of the map puts the cakes back.
-    <div role="presentation" on.pointerdown={hand.let_go()} on.click={hand.let_go()}>
+    <div role="presentation" on.pointerdown={hand.put_back()} on.click={hand.put_back()}>
       for fork in 0..fork_count {
         <Signpost fork={fork}/>
         for side in Side.all {
-          if hand.tool == :hedges { <HedgeCorner fork={fork} side={side}/> }
-          if hand.tool == :decoys { <DecoyLane fork={fork} side={side}/> }
+          if selection.tool == :hedges { <HedgeCorner fork={fork} side={side}/> }
+          if selection.tool == :decoys { <DecoyLane fork={fork} side={side}/> }
         }
       }
     </div>

@@ -242,7 +242,7 @@ It's all in site/src.
 - **scene/** draws a festival, and can't change it. picture.stet has the layers. There are no images,
   since each figure is cut out of a quad by a shader.
 - **views/** has the panels, and the buttons that lie over the picture. play.stet, hand.stet and
-  camera.stet hold the page's state, and pointing.stet shares the pointers between the last two.
+  camera.stet hold the page's state, and map_events.stet shares the pointers between the last two.
   trophies.stet keeps the won dares.
 
 The page uses Stet's look, icons, dialog, data table, toasts, tooltips, shortcuts and gestures. It

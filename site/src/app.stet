@@ -8,8 +8,8 @@ import widgets/tooltips { Tooltips }
 import ./camera
 import ./commands
 import ./hand
+import ./map_events
 import ./play
-import ./pointing
 import ./rules/dares { Dare }
 import ./rules/festival { Festival }
 import ./rules/forks { Fork }
@@ -70,9 +70,8 @@ view Page() {
   >
     <div
       class="map"
-      on.mount={pointing.hear_whole_window()}
-      on.pointermove={pointing.move(event)}
-      on.pointerup={pointing.lift(event)}
+      on.mount={map_events.follow_pointers(element)}
+      on.pointermove={map_events.move_over_map(event)}
       on.pointercancel={hand.put_back()}
       on.wheel.prevent={camera.turn_wheel(event)}
     >
@@ -86,7 +85,7 @@ view Page() {
           camera.fit(element)
         }
         on.keydown={camera.press_key(event)}
-        on.pointerdown={pointing.press_meadow(event)}
+        on.pointerdown={map_events.down_on_meadow(event)}
         on.pointermove={}
       ></canvas>
       <Spots/>

@@ -3,9 +3,9 @@ import icons { Icon }
 import shading { Vec2, vec2 }
 import ../camera
 import ../hand
+import ../map_events
 import ../names
 import ../play
-import ../pointing
 import ../rules/paths { ForkId, GateId, Side, fork_count, gate_count }
 import ../scene/gates
 import ../scene/hedges
@@ -40,17 +40,11 @@ view Stall(gate: GateId) {
     class.stocked={@stock > 0}
     aria-label="{names.gates[gate]} stall, {@stock.with_noun("cake", "cakes")}"
     aria-pressed={hand.picked == gate}
-    on.pointerdown={pointing.press_stall(gate, event)}
-    on.click={pointing.click_stall(gate, event)}
-    // A mouse's release is never heard once the browser's menu is open. A finger opens none here.
-    on.contextmenu={if not event.touch { hand.put_back() }}
-    // The space bar would click as it came up, by when another key may have emptied the hand.
-    on.keydown={
-      if event.key != " " { return }
-      event.prevent_default()
-      if not event.repeat { hand.whole_press(gate) }
-    }
-    on.keyup.space={event.prevent_default()}
+    on.pointerdown={map_events.down_on_stall(gate, event)}
+    on.click={map_events.click_on_stall(gate, event)}
+    on.keydown={map_events.key_down_on_stall(gate, event)}
+    on.keyup.space={map_events.space_up_on_stall(event)}
+    on.contextmenu={map_events.menu_on_stall(event)}
   >
     <span class="sign">
       <span class="name">{names.gates[gate]}</span>
@@ -108,7 +102,7 @@ pub view Spots() {
   <div
     class="spots"
     class.carrying={hand.tray is not none}
-    on.pointerdown={pointing.press_button(event)}
+    on.pointerdown={map_events.down_on_any_spot(event)}
   >
     for gate in 0..gate_count { <Stall gate={gate}/> }
     // A press on any other button of the map puts the cakes back.

@@ -54,10 +54,10 @@ task animate {
   var last_frame = await Window.next_frame()
   loop {
     frame = await Window.next_frame()
-    painter.catch_up(play.evening, play.is_paused, F32((frame - last_frame) / 1000.0))
+    painter.catch_up(play.festival, play.is_paused, F32((frame - last_frame) / 1000.0))
     last_frame = frame
     graphics.resize_to_display(canvas)
-    painter.draw(canvas, camera.viewport, play.evening, play.swayed, play.now, hand.tray)
+    painter.draw(canvas, camera.viewport, play.festival, play.swayed, play.now, hand.tray)
   }
 }
 

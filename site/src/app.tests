@@ -179,8 +179,8 @@ test "a tie is shown by a spinning coin" {
 
 // A coin that's high in the air after this long, with its gold face showing.
 fn coin_at(time: Duration) -> Actor? {
-  evening = festival_after(time)
-  thoughts.actors(evening, F32(evening.now))
+  festival = festival_after(time)
+  thoughts.actors(festival, F32(festival.now))
     .first_where(actor => actor.lift > 7 and actor.subject is :coin(spin) and spin.cos() > 0.5)
 }
 
@@ -199,12 +199,12 @@ test "the picture comes back, with the same evening, after the GPU is lost" {
 test "a paused picture is lit, at any moment from the fireworks to the next evening" {
   set_time_limit(32m)
   tab = open_page(gpu: :drawing)
-  var evening = festival_after(0s)
-  while not evening.is_over() { evening.step() }
+  var festival = festival_after(0s)
+  while not festival.is_over() { festival.step() }
 
   // A hurried frame takes 24 ticks, and this stops two short of the evening's last one.
   tab.click("Hurry")
-  run_for(tab, 100ms * ((evening.now + finale.ticks - 781) / 24 - 2))
+  run_for(tab, 100ms * ((festival.now + finale.ticks - 781) / 24 - 2))
   for number in [1, 1, 1, 2] {
     expect tab.is_visible("Evening {number}")
     wait(1s)

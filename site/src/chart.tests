@@ -1,4 +1,4 @@
-import ./rules/festival { whole_evening }
+import ./rules/festival { whole_run }
 import ./rules/hints { Choice, Motive }
 import ./rules/paths { ForkId, Side }
 import ./rules/setup { Setup }
@@ -40,9 +40,8 @@ test "any two runs are charted in full, in order of time, and in line" (
   now: u16,
 ) {
   set_time_limit(5m)
-  current =
-    whole_evening(seed, setups.0).passages.filter(made => made.fork == fork and made.at <= now)
-  earlier = whole_evening(seed, setups.1).passages.filter(made => made.fork == fork)
+  current = whole_run(seed, setups.0).passages.filter(made => made.fork == fork and made.at <= now)
+  earlier = whole_run(seed, setups.1).passages.filter(made => made.fork == fork)
   columns = line_up(current, earlier)
   expect columns.filter_map(column => column.current) == current
   expect columns.filter_map(column => column.earlier) == earlier

@@ -6,7 +6,7 @@ import ./helpers/browsing {
   run_from_logbook, stocked, toggle_market_hedges,
 }
 import ./helpers/looking { color_at, is_blue, is_cobble, look }
-import ./rules/festival { first_evening_at, whole_evening }
+import ./rules/festival { first_evening_at, whole_run }
 import ./rules/forks { Hedges }
 import ./rules/luck { opening_seed }
 import ./rules/paths { Side }
@@ -53,8 +53,7 @@ test "an evening that's left alone twice goes the same way twice" {
 
 test "hedges at Market Cross sway those whose gate differs, and so does taking them away" {
   set_time_limit(5m)
-  (alone, hedged) =
-    (whole_evening(opening_seed, Setup {}), whole_evening(opening_seed, market_hedged()))
+  (alone, hedged) = (whole_run(opening_seed, Setup {}), whole_run(opening_seed, market_hedged()))
   differ = hedged.arrivals.count(guest => guest.gate != alone.arrivals[guest.walker].gate)
   expect (differ, hedged.cakes.handed_out) == (169, 98)
 
@@ -184,8 +183,7 @@ test "the chart adds all the earlier run's turns, and at Market Cross they line 
     expect tab.attribute(css("figure svg:nth-of-type({number})"), "viewBox") == "0 -1 204 2"
   }
 
-  (alone, hedged) =
-    (whole_evening(opening_seed, Setup {}), whole_evening(opening_seed, market_hedged()))
+  (alone, hedged) = (whole_run(opening_seed, Setup {}), whole_run(opening_seed, market_hedged()))
   expect strip(tab, 1) == alone.passages
     .filter(turn => turn.fork == 0)
     .map(turn => (turn.walker, turn.choice.side.sign))

@@ -11,12 +11,12 @@ const herd_size = 6
 data Herd { fork: ForkId, side: Side, size: Int }
 
 // The unbroken line of townspeople that's turning the same way at a fork, if there's one now.
-fn herd_at(evening: Festival, fork: ForkId) -> Herd? {
-  turns = evening.passages.filter(passage => passage.fork == fork and not passage.is_decoy)
+fn herd_at(festival: Festival, fork: ForkId) -> Herd? {
+  turns = festival.passages.filter(passage => passage.fork == fork and not passage.is_decoy)
   latest = try turns.last()
   side = latest.choice.side
   size = turns.size - 1 - (turns.find_last_where(turn => turn.choice.side != side) else -1)
-  is_current = evening.now - latest.at < ticks_in_view
+  is_current = festival.now - latest.at < ticks_in_view
   if not is_current or size < herd_size { return none }
 
   // People who all happen to have the same hunch aren't a herd.
@@ -24,8 +24,8 @@ fn herd_at(evening: Festival, fork: ForkId) -> Herd? {
   if is_copying { Herd { fork, side, size } } else { none }
 }
 
-fn Herd.is_astray(self, evening: Festival) -> Bool {
-  evening.cakes.beyond(@fork) > 0 and evening.cakes.beyond(paths.after(@fork, @side)) == 0
+fn Herd.is_astray(self, festival: Festival) -> Bool {
+  festival.cakes.beyond(@fork) > 0 and festival.cakes.beyond(paths.after(@fork, @side)) == 0
 }
 
 fn Herd.description(self) -> Text {
@@ -44,11 +44,11 @@ fn difference(more: Int) -> Text {
 }
 
 // `earlier` is the run that this one is set beside.
-pub fn news(evening: Festival, earlier: Run? = none) -> Text {
-  if evening.is_over() { return closing_words(evening.cakes.handed_out, earlier) }
+pub fn news(festival: Festival, earlier: Run? = none) -> Text {
+  if festival.is_over() { return closing_words(festival.cakes.handed_out, earlier) }
 
-  herds = List.filled_by(fork_count, fork => fork).filter_map(fork => herd_at(evening, fork))
-  if herds.first_where(herd => herd.is_astray(evening)) is some(herd) {
+  herds = List.filled_by(fork_count, fork => fork).filter_map(fork => herd_at(festival, fork))
+  if herds.first_where(herd => herd.is_astray(festival)) is some(herd) {
     return "{herd.description()}. The cakes are to the {herd.side.other().name}."
   }
 
@@ -56,11 +56,11 @@ pub fn news(evening: Festival, earlier: Run? = none) -> Text {
     return "{herd.description()}, and the line is following itself."
   }
 
-  if evening.at_home == 0 { return "The last of the town is on its way." }
+  if festival.at_home == 0 { return "The last of the town is on its way." }
 
   // It takes two turns in view to outweigh even the faintest hint.
-  if evening.setup.sight < 2 { return "Walkers see too few turns to form a herd." }
-  if evening.setup.hedges.all(hedges => hedges.left and hedges.right) {
+  if festival.setup.sight < 2 { return "Walkers see too few turns to form a herd." }
+  if festival.setup.hedges.all(hedges => hedges.left and hedges.right) {
     return "With every corner hedged, no herd can form."
   }
 

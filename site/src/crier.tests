@@ -14,9 +14,9 @@ test "the crier follows an evening from its first hunches to its end" {
 }
 
 test "a herd isn't astray while there are cakes ahead of it" {
-  var evening = first_evening_at(780)
-  evening.move_cakes(7, 2)
-  expect news(evening)
+  var festival = first_evening_at(780)
+  festival.move_cakes(7, 2)
+  expect news(festival)
     == "23 in a row have gone left at Market Cross, and the line is following itself."
 }
 
@@ -84,15 +84,15 @@ test "the crier's other news comes first, even when no new herd can form" {
     (0, 5200, "The last of the town is on its way."),
     (4, 9000, "found a cake."),
   )
-  var evening = first_evening_at(tick, setup: Setup { sight })
-  evening.set_sight(4)
+  var festival = first_evening_at(tick, setup: Setup { sight })
+  festival.set_sight(4)
   if is_hedged {
     for fork in 0..7 {
-      for side in Side.all { evening.toggle_hedge(fork, side) }
+      for side in Side.all { festival.toggle_hedge(fork, side) }
     }
   } else {
-    evening.set_sight(0)
+    festival.set_sight(0)
   }
 
-  expect news(evening).ends_with(ending)
+  expect news(festival).ends_with(ending)
 }

@@ -11,7 +11,7 @@ import ./selection
 data Pile { run: RunId, gate: GateId }
 
 fn pile_at(gate: GateId) -> Pile? {
-  if play.evening.cakes.stalls[gate] > 0 { Pile { run: play.visit.run, gate } } else { none }
+  if play.festival.cakes.stalls[gate] > 0 { Pile { run: play.visit.run, gate } } else { none }
 }
 
 // A pointer that ever strays further than this from where it went down, in pixels, is dragging.
@@ -49,7 +49,7 @@ pub live is_gripping = @grip is some(held) and held.hold != :picked_up
 
 // The cakes go on being handed out at their old stall until they're put down.
 pub live tray: Tray? =
-  @grip.map(held => Tray { at: @tray_position, stock: play.evening.cakes.stalls[held.pile.gate] })
+  @grip.map(held => Tray { at: @tray_position, stock: play.festival.cakes.stalls[held.pile.gate] })
 
 pub fn show_tray_at(at: Vec2) { @tray_position = at }
 
@@ -118,7 +118,7 @@ pub fn pointer_up(pointer: Int, in_window: Vec2, on_map: Vec2?) {
 
 // With no move to take back, even the cakes in hand stay there.
 pub fn undo() {
-  if not play.evening.cakes.can_undo() { return }
+  if not play.festival.cakes.can_undo() { return }
   put_back()
   play.undo_move()
 }

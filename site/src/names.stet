@@ -11,4 +11,4 @@ pub const forks: [Str; fork_count] = [
   "Wren Corner",
 ]
 
-pub fn of_run(run: RunId) -> Text { "Evening {run.evening}, run {run.number}" }
+pub fn of_run(run: RunId) -> Text { "Evening {run.evening_number}, run {run.number}" }

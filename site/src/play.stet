@@ -1,4 +1,4 @@
-// The state of the page: the evening that's being shown, and how its time passes.
+// The state of the page: the run that's being shown, and how its time passes.
 import ./rules/dares { Dare }
 import ./rules/festival { Festival, population }
 import ./rules/forks { Sight, ticks_per_second }
@@ -16,8 +16,8 @@ const hurried_pace = 4.0
 
 pub var visit = Visit(opening_seed)
 
-// The run that's being shown.
-pub var evening = opening()
+// The run that's being shown, as it stands now.
+pub var festival = opening()
 pub var is_paused = false
 pub var is_hurried = false
 
@@ -25,9 +25,9 @@ pub var is_hurried = false
 var spare_time = 0.0
 
 // The time in ticks, which moves smoothly at any frame rate.
-pub live now = F32(F64(@evening.now) + @spare_time)
+pub live now = F32(F64(@festival.now) + @spare_time)
 
-pub live swayed = if @visit.earlier is some(run) { run.swayed_in(@evening) } else { Set<Int>() }
+pub live swayed = if @visit.earlier is some(run) { run.swayed_in(@festival) } else { Set<Int>() }
 
 pub fn opening() -> Festival {
   var first = Festival(opening_seed, Setup {})
@@ -37,12 +37,12 @@ pub fn opening() -> Festival {
 
 // The bakers bring a new supply, and the hedges and decoys stay where they are.
 pub fn start_next_evening() {
-  show(@visit.begin_evening(Random.below(1_000_000_000), @evening.setup))
+  show(@visit.begin_evening(Random.below(1_000_000_000), @festival.setup))
 }
 
-pub fn run_again(evening_number: Int) { show(@visit.begin_run(evening_number, @evening.setup)) }
+pub fn run_again(evening_number: Int) { show(@visit.begin_run(evening_number, @festival.setup)) }
 
-fn show(take fresh: Festival) { (@evening, @spare_time) = (fresh, 0.0) }
+fn show(take fresh: Festival) { (@festival, @spare_time) = (fresh, 0.0) }
 
 pub fn toggle_pause() { @is_paused = not @is_paused }
 
@@ -52,49 +52,49 @@ fn pass_time(seconds: F64) {
   if @is_paused { return }
   @spare_time += seconds * F64(ticks_per_second) * (if @is_hurried { hurried_pace } else { 1.0 })
   while @spare_time >= 1.0 {
-    @evening.step()
+    @festival.step()
     @spare_time -= 1.0
-    if @evening.ended_at() == @evening.now { close_run() }
+    if @festival.ended_at() == @festival.now { close_run() }
   }
 
-  ended = @evening.ended_at() else return
-  if @evening.now >= ended + finale.ticks { start_next_evening() }
+  ended = @festival.ended_at() else return
+  if @festival.now >= ended + finale.ticks { start_next_evening() }
 }
 
 // A run is judged just once, so it can't win back dares that are cleared during its fireworks.
 fn close_run() {
-  @visit.finish(@evening)
+  @visit.finish(@festival)
   for dare in Dare.all {
-    if dare.is_met(@evening) { trophies.award(dare) }
+    if dare.is_met(@festival) { trophies.award(dare) }
   }
 }
 
 pub fn move_cakes(from: GateId, to: GateId) {
   if from != to { @visit.note_change() }
-  @evening.move_cakes(from, to)
+  @festival.move_cakes(from, to)
 }
 
 // The move itself has already marked the run as changed.
-pub fn undo_move() { @evening.undo_move() }
+pub fn undo_move() { @festival.undo_move() }
 
 pub fn toggle_hedge(fork: ForkId, side: Side) {
   note_new_setup()
-  @evening.toggle_hedge(fork, side)
+  @festival.toggle_hedge(fork, side)
 }
 
 pub fn toggle_decoys(fork: ForkId, side: Side) {
   note_new_setup()
-  @evening.toggle_decoys(fork, side)
+  @festival.toggle_decoys(fork, side)
 }
 
 pub fn set_sight(sight: Sight) {
-  if sight != @evening.setup.sight { note_new_setup() }
-  @evening.set_sight(sight)
+  if sight != @festival.setup.sight { note_new_setup() }
+  @festival.set_sight(sight)
 }
 
 // What's arranged while everyone is still at home isn't a change on the way.
 fn note_new_setup() {
-  if @evening.at_home < population { @visit.note_change() }
+  if @festival.at_home < population { @visit.note_change() }
 }
 
 task keep_time {

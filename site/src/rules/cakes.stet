@@ -1,4 +1,4 @@
-// An evening's cakes. Other modules can only change them through these methods, so the rules here
+// A run's cakes. Other modules can only change them through these methods, so the rules here
 // hold whatever the crowd and the viewer do.
 import ./paths { ForkId, GateId, Place, Side, gate_count }
 

@@ -1,4 +1,4 @@
-// Things for the viewer to try to bring about. Each is judged on a whole evening.
+// Things for the viewer to try to bring about. Each is judged on a whole run.
 import ./festival { Festival }
 import ./paths { gate_count }
 
@@ -9,10 +9,10 @@ pub table Dare | title: Str           | goal: Str {
   own_minds    | "Minds of their own" | "Feed 100 people while most choices are hunches."
 }
 
-pub fn Dare.is_met(self, evening: Festival) -> Bool {
-  spec guests = evening.arrivals
+pub fn Dare.is_met(self, festival: Festival) -> Bool {
+  spec guests = festival.arrivals
   spec with_cake = guests.count(guest => guest.has_cake)
-  spec choices = evening.passages.filter(passage => not passage.is_decoy)
+  spec choices = festival.passages.filter(passage => not passage.is_decoy)
   spec hunches = choices.count(passage => passage.choice.motive == :hunch)
   claim result
     == (guests.size == 200 and match self {
@@ -22,31 +22,31 @@ pub fn Dare.is_met(self, evening: Festival) -> Bool {
       :own_minds => with_cake >= 100 and hunches > choices.size - hunches
     })
 
-  if not evening.is_over() { return false }
+  if not festival.is_over() { return false }
 
-  fed = evening.cakes.handed_out
+  fed = festival.cakes.handed_out
   match self {
     :feast => fed >= 195
     :goose_chase => fed == 0
-    :grand_tour => fewest_guests(evening) >= 15
-    :own_minds => fed >= 100 and is_mostly_hunches(evening)
+    :grand_tour => fewest_guests(festival) >= 15
+    :own_minds => fed >= 100 and is_mostly_hunches(festival)
   }
 }
 
-fn fewest_guests(evening: Festival) -> Int {
+fn fewest_guests(festival: Festival) -> Int {
   claim every gate in 0..8 {
-    result <= evening.arrivals.count(guest => guest.gate == gate)
+    result <= festival.arrivals.count(guest => guest.gate == gate)
   }
 
   claim any gate in 0..8 {
-    result == evening.arrivals.count(guest => guest.gate == gate)
+    result == festival.arrivals.count(guest => guest.gate == gate)
   }
 
-  guests = List.filled_by(gate_count, gate => evening.arrivals.count(guest => guest.gate == gate))
+  guests = List.filled_by(gate_count, gate => festival.arrivals.count(guest => guest.gate == gate))
   guests.min() else panic("there are gates")
 }
 
-fn is_mostly_hunches(evening: Festival) -> Bool {
-  choices = evening.passages.filter(passage => not passage.is_decoy)
+fn is_mostly_hunches(festival: Festival) -> Bool {
+  choices = festival.passages.filter(passage => not passage.is_decoy)
   choices.count(passage => passage.choice.motive == :hunch) * 2 > choices.size
 }

@@ -1,5 +1,5 @@
-// One evening of the festival, in whole numbers. The townspeople set out one by one, choose a way
-// at three forks, and come to a stall that may have cakes.
+// The festival as it stands at one moment of a run, in whole numbers. The townspeople set out one
+// by one, choose a way at three forks, and come to a stall that may have cakes.
 import ./cakes { Cakes }
 import ./decoys { troupe_size }
 import ./forks { Fork, Sight }
@@ -110,7 +110,7 @@ pub type Festival {
   claim every walker in @walking { walker.lane == record.bound_for(@passages, walker.id) }
   claim every guest in @arrivals { guest.gate + 7 == record.bound_for(@passages, guest.walker) }
 
-  // An evening starts on time, and nothing can make it late, so it always ends.
+  // A run starts on time, and nothing can make it late, so it always ends.
   claim every pub method {
     if old @is_on_time() { @is_on_time() }
   }
@@ -135,9 +135,9 @@ spec fn Walker.due_at_gate(self) -> Int {
   }
 }
 
-pub proof fn every_evening_ends(evening: Festival) {
-  require evening.is_on_time() and evening.now >= closing_time
-  claim evening.arrivals.size == 200
+pub proof fn every_run_ends(festival: Festival) {
+  require festival.is_on_time() and festival.now >= closing_time
+  claim festival.arrivals.size == 200
 }
 
 spec fn Festival.has_chosen_fairly_since(self, first: Size) -> Bool {
@@ -185,7 +185,7 @@ pub fn Festival.ended_at(self) -> Size? {
   if @is_over() { @arrivals.last()?.at } else { none }
 }
 
-// These five are all that the viewer can do to an evening. None of them touches a walker.
+// These five are all that the viewer can do to a run. None of them touches a walker.
 pub fn Festival.move_cakes(edit self, from: GateId, to: GateId) {
   claim identical(self, Festival { ..old self, cakes: @cakes })
 
@@ -217,7 +217,7 @@ pub fn Festival.set_sight(edit self, sight: Sight) {
   @setup.sight = sight
 }
 
-// Moves the evening on by one tick.
+// Moves the run on by one tick.
 pub fn Festival.step(edit self) {
   spec earlier = old @arrivals.size
   claim @now == old @now + 1 and @setup == old @setup and @cakes.moves == old @cakes.moves

@@ -5,37 +5,37 @@ import ./luck { opening_seed }
 import ./paths { Side }
 import ./replay { any_meddling, meddle }
 
-pub fn play_out(edit evening: Festival) {
-  while not evening.is_over() { evening.step() }
+pub fn play_out(edit festival: Festival) {
+  while not festival.is_over() { festival.step() }
 }
 
-pub fn whole_evening(seed: Int, setup: Setup) -> Festival {
-  var evening = Festival(seed, setup)
-  play_out(edit evening)
-  evening
+pub fn whole_run(seed: Int, setup: Setup) -> Festival {
+  var festival = Festival(seed, setup)
+  play_out(edit festival)
+  festival
 }
 
 // The evening that every visit opens on, as it stands at this tick if nobody meddles.
 pub fn first_evening_at(tick: Int, setup: Setup = Setup {}) -> Festival {
-  var evening = Festival(opening_seed, setup)
-  for _ in 0..tick { evening.step() }
-  evening
+  var festival = Festival(opening_seed, setup)
+  for _ in 0..tick { festival.step() }
+  festival
 }
 
 // Other files' tests get a walker's hint through this, as the program itself can't.
 pub fn hint_of(walker: Walker) -> Hint { walker.hint }
 
-// The same evening with the decoys struck from its record, which only a test can make.
-pub fn without_decoys(take evening: Festival) -> Festival {
-  Festival { ..evening, passages: evening.passages.filter(passage => not passage.is_decoy) }
+// The same run with the decoys struck from its record, which only a test can make.
+pub fn without_decoys(take festival: Festival) -> Festival {
+  Festival { ..festival, passages: festival.passages.filter(passage => not passage.is_decoy) }
 }
 
 test "everyone comes once to the gate that their three turns lead to" {
   seed = each(0..5)
-  evening = whole_evening(seed, Setup {})
-  expect evening.arrivals.map(arrival => arrival.walker) == List.filled_by(200, id => id)
-  for arrival in evening.arrivals {
-    turns = evening.passages.filter(passage => passage.walker == arrival.walker)
+  festival = whole_run(seed, Setup {})
+  expect festival.arrivals.map(arrival => arrival.walker) == List.filled_by(200, id => id)
+  for arrival in festival.arrivals {
+    turns = festival.passages.filter(passage => passage.walker == arrival.walker)
     [first, second, third] = turns.map(turn => if turn.choice.side == :right { 1 } else { 0 })
       else panic("a walker turns three times")
     expect arrival.gate == 4 * first + 2 * second + third
@@ -47,9 +47,9 @@ test "a stall feeds the first hundred who come to it, and a bare one feeds nobod
   stock = Festival(seed, Setup {}).cakes.stalls
   expect stock.count(cakes => cakes == 100) == 2
 
-  evening = whole_evening(seed, Setup {})
+  festival = whole_run(seed, Setup {})
   for gate in 0..gate_count {
-    for place_in_line, arrival in evening.arrivals.filter(arrival => arrival.gate == gate) {
+    for place_in_line, arrival in festival.arrivals.filter(arrival => arrival.gate == gate) {
       expect arrival.has_cake == (place_in_line < stock[gate])
     }
   }
@@ -57,8 +57,8 @@ test "a stall feeds the first hundred who come to it, and a bare one feeds nobod
 
 test "tossed coins land both ways about equally" {
   tosses = List
-    .filled_by(20, seed => whole_evening(seed, Setup {}))
-    .flat_map(evening => evening.passages.filter(passage => passage.choice.motive == :coin_toss))
+    .filled_by(20, seed => whole_run(seed, Setup {}))
+    .flat_map(festival => festival.passages.filter(passage => passage.choice.motive == :coin_toss))
   expect 45 <= tosses.count(toss => toss.choice.side == :left) * 100 / tosses.size <= 55
 }
 
@@ -66,10 +66,10 @@ test "tossed coins land both ways about equally" {
 // fork.
 fn evenings_gone_wrong(evenings: Size, sight: Sight) -> Int {
   List.filled_by(evenings, seed => seed).count(seed => {
-    var evening = Festival(seed, Setup { sight })
-    for gate in 0..4 { evening.move_cakes(gate, 7) }
-    play_out(edit evening)
-    evening.arrivals.count(arrival => arrival.gate < 4) > 100
+    var festival = Festival(seed, Setup { sight })
+    for gate in 0..4 { festival.move_cakes(gate, 7) }
+    play_out(edit festival)
+    festival.arrivals.count(arrival => arrival.gate < 4) > 100
   })
 }
 
@@ -89,16 +89,16 @@ test "decoys take over a fork, whichever way the crowd was going, and eat no cak
   side = each(Side.left, Side.right)
   var taken_over = 0
   for seed in 0..200 {
-    var evening = Festival(seed, Setup {})
-    for _ in 0..900 { evening.step() }
-    evening.toggle_decoys(0, side)
-    play_out(edit evening)
+    var festival = Festival(seed, Setup {})
+    for _ in 0..900 { festival.step() }
+    festival.toggle_decoys(0, side)
+    play_out(edit festival)
 
-    later = evening.passages.filter(passage => passage.fork == 0 and passage.at > 900)
+    later = festival.passages.filter(passage => passage.fork == 0 and passage.at > 900)
     decoys = later.filter(passage => passage.is_decoy)
     expect decoys[..4].map(passage => passage.at) == [970, 977, 984, 1240]
     expect decoys.all(passage => passage.choice.side == side)
-    expect evening.arrivals.map(arrival => arrival.walker) == List.filled_by(200, id => id)
+    expect festival.arrivals.map(arrival => arrival.walker) == List.filled_by(200, id => id)
 
     followers = later.filter(passage => not passage.is_decoy)
     if followers.count(passage => passage.choice.side == side) * 4 > followers.size * 3 {
@@ -129,20 +129,20 @@ test "decoys behind a hedge fool nobody" {
   var setup = Setup {}
   setup.hedges[0] = Hedges { left: true, right: true }
   setup.toggle_decoys(0, :left, 0)
-  evening = whole_evening(1, setup)
-  expect evening.passages.all(passage => passage.fork != 0 or passage.choice.motive == :hunch)
+  festival = whole_run(1, setup)
+  expect festival.passages.all(passage => passage.fork != 0 or passage.choice.motive == :hunch)
 }
 
 test "those who leave town after the cakes are moved hear where they are now" {
   var heard = List<Hint>()
   for seed in 0..200 {
-    var evening = Festival(seed, Setup {})
-    for gate in 0..gate_count { evening.move_cakes(gate, 0) }
-    for _ in 0..1000 { evening.step() }
-    evening.move_cakes(0, 7)
-    gone = population - evening.at_home
-    for _ in 0..300 { evening.step() }
-    heard.extend(evening.walking.filter(walker => walker.id >= gone).map(hint_of))
+    var festival = Festival(seed, Setup {})
+    for gate in 0..gate_count { festival.move_cakes(gate, 0) }
+    for _ in 0..1000 { festival.step() }
+    festival.move_cakes(0, 7)
+    gone = population - festival.at_home
+    for _ in 0..300 { festival.step() }
+    heard.extend(festival.walking.filter(walker => walker.id >= gone).map(hint_of))
   }
 
   // Over all their weights, a little more than 63% of hints are right.
@@ -183,36 +183,36 @@ test "an evening goes just the same if every hint is forged except while its own
 }
 
 test "the first evening opens on a herd going left, then rights itself and feeds 104" {
-  var evening = Festival(opening_seed, Setup {})
-  expect evening.cakes.stalls == [0, 0, 0, 0, 0, 0, 100, 100]
+  var festival = Festival(opening_seed, Setup {})
+  expect festival.cakes.stalls == [0, 0, 0, 0, 0, 0, 100, 100]
 
-  for _ in 0..13 * 60 { evening.step() }
-  opening = evening.passages.filter(passage => passage.fork == 0)
+  for _ in 0..13 * 60 { festival.step() }
+  opening = festival.passages.filter(passage => passage.fork == 0)
   expect opening[opening.size - 20..].all(passage => passage.choice.side == :left)
 
-  play_out(edit evening)
-  expect evening.arrivals[100..].count(guest => guest.gate >= 4) > 90
-  expect evening.cakes.handed_out == 104
+  play_out(edit festival)
+  expect festival.arrivals[100..].count(guest => guest.gate >= 4) > 90
+  expect festival.cakes.handed_out == 104
 }
 
 test "decoys whom nobody can see send nobody to another gate" (seed: u16, setup: Setup) {
   set_time_limit(2m)
-  expect whole_evening(seed, Setup { ..setup, sight: 0 }).arrivals
-    == whole_evening(seed, Setup { sight: 0 }).arrivals
+  expect whole_run(seed, Setup { ..setup, sight: 0 }).arrivals
+    == whole_run(seed, Setup { sight: 0 }).arrivals
 }
 
 // How someone left home, and which side was the better one at each fork just then.
 data Departure { at: Size, hint: Hint, better: List<Side?> }
 
-// Plays an evening out with a meddling viewer, and notes each departure.
-fn watch_departures(edit evening: Festival, viewer_seed: Int) -> List<Departure> {
+// Plays a run out with a meddling viewer, and notes each departure.
+fn watch_departures(edit festival: Festival, viewer_seed: Int) -> List<Departure> {
   var departures = List<Departure>(), viewer = random.new(viewer_seed)
-  while not evening.is_over() {
-    if viewer.chance(0.01) { meddle(edit evening, any_meddling(edit viewer)) }
-    better = List.filled_by(fork_count, fork => evening.cakes.better_side(fork))
-    evening.step()
-    if evening.walking.last() is some(newest) and newest.id == departures.size {
-      departures.push(Departure { at: evening.now, hint: newest.hint, better })
+  while not festival.is_over() {
+    if viewer.chance(0.01) { meddle(edit festival, any_meddling(edit viewer)) }
+    better = List.filled_by(fork_count, fork => festival.cakes.better_side(fork))
+    festival.step()
+    if festival.walking.last() is some(newest) and newest.id == departures.size {
+      departures.push(Departure { at: festival.now, hint: newest.hint, better })
     }
   }
 

@@ -3,7 +3,7 @@
 import ./hints { Choice, Hint, longest_sight }
 import ./paths { ForkId, Side }
 
-// Time is counted in whole ticks from the start of the evening.
+// Time is counted in whole ticks from the start of the run.
 pub const ticks_per_second = 60
 
 // After this long, someone is too far up the lane to be seen from the fork.

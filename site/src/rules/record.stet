@@ -1,4 +1,4 @@
-// What the record of an evening's choices implies. These are words for the claims in festival.stet.
+// What the record of a run's choices implies. These are words for the claims in festival.stet.
 // The program never works them out, and they mustn't share code with it.
 import ./festival { Passage }
 import ./forks { Fork, Turn }

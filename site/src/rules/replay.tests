@@ -1,5 +1,5 @@
-// Whole evenings, replayed against a slow model while a viewer meddles. The model is written from
-// README.md, and calls none of the rules. It shares only the real evening's luck: when each walker
+// Whole runs, replayed against a slow model while a viewer meddles. The model is written from
+// README.md, and calls none of the rules. It shares only the real run's luck: when each walker
 // leaves town and with what hint, and how their coin lands at each fork.
 import random { Rng }
 import ./festival { Arrival, Festival, Passage, hint_of }
@@ -27,13 +27,13 @@ pub fn any_meddling(edit rng: Rng) -> Meddling {
   }
 }
 
-pub fn meddle(edit evening: Festival, meddling: Meddling) {
+pub fn meddle(edit festival: Festival, meddling: Meddling) {
   match meddling {
-    :move_cakes(from, to) => evening.move_cakes(from, to)
-    :undo => evening.undo_move()
-    :hedge(fork, side) => evening.toggle_hedge(fork, side)
-    :decoys(fork, side) => evening.toggle_decoys(fork, side)
-    :sight(sight) => evening.set_sight(sight)
+    :move_cakes(from, to) => festival.move_cakes(from, to)
+    :undo => festival.undo_move()
+    :hedge(fork, side) => festival.toggle_hedge(fork, side)
+    :decoys(fork, side) => festival.toggle_decoys(fork, side)
+    :sight(sight) => festival.set_sight(sight)
   }
 }
 
@@ -60,12 +60,12 @@ type Model {
   arrivals: List<Arrival> = [],
 }
 
-fn Model.new(evening: Festival, setup: Setup, luck: Luck) -> Model {
+fn Model.new(festival: Festival, setup: Setup, luck: Luck) -> Model {
   var model = Model {
     luck,
     stalls: List.filled_by(
       8,
-      gate => List.filled_by(evening.cakes.stalls[gate], cake => 1000 * gate + cake),
+      gate => List.filled_by(festival.cakes.stalls[gate], cake => 1000 * gate + cake),
     ),
     sight: setup.sight,
   }
@@ -180,15 +180,15 @@ fn Model.move_on(edit self, index: Int) {
   @travelers[index].due = @now + (if place == 0 { 390 } else { 250 })
 }
 
-fn expect_alike(evening: Festival, model: Model) {
-  expect evening.passages.size == model.passages.size
-  expect evening.passages.last() == model.passages.last()
-  expect evening.arrivals.last() == model.arrivals.last()
-  expect evening.cakes.stalls == model.stalls.map(stall => stall.size)
-  expect evening.cakes.can_undo() == not model.moves.is_empty()
-  expect evening.walking.size == model.travelers.size
+fn expect_alike(festival: Festival, model: Model) {
+  expect festival.passages.size == model.passages.size
+  expect festival.passages.last() == model.passages.last()
+  expect festival.arrivals.last() == model.arrivals.last()
+  expect festival.cakes.stalls == model.stalls.map(stall => stall.size)
+  expect festival.cakes.can_undo() == not model.moves.is_empty()
+  expect festival.walking.size == model.travelers.size
   for i, traveler in model.travelers {
-    walker = evening.walking[i]
+    walker = festival.walking[i]
     expect walker.id == traveler.id and walker.lane == traveler.bound_for
     expect hint_of(walker) == traveler.hint
   }
@@ -207,23 +207,23 @@ test "a whole evening goes as the model says, whatever the viewer does" (
   viewer: Viewer,
 ) {
   set_time_limit(5m)
-  var evening = Festival(seed, setup)
-  var model = Model(evening, setup, Luck(seed))
+  var festival = Festival(seed, setup)
+  var model = Model(festival, setup, Luck(seed))
   var rng = random.stream(seed, 1)
 
-  // Every evening is over by then, and decoys go on marching under the fireworks.
+  // Every run is over by then, and decoys go on marching under the fireworks.
   for _ in 0..7000 {
     while rng.chance(viewer.chance) {
       meddling = any_meddling(edit rng)
-      meddle(edit evening, meddling)
+      meddle(edit festival, meddling)
       model.meddle(meddling)
     }
 
-    evening.step()
-    model.step(evening)
-    expect_alike(evening, model)
+    festival.step()
+    model.step(festival)
+    expect_alike(festival, model)
   }
 
-  expect evening.passages == model.passages and evening.arrivals == model.arrivals
-  expect evening.is_over() and model.arrivals.size == 200
+  expect festival.passages == model.passages and festival.arrivals == model.arrivals
+  expect festival.is_over() and model.arrivals.size == 200
 }

@@ -4,7 +4,7 @@ import ./festival { Festival }
 import ./paths { Place }
 
 // Evenings are numbered from 1, and so are the runs of each.
-pub data RunId { evening: Int, number: Int }
+pub data RunId { evening_number: Int, number: Int }
 
 // `festival` is as it stood when its last guest arrived, and `was_changed` says that the viewer
 // changed it on the way. `taken` has each townsperson's lanes.

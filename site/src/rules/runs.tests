@@ -1,18 +1,18 @@
 import random
-import ./festival { whole_evening }
+import ./festival { whole_run }
 import ./paths { Side }
 import ./replay { any_meddling, meddle }
 import ./setup { Setup }
 import ./luck
 
 pub fn first_run(seed: Int, setup: Setup) -> Run {
-  Run(RunId { evening: 1, number: 1 }, whole_evening(seed, setup), false)
+  Run(RunId { evening_number: 1, number: 1 }, whole_run(seed, setup), false)
 }
 
 // The ways that each townsperson has turned so far.
-fn routes(evening: Festival) -> List<List<Side>> {
+fn routes(festival: Festival) -> List<List<Side>> {
   var found = List.filled(200, List<Side>())
-  for turn in evening.passages {
+  for turn in festival.passages {
     if not turn.is_decoy { found[turn.walker].push(turn.choice.side) }
   }
 
@@ -60,11 +60,9 @@ test "decoys are never swayed, and don't stand in for the townspeople who share 
     rights.toggle_decoys(fork, :right, 0)
   }
 
-  expect first_run(1, lefts).swayed_in(whole_evening(1, rights)).size == 0
+  expect first_run(1, lefts).swayed_in(whole_run(1, rights)).size == 0
 
   // The first walker goes right by themselves, but left after decoys whom they can see.
   seen = Setup { ..lefts, sight: 6 }
-  expect first_run(luck.opening_seed, lefts)
-    .swayed_in(whole_evening(luck.opening_seed, seen))
-    .has(0)
+  expect first_run(luck.opening_seed, lefts).swayed_in(whole_run(luck.opening_seed, seen)).has(0)
 }

@@ -1,4 +1,4 @@
-// What the viewer has arranged, which stays in place from one evening to the next.
+// What the viewer has arranged, which stays in place from one run to the next.
 import ./decoys { Troupe }
 import ./forks { Hedges, Sight }
 import ./paths { ForkId, Side, fork_count }

@@ -1,4 +1,5 @@
-// The evenings of one visit to the page, and the runs of each.
+// The evenings of one visit to the page, and the runs of each. An evening is one lot of luck, and a
+// run is one playing of it, from its first moment. A Festival is how a run stands at some moment.
 import ./festival { Festival }
 import ./runs { Run, RunId }
 import ./setup { Setup }
@@ -26,7 +27,7 @@ pub type Visit {
     @finished == old @finished or (@finished.size > 0 and @finished[1..] == old @finished)
   }
   // The logbook never forgets a run that "Run it again" would have to compare with.
-  claim @is_remembered(@run.evening)
+  claim @is_remembered(@run.evening_number)
   claim every run in @finished { @has_begun(run.id) }
   claim @has_begun(@run)
   // An evening keeps its seed, and so its luck. No number is ever given out twice.
@@ -37,44 +38,45 @@ pub type Visit {
   }
 
 spec fn Visit.has_begun(self, run: RunId) -> Bool {
-  1 <= run.evening <= @evenings.size and run.number <= @evenings[run.evening - 1].runs
+  1 <= run.evening_number <= @evenings.size and run.number <= @evenings[run.evening_number - 1].runs
 }
 
-spec fn Visit.is_remembered(self, evening: Int) -> Bool {
-  @logbook.any(run => run.id.evening == evening)
-    or not @finished.any(run => run.id.evening == evening)
+spec fn Visit.is_remembered(self, evening_number: Int) -> Bool {
+  @logbook.any(run => run.id.evening_number == evening_number)
+    or not @finished.any(run => run.id.evening_number == evening_number)
 }
 
 // A visit opens on the first run of an evening with this seed.
 pub fn Visit.new(seed: Int) -> Visit {
-  Visit { run: RunId { evening: 1, number: 1 }, evenings: [Evening { seed, runs: 1 }] }
+  Visit { run: RunId { evening_number: 1, number: 1 }, evenings: [Evening { seed, runs: 1 }] }
 }
 
 pub fn Visit.begin_evening(edit self, seed: Int, setup: Setup) -> Festival {
-  claim @run == RunId { evening: old @evenings.size + 1, number: 1 }
-  claim result == Festival(seed, setup) and @evenings[@run.evening - 1].seed == seed
+  claim @run == RunId { evening_number: old @evenings.size + 1, number: 1 }
+  claim result == Festival(seed, setup) and @evenings[@run.evening_number - 1].seed == seed
   claim @earlier is none and @finished == old @finished
 
   @evenings.push(Evening { seed, runs: 0 })
-  @run = RunId { evening: @evenings.size, number: 0 }
-  @begin_run(@run.evening, setup)
+  @run = RunId { evening_number: @evenings.size, number: 0 }
+  @begin_run(@run.evening_number, setup)
 }
 
 // The evening has to be the current one, or one that's in the logbook.
-pub fn Visit.begin_run(edit self, evening: Int, setup: Setup) -> Festival {
-  require evening == @run.evening or @logbook.any(run => run.id.evening == evening)
-  claim @earlier == @finished.first_where(run => run.id.evening == evening)
+pub fn Visit.begin_run(edit self, evening_number: Int, setup: Setup) -> Festival {
+  require evening_number == @run.evening_number
+    or @logbook.any(run => run.id.evening_number == evening_number)
+  claim @earlier == @finished.first_where(run => run.id.evening_number == evening_number)
     and @finished == old @finished
-  claim @run == RunId { evening, number: old @evenings[evening - 1].runs + 1 }
+  claim @run == RunId { evening_number, number: old @evenings[evening_number - 1].runs + 1 }
 
   // Nothing of an earlier run goes into this one.
-  claim result == Festival(@evenings[evening - 1].seed, setup)
+  claim result == Festival(@evenings[evening_number - 1].seed, setup)
 
-  @evenings[evening - 1].runs += 1
-  @run = RunId { evening, number: @evenings[evening - 1].runs }
-  @earlier = @logbook.first_where(run => run.id.evening == evening)
+  @evenings[evening_number - 1].runs += 1
+  @run = RunId { evening_number, number: @evenings[evening_number - 1].runs }
+  @earlier = @logbook.first_where(run => run.id.evening_number == evening_number)
   @is_run_changed = false
-  Festival(@evenings[evening - 1].seed, setup)
+  Festival(@evenings[evening_number - 1].seed, setup)
 }
 
 // The viewer has changed this run on the way.

@@ -6,10 +6,10 @@ import ./guests
 import ./townsfolk { Looks }
 
 test "just the swayed carry a balloon, on the road and at the stalls" {
-  var evening = Festival(opening_seed, Setup {})
-  while evening.arrivals.size < 20 { evening.step() }
-  (swayed, now) = (Set.of([0, 7, 19, 20, 33]), F32(evening.now))
-  drawn = crowd.actors(evening, swayed, now) + guests.actors(evening, swayed, now)
+  var festival = Festival(opening_seed, Setup {})
+  while festival.arrivals.size < 20 { festival.step() }
+  (swayed, now) = (Set.of([0, 7, 19, 20, 33]), F32(festival.now))
+  drawn = crowd.actors(festival, swayed, now) + guests.actors(festival, swayed, now)
   expect drawn.count(actor => actor.subject == :balloon) == 5
 
   for id in swayed {

@@ -18,9 +18,9 @@ pub fn on_lane(walker: Int, lane: Place, progress: F32) -> Vec2 {
 pub fn height(walker: Int) -> F32 { 0.88 + quirk(walker, 6) * 0.24 }
 
 // `now` is in ticks, and may be between two of them.
-pub fn actors(evening: Festival, swayed: Set<Int>, now: F32) -> List<Actor> {
+pub fn actors(festival: Festival, swayed: Set<Int>, now: F32) -> List<Actor> {
   var found = List<Actor>()
-  for walker in evening.walking {
+  for walker in festival.walking {
     actor = walking(walker, now)
     if swayed.has(walker.id) { found.push(balloons.carried_by(actor)) }
     found.push(actor)

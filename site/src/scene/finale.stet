@@ -1,4 +1,4 @@
-// The fireworks that end an evening, and the darkness between it and the next.
+// The fireworks that end a run, and the darkness before the next evening.
 import math { tau }
 import shading { direction, exp, random, smoothstep, vec2 }
 import ../rules/festival { Festival }
@@ -12,11 +12,11 @@ const guests_per_rocket = 8
 const stars_per_rocket = 44
 const ticks_to_burn: F32 = 130
 
-// A rocket goes up for every few guests who found a cake, so a bad evening ends quietly.
-pub fn fireworks(evening: Festival, now: F32) -> List<Spark> {
-  ended = evening.ended_at() else return []
+// A rocket goes up for every few guests who found a cake, so a bad run ends quietly.
+pub fn fireworks(festival: Festival, now: F32) -> List<Spark> {
+  ended = festival.ended_at() else return []
   var stars = List<Spark>()
-  for rocket in 0..evening.cakes.handed_out / guests_per_rocket {
+  for rocket in 0..festival.cakes.handed_out / guests_per_rocket {
     age = now - F32(ended) - shading.fract(F32(rocket) * 0.618) * 420
     if 0 < age < ticks_to_burn { stars.append(burst(rocket, age / ticks_to_burn)) }
   }
@@ -41,6 +41,6 @@ fn burst(rocket: Int, life: F32) -> List<Spark> {
 }
 
 // The lights go down just before the next evening begins.
-pub fn is_closing(evening: Festival) -> Bool {
-  evening.ended_at() is some(ended) and evening.now > ended + ticks - 40
+pub fn is_closing(festival: Festival) -> Bool {
+  festival.ended_at() is some(ended) and festival.now > ended + ticks - 40
 }

@@ -17,7 +17,7 @@ pub const blue = srgb(0x3fa2ff)
 const ticks_per_step = 13
 
 // A trail lasts until this many more people have walked over it, so a busy lane shows its last few
-// seconds and a quiet one shows its whole evening. Decoys only tread out each other's.
+// seconds and a quiet one shows the whole run. Decoys only tread out each other's.
 const trails_per_lane = 5
 const ticks_to_fade = 100
 
@@ -32,10 +32,10 @@ table color_of(motive: Motive, is_left_foot: Bool) -> Rgb {
 }
 
 // The oldest come first, so that newer ones are drawn over them.
-pub fn prints(evening: Festival, now: F32) -> List<Print> {
+pub fn prints(festival: Festival, now: F32) -> List<Print> {
   var found = List<Print>()
   for lane in 1..paths.place_count {
-    trails = evening.passages.filter(passage => passage.lane() == lane)
+    trails = festival.passages.filter(passage => passage.lane() == lane)
     townspeople = trails.filter(passage => not passage.is_decoy)
     var townspeople_ahead = 0
     for i, trail in trails {
@@ -45,7 +45,7 @@ pub fn prints(evening: Festival, now: F32) -> List<Print> {
         townspeople.get(townspeople_ahead + trails_per_lane)?.at
       }
 
-      add_trail(edit found, trail, (trodden_out else evening.now) - trail.at, now)
+      add_trail(edit found, trail, (trodden_out else festival.now) - trail.at, now)
       if not trail.is_decoy { townspeople_ahead += 1 }
     }
   }

@@ -1,5 +1,5 @@
 import random
-import ../rules/festival { first_evening_at }
+import ../rules/festival { first_evening_at, play_out, whole_run, without_decoys }
 import ../rules/luck { opening_seed }
 import ../rules/replay { any_meddling, meddle }
 import ../rules/setup { Setup }
@@ -10,9 +10,9 @@ test "people who can see nobody leave only gold prints" {
 }
 
 test "no print is ahead of the walker who makes it" {
-  evening = first_evening_at(240, setup: Setup { sight: 0 })
-  expect evening.passages.size <= 3
-  expect 2 <= prints(evening, 240).size <= 6
+  festival = first_evening_at(240, setup: Setup { sight: 0 })
+  expect festival.passages.size <= 3
+  expect 2 <= prints(festival, 240).size <= 6
 }
 
 test "a coin toss leaves a print of each color in turn" {
@@ -49,41 +49,42 @@ fn footfalls(trail: Passage) -> List<Vec2> {
   found.map(print => print.at)
 }
 
-fn townspeople_in(lane: Place, evening: Festival) -> List<Passage> {
-  evening.passages.filter(passage => passage.lane() == lane and not passage.is_decoy)
+fn townspeople_in(lane: Place, festival: Festival) -> List<Passage> {
+  festival.passages.filter(passage => passage.lane() == lane and not passage.is_decoy)
 }
 
 // The gold and blue prints that these people have left, and that still show.
-fn prints_of(trails: [Passage], evening: Festival) -> List<Print> {
+fn prints_of(trails: [Passage], festival: Festival) -> List<Print> {
   spots = trails.flat_map(footfalls)
-  prints(evening, F32(evening.now)).filter(print => print.color != scarlet and spots.has(print.at))
+  prints(festival, F32(festival.now))
+    .filter(print => print.color != scarlet and spots.has(print.at))
 }
 
 test "a lane that decoys march down ends the evening with its last five townspeople's trails" {
-  var evening = first_evening_at(780)
-  evening.toggle_decoys(0, :right)
-  festival.play_out(edit evening)
-  trails = townspeople_in(2, evening)
-  expect trails.size == 170 and evening.cakes.handed_out == 69
+  var festival = first_evening_at(780)
+  festival.toggle_decoys(0, :right)
+  play_out(edit festival)
+  trails = townspeople_in(2, festival)
+  expect trails.size == 170 and festival.cakes.handed_out == 69
 
-  found = prints_of(trails, evening)
+  found = prints_of(trails, festival)
   expect found.size == 150
   expect found.map(print => print.at) == trails[165..].flat_map(footfalls)
   expect found.all(print => print.color == gold or print.color == blue)
 }
 
 test "left alone, the first evening ends with 150 blue prints to the right of Market Cross" {
-  evening = festival.whole_evening(opening_seed, Setup {})
-  trails = townspeople_in(2, evening)
-  expect trails.size == 152 and evening.cakes.handed_out == 104
-  expect prints_of(trails, evening).map(print => print.color) == List.filled(150, blue)
+  festival = whole_run(opening_seed, Setup {})
+  trails = townspeople_in(2, festival)
+  expect trails.size == 152 and festival.cakes.handed_out == 104
+  expect prints_of(trails, festival).map(print => print.color) == List.filled(150, blue)
 }
 
-// Runs the evening on by five seconds, in which the viewer may change anything.
-fn run_on(edit evening: Festival, edit viewer: random.Rng) {
+// Moves the run on by five seconds, in which the viewer may change anything.
+fn run_on(edit festival: Festival, edit viewer: random.Rng) {
   for _ in 0..300 {
-    if viewer.chance(0.01) { meddle(edit evening, any_meddling(edit viewer)) }
-    evening.step()
+    if viewer.chance(0.01) { meddle(edit festival, any_meddling(edit viewer)) }
+    festival.step()
   }
 }
 
@@ -92,12 +93,12 @@ test "the townspeople's prints are just what they'd be if no decoy had walked th
   setup: Setup,
 ) {
   set_time_limit(5m)
-  var evening = Festival(seed, setup), viewer = random.stream(seed, 1)
-  while not evening.is_over() {
-    run_on(edit evening, edit viewer)
-    now = F32(evening.now)
-    expect prints(evening, now).filter(print => print.color != scarlet)
-      == prints(festival.without_decoys(evening), now)
+  var festival = Festival(seed, setup), viewer = random.stream(seed, 1)
+  while not festival.is_over() {
+    run_on(edit festival, edit viewer)
+    now = F32(festival.now)
+    expect prints(festival, now).filter(print => print.color != scarlet)
+      == prints(without_decoys(festival), now)
   }
 }
 
@@ -106,20 +107,20 @@ test "a print fades once five townspeople have walked over it, or any five if it
   setup: Setup,
 ) {
   set_time_limit(5m)
-  var evening = Festival(seed, setup), viewer = random.stream(seed, 1)
-  while not evening.is_over() {
-    run_on(edit evening, edit viewer)
-    if evening.passages.is_empty() { continue }
+  var festival = Festival(seed, setup), viewer = random.stream(seed, 1)
+  while not festival.is_over() {
+    run_on(edit festival, edit viewer)
+    if festival.passages.is_empty() { continue }
 
     // This watches one spot, in a lane that somebody has taken.
-    lane = evening.passages[viewer.below(evening.passages.size)].lane()
+    lane = festival.passages[viewer.below(festival.passages.size)].lane()
     step = viewer.below(ticks_to_walk(lane) / 13)
-    trails = evening.passages.filter(passage => passage.lane() == lane)
+    trails = festival.passages.filter(passage => passage.lane() == lane)
     var spots = List<Vec2>(), expected = List<(Vec2, Bool)>()
     for i, trail in trails {
       spot = footfalls(trail).get(step) else continue
       spots.push(spot)
-      reached = F32(evening.now) - (F32(step) + quirk(trail.walker, 9)) * 13
+      reached = F32(festival.now) - (F32(step) + quirk(trail.walker, 9)) * 13
       over_it = trails[i + 1..].filter(other => F32(other.at + 100) <= reached)
       treads = if trail.is_decoy {
         over_it.size
@@ -130,7 +131,7 @@ test "a print fades once five townspeople have walked over it, or any five if it
       if F32(trail.at) <= reached and treads < 5 { expected.push((spot, trail.is_decoy)) }
     }
 
-    found = prints(evening, F32(evening.now)).filter(print => spots.has(print.at))
+    found = prints(festival, F32(festival.now)).filter(print => spots.has(print.at))
     expect found.map(print => (print.at, print.color == scarlet)) == expected
   }
 }

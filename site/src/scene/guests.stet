@@ -16,10 +16,10 @@ const spots_per_lawn = 24
 const ticks_to_settle: F32 = 100
 const ticks_to_leave: F32 = 50
 
-pub fn actors(evening: Festival, swayed: Set<Int>, now: F32) -> List<Actor> {
+pub fn actors(festival: Festival, swayed: Set<Int>, now: F32) -> List<Actor> {
   var found = List<Actor>()
   for gate in 0..gate_count {
-    guests = evening.arrivals.filter(arrival => arrival.gate == gate)
+    guests = festival.arrivals.filter(arrival => arrival.gate == gate)
     for i, guest in guests {
       crowded_out = if guests.get(i + spots_per_lawn) is some(next) {
         now - F32(next.at)

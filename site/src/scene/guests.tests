@@ -11,12 +11,12 @@ test "a lawn's guests have a spot each, all on their own lawn and off the lane" 
 }
 
 test "a cake is drawn for each guest who was handed one, and for nobody else" {
-  var evening = Festival(opening_seed, Setup { sight: 0 })
-  while evening.arrivals.size < 24 { evening.step() }
-  drawn = actors(evening, Set(), F32(evening.now))
+  var festival = Festival(opening_seed, Setup { sight: 0 })
+  while festival.arrivals.size < 24 { festival.step() }
+  drawn = actors(festival, Set(), F32(festival.now))
   expect drawn.count(figure => figure.subject is :person(_)) == 24
-  expect drawn.count(figure => figure.subject is :cupcake(_)) == evening.cakes.handed_out
-  expect 0 < evening.cakes.handed_out < 24
+  expect drawn.count(figure => figure.subject is :cupcake(_)) == festival.cakes.handed_out
+  expect 0 < festival.cakes.handed_out < 24
 }
 
 test "only a guest who got no cake is glum, and has a rain cloud" {

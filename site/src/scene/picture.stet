@@ -29,9 +29,9 @@ pub type Painter { lanes: Texture, hedges: Growth = Growth(), brightness: F32 = 
 pub fn Painter.new() -> Painter { Painter { lanes: ground.chart_lanes() } }
 
 // These are real seconds, so that hedges grow and the lights come up even during a pause.
-pub fn Painter.catch_up(edit self, evening: Festival, is_paused: Bool, seconds: F32) {
-  @hedges.follow(evening.setup, seconds)
-  change = if finale.is_closing(evening) and not is_paused { -seconds } else { seconds }
+pub fn Painter.catch_up(edit self, festival: Festival, is_paused: Bool, seconds: F32) {
+  @hedges.follow(festival.setup, seconds)
+  change = if finale.is_closing(festival) and not is_paused { -seconds } else { seconds }
   @brightness = shading.clamp(@brightness + change * 1.5, 0.05, 1)
 }
 
@@ -40,7 +40,7 @@ pub fn Painter.draw(
   self,
   canvas: HTMLCanvasElement,
   viewport: Viewport,
-  evening: Festival,
+  festival: Festival,
   swayed: Set<Int>,
   now: F32,
   tray: Tray?,
@@ -48,32 +48,32 @@ pub fn Painter.draw(
   var frame = Frame.new(canvas)
   camera = viewport.camera()
   (seconds, dark) = (now / F32(ticks_per_second), light.darkness(now))
-  lighting = render_lighting(edit frame, camera, light.pools(evening.cakes), dark)
+  lighting = render_lighting(edit frame, camera, light.pools(festival.cakes), dark)
   stage = Stage { camera, lighting, blur: 0.7 * camera.size.y / F32(frame.height), seconds }
   frame.render_to_screen(shading.black, (edit pass) => {
     pass.camera = camera
     stage.draw_ground(edit pass, @lanes)
-    stage.draw_prints(edit pass, footprints.prints(evening, now))
+    stage.draw_prints(edit pass, footprints.prints(festival, now))
     stage.draw_figures(edit pass, gates.wall)
     stage.draw_figures(edit pass, scenery.trees)
     stage.draw_figures(edit pass, scenery.houses)
     stage.draw_figures(edit pass, [scenery.big_wheel])
-    stage.draw_figures(edit pass, gates.stalls(evening.cakes))
-    stage.draw_figures(edit pass, actors(evening, swayed, now) + @hedges.actors())
+    stage.draw_figures(edit pass, gates.stalls(festival.cakes))
+    stage.draw_figures(edit pass, actors(festival, swayed, now) + @hedges.actors())
     if tray is some(carried) { stage.draw_figures(edit pass, carried.actors()) }
     stage.draw_sparks(edit pass, light.festoons(seconds) + light.fireflies(seconds, dark))
-    stage.draw_sparks(edit pass, finale.fireworks(evening, now))
+    stage.draw_sparks(edit pass, finale.fireworks(festival, now))
     dim(edit pass, @brightness)
   })
 }
 
-fn actors(evening: Festival, swayed: Set<Int>, now: F32) -> List<Actor> {
-  var found = gates.actors(evening.cakes)
-  found.append(signposts.actors(evening))
-  found.append(crowd.actors(evening, swayed, now))
-  found.append(guests.actors(evening, swayed, now))
-  found.append(troupes.actors(evening, now))
-  found.append(thoughts.actors(evening, now))
+fn actors(festival: Festival, swayed: Set<Int>, now: F32) -> List<Actor> {
+  var found = gates.actors(festival.cakes)
+  found.append(signposts.actors(festival))
+  found.append(crowd.actors(festival, swayed, now))
+  found.append(guests.actors(festival, swayed, now))
+  found.append(troupes.actors(festival, now))
+  found.append(thoughts.actors(festival, now))
   found
 }
 

@@ -16,20 +16,20 @@ pub const board_height: F32 = 3.9
 pub fn position(fork: ForkId) -> Vec2 { map.position(fork) - vec2(0, 6.5) }
 
 // The latest turn comes first.
-pub fn marks(evening: Festival, fork: ForkId) -> List<Mark> {
-  ahead = evening.forks[fork].ahead(evening.now, evening.setup.sight)
-  List.filled_by(evening.setup.sight, i => {
+pub fn marks(festival: Festival, fork: ForkId) -> List<Mark> {
+  ahead = festival.forks[fork].ahead(festival.now, festival.setup.sight)
+  List.filled_by(festival.setup.sight, i => {
     side = ahead.get(i) else return :nobody
-    if evening.setup.hedges[fork].hide(side) { :behind_hedge } else { :turn(side) }
+    if festival.setup.hedges[fork].hide(side) { :behind_hedge } else { :turn(side) }
   })
 }
 
-pub fn actors(evening: Festival) -> List<Actor> {
+pub fn actors(festival: Festival) -> List<Actor> {
   var found = List<Actor>()
-  row_width = F32(evening.setup.sight) * mark_spacing
+  row_width = F32(festival.setup.sight) * mark_spacing
   for fork in 0..fork_count {
     found.push(Actor { at: position(fork), subject: :signpost(row_width) })
-    for i, mark in marks(evening, fork) {
+    for i, mark in marks(festival, fork) {
       at = position(fork) + vec2((F32(i) + 0.5) * mark_spacing - row_width / 2, 0)
       found.push(Actor { at, lift: board_height, subject: :mark(mark) })
     }

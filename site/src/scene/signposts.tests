@@ -1,12 +1,12 @@
 import ../rules/setup { Setup }
 
 test "a signpost's arrows are the turns that a walker would see" (seed: u8, setup: Setup) {
-  var evening = Festival(seed, setup)
-  for _ in 0..1200 { evening.step() }
+  var festival = Festival(seed, setup)
+  for _ in 0..1200 { festival.step() }
   for fork in 0..fork_count {
-    seen = evening.forks[fork].seen(evening.now, setup.sight, setup.hedges[fork])
-    expect marks(evening, fork).size == setup.sight
-    expect marks(evening, fork).filter(mark => mark is :turn(_))
+    seen = festival.forks[fork].seen(festival.now, setup.sight, setup.hedges[fork])
+    expect marks(festival, fork).size == setup.sight
+    expect marks(festival, fork).filter(mark => mark is :turn(_))
       == seen.map(side => Mark.turn(side))
   }
 }

@@ -10,9 +10,9 @@ import ./shapes { oval }
 
 const ticks_shown: F32 = 70
 
-pub fn actors(evening: Festival, now: F32) -> List<Actor> {
+pub fn actors(festival: Festival, now: F32) -> List<Actor> {
   var found = List<Actor>()
-  for passage in reverse evening.passages {
+  for passage in reverse festival.passages {
     age = now - F32(passage.at)
     if age >= ticks_shown { break }
     if passage.is_decoy { continue }

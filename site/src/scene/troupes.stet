@@ -22,22 +22,22 @@ const uniform = Looks {
   girth: 0.8,
 }
 
-pub fn actors(evening: Festival, now: F32) -> List<Actor> {
+pub fn actors(festival: Festival, now: F32) -> List<Actor> {
   var found = List<Actor>()
-  for fork, planted in evening.setup.troupes {
+  for fork, planted in festival.setup.troupes {
     troupe = planted else continue
     found.push(Actor { at: signposts.position(fork), lift: 7.2, subject: :flag(troupe.side) })
     for member in 0..troupe_size {
-      wait = troupe.ticks_until_turn(member, evening.now)
+      wait = troupe.ticks_until_turn(member, festival.now)
       if wait == 0 or wait > ticks_to_approach { continue }
-      early = F32(evening.now + wait) - now
+      early = F32(festival.now + wait) - now
       progress = 1 - early / F32(ticks_to_walk(fork))
       size = smoothstep(0, 14, F32(ticks_to_approach) - early)
       found.extend(decoy(member, fork, progress, troupe.side, size, now))
     }
   }
 
-  for passage in reverse evening.passages {
+  for passage in reverse festival.passages {
     age = now - F32(passage.at)
     if age >= F32(ticks_in_view) { break }
     if not passage.is_decoy { continue }

@@ -14,11 +14,11 @@ table icon_of(tool: Tool) -> icons.Drawing {
 }
 
 pub view Desk() {
-  live sight = play.evening.setup.sight
+  live sight = play.festival.setup.sight
 
   <section class="panel desk" aria-label="Tools">
     <h1>"Everyone Else Went Left"</h1>
-    <p class="news">{crier.news(play.evening, earlier: play.visit.earlier)}</p>
+    <p class="news">{crier.news(play.festival, earlier: play.visit.earlier)}</p>
     <div class="tools" role="group" aria-label="Tool">
       for tool in Tool.all {
         <button aria-pressed={selection.tool == tool} on.click={selection.choose_tool(tool)}>
@@ -45,10 +45,10 @@ pub view Desk() {
       />
     </div>
     <footer>
-      <button disabled={not play.evening.cakes.can_undo()} on.click={hand.undo()}>
+      <button disabled={not play.festival.cakes.can_undo()} on.click={hand.undo()}>
         <Icon name={icons.undo_2}/>"Undo"
       </button>
-      <button on.click={play.run_again(play.visit.run.evening)}>
+      <button on.click={play.run_again(play.visit.run.evening_number)}>
         <Icon name={icons.rotate_ccw}/>"Run it again"
       </button>
       <LogbookButton/>

@@ -18,7 +18,7 @@ pub view Ledger() {
   <section class="panel ledger" aria-label="Ledger">
     <header>
       <h2>
-        if @run.number == 1 { "Evening {@run.evening}" } else { "{names.of_run(@run)}" }
+        if @run.number == 1 { "Evening {@run.evening_number}" } else { "{names.of_run(@run)}" }
       </h2>
       <IconButton
         label={if play.is_paused { "Play" } else { "Pause" }}
@@ -50,14 +50,14 @@ view IconButton(label: Str, icon: icons.Drawing, ...button) {
 }
 
 view CakeCount() {
-  live handed_out = play.evening.cakes.handed_out
-  live hungry = play.evening.arrivals.size - @handed_out
+  live handed_out = play.festival.cakes.handed_out
+  live hungry = play.festival.arrivals.size - @handed_out
 
   <div class="figures">
     <p class="cakes">
       <b>"{@handed_out}"</b>
       " handed out + "
-      <b>"{play.evening.cakes.remaining()}"</b>
+      <b>"{play.festival.cakes.remaining()}"</b>
       " remaining = {supply} cakes"
     </p>
     <p class="hungry"><b>"{@hungry}"</b>" got none"</p>
@@ -67,16 +67,16 @@ view CakeCount() {
 view Comparison(earlier: Run) {
   <div class="figures comparison">
     <p><Icon name={icons.balloon}/>" "<b>"{play.swayed.size}"</b>" swayed"</p>
-    <p>"Run {earlier.id.number} had fed "<b>"{earlier.fed_by(play.evening.now)}"</b>" by now"</p>
+    <p>"Run {earlier.id.number} had fed "<b>"{earlier.fed_by(play.festival.now)}"</b>" by now"</p>
   </div>
 }
 
-fn turns_at(fork: ForkId, evening: Festival) -> List<Passage> {
-  evening.passages.filter(passage => passage.fork == fork)
+fn turns_at(fork: ForkId, festival: Festival) -> List<Passage> {
+  festival.passages.filter(passage => passage.fork == fork)
 }
 
 view Turns() {
-  live turns = turns_at(selection.charted_fork, play.evening)
+  live turns = turns_at(selection.charted_fork, play.festival)
   live earlier_turns =
     play.visit.earlier.map(run => turns_at(selection.charted_fork, run.festival)) else []
   live columns = chart.line_up(@turns, @earlier_turns)

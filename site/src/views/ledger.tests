@@ -9,10 +9,10 @@ test "the ledger accounts for every cake and every guest" {
 
   tab.click("Hurry")
   run_for(tab, 10s)
-  evening = festival_after(40s)
+  festival = festival_after(40s)
   (fed, hungry) = (
-    evening.arrivals.count(guest => guest.has_cake),
-    evening.arrivals.count(guest => not guest.has_cake),
+    festival.arrivals.count(guest => guest.has_cake),
+    festival.arrivals.count(guest => not guest.has_cake),
   )
   expect 0 < fed < hungry
   expect tab.texts(css(".figures p"))

@@ -8,7 +8,7 @@ import ../play
 import ../rules/runs { Run }
 
 data Line {
-  evening: Int,
+  evening_number: Int,
   run: Text,
   was_changed: Bool,
   fed: Int,
@@ -23,7 +23,7 @@ Line is fields.Fields
 fn line_of(run: Run) -> Line {
   setup = run.festival.setup
   Line {
-    evening: run.id.evening,
+    evening_number: run.id.evening_number,
     run: names.of_run(run.id),
     was_changed: run.was_changed,
     fed: run.fed(),
@@ -57,7 +57,7 @@ view Logbook(on.close) {
   live table = data_table.table(@lines, line => line.run, @columns)
 
   fn run_again(line: Line) {
-    play.run_again(line.evening)
+    play.run_again(line.evening_number)
     on.close()
   }
 

@@ -2,7 +2,7 @@ import test_tabs { BrowserTab, css }
 import ../helpers/browsing {
   finish_run, heading, move_cakes, news, open_page, read_logbook, run_for, run_from_logbook,
 }
-import ../rules/festival { whole_evening }
+import ../rules/festival { whole_run }
 import ../rules/luck { opening_seed }
 import ../rules/setup { Setup }
 
@@ -59,7 +59,7 @@ test "a line gives the setup as its run finished, says if it changed on the way,
 
   var setup = Setup {}
   setup.hedges[3].left = true
-  turns = whole_evening(opening_seed, setup).passages
+  turns = whole_run(opening_seed, setup).passages
   hunches = "{turns.count(turn => turn.choice.motive == :hunch)}"
   lines = read_logbook(tab)
   expect lines == [

@@ -31,7 +31,7 @@ view Spot(at: Vec2, size: Vec2, children: view(), ...button) {
 }
 
 view Stall(gate: GateId) {
-  live stock = play.evening.cakes.stalls[gate]
+  live stock = play.festival.cakes.stalls[gate]
 
   <Spot
     at={gates.stall_position(gate) - vec2(0, 6)}
@@ -56,7 +56,7 @@ view Stall(gate: GateId) {
 view Signpost(fork: ForkId) {
   <Spot
     at={signposts.position(fork) - vec2(0, signposts.board_height)}
-    size={vec2(F32(play.evening.setup.sight) * signposts.mark_spacing + 2.4, 3.8)}
+    size={vec2(F32(play.festival.setup.sight) * signposts.mark_spacing + 2.4, 3.8)}
     class="signpost"
     aria-label="Chart the turns at {names.forks[fork]}"
     data-tip="What the next walker sees at {names.forks[fork]}. Press to chart its turns."
@@ -67,7 +67,7 @@ view Signpost(fork: ForkId) {
 }
 
 view HedgeCorner(fork: ForkId, side: Side) {
-  live is_hedged = play.evening.setup.hedges[fork].hide(side)
+  live is_hedged = play.festival.setup.hedges[fork].hide(side)
 
   <Spot
     at={hedges.bush_position(fork, side, 2) + vec2(F32(side.sign), 0)}
@@ -83,7 +83,7 @@ view HedgeCorner(fork: ForkId, side: Side) {
 
 view DecoyLane(fork: ForkId, side: Side) {
   live lane = paths.after(fork, side)
-  live is_planted = play.evening.setup.has_decoys(fork, side)
+  live is_planted = play.festival.setup.has_decoys(fork, side)
   live flag = if side == :left { icons.flag_triangle_left } else { icons.flag_triangle_right }
 
   <Spot

@@ -32,7 +32,7 @@ pub fn press(key: KeyEvent) {
     :undo => hand.undo()
     :pause => play.toggle_pause()
     :hurry => play.toggle_hurry()
-    :run_again => play.run_again(play.visit.run.evening_number)
+    :run_again => play.run_again()
     :next_evening => play.start_next_evening()
     :help => set_help(true)
   }

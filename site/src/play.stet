@@ -17,7 +17,7 @@ const hurried_pace = 4.0
 pub var visit = Visit(opening_seed)
 
 // The run that's being shown, as it stands now.
-pub var festival = opening()
+pub var festival = opening(@visit)
 pub var is_paused = false
 pub var is_hurried = false
 
@@ -29,8 +29,8 @@ pub live now = F32(F64(@festival.now) + @spare_time)
 
 pub live swayed = if @visit.earlier is some(run) { run.swayed_in(@festival) } else { Set<Int>() }
 
-pub fn opening() -> Festival {
-  var first = Festival(opening_seed, Setup {})
+fn opening(new_visit: Visit) -> Festival {
+  var first = new_visit.first_moment(Setup {})
   for _ in 0..opening_tick { first.step() }
   first
 }
@@ -40,7 +40,9 @@ pub fn start_next_evening() {
   show(@visit.begin_evening(Random.below(1_000_000_000), @festival.setup))
 }
 
-pub fn run_again(evening_number: Int) { show(@visit.begin_run(evening_number, @festival.setup)) }
+pub fn run_again() { run_evening_again(@visit.run.evening_number) }
+
+pub fn run_evening_again(number: Int) { show(@visit.begin_run(number, @festival.setup)) }
 
 fn show(take fresh: Festival) { (@festival, @spare_time) = (fresh, 0.0) }
 
@@ -54,7 +56,7 @@ fn pass_time(seconds: F64) {
   while @spare_time >= 1.0 {
     @festival.step()
     @spare_time -= 1.0
-    if @festival.ended_at() == @festival.now { close_run() }
+    if @festival.has_just_ended() { close_run() }
   }
 
   ended = @festival.ended_at() else return
@@ -70,7 +72,7 @@ fn close_run() {
 }
 
 pub fn move_cakes(from: GateId, to: GateId) {
-  if from != to { @visit.note_change() }
+  if @festival.cakes.is_a_move(from, to) { @visit.note_change() }
   @festival.move_cakes(from, to)
 }
 

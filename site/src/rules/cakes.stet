@@ -71,7 +71,10 @@ pub fn Cakes.hand_out(edit self, gate: GateId) -> Bool {
   true
 }
 
-// Carries all of one stall's cakes to another. It's only a move if some cake changes stalls.
+// It's only a move if some cake would change stalls.
+pub fn Cakes.is_a_move(self, from: GateId, to: GateId) -> Bool { from != to and @stalls[from] > 0 }
+
+// Carries all of one stall's cakes to another.
 pub fn Cakes.move(edit self, from: GateId, to: GateId) {
   claim @handed_out == old @handed_out
   claim from == to or @stalls[from] == 0
@@ -85,8 +88,8 @@ pub fn Cakes.move(edit self, from: GateId, to: GateId) {
     @moves == old @moves + [Move { from, to, earlier: old @stalls }]
   }
 
+  if not @is_a_move(from, to) { return }
   carried = @stalls[from]
-  if from == to or carried == 0 { return }
   @moves.push(Move { from, to, earlier: @stalls })
   @stalls[from] = 0
   @stalls[to] += carried

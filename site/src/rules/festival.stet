@@ -185,6 +185,9 @@ pub fn Festival.ended_at(self) -> Size? {
   if @is_over() { @arrivals.last()?.at } else { none }
 }
 
+// Whether the last guest arrived on this very tick.
+pub fn Festival.has_just_ended(self) -> Bool { @ended_at() == @now }
+
 // These five are all that the viewer can do to a run. None of them touches a walker.
 pub fn Festival.move_cakes(edit self, from: GateId, to: GateId) {
   claim identical(self, Festival { ..old self, cakes: @cakes })

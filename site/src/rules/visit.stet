@@ -1,5 +1,5 @@
-// The evenings of one visit to the page, and the runs of each. An evening is one lot of luck, and a
-// run is one playing of it, from its first moment. A Festival is how a run stands at some moment.
+// The evenings of one visit to the page, and the runs of each. An evening is a seed, which gives
+// its luck. A run is one playing of an evening, and a Festival is how a run stands at some moment.
 import ./festival { Festival }
 import ./runs { Run, RunId }
 import ./setup { Setup }
@@ -76,15 +76,20 @@ pub fn Visit.begin_run(edit self, evening_number: Int, setup: Setup) -> Festival
   @run = RunId { evening_number, number: @evenings[evening_number - 1].runs }
   @earlier = @logbook.first_where(run => run.id.evening_number == evening_number)
   @is_run_changed = false
-  Festival(@evenings[evening_number - 1].seed, setup)
+  @first_moment(setup)
+}
+
+// How the current run starts. Every run of a visit comes from here.
+pub fn Visit.first_moment(self, setup: Setup) -> Festival {
+  Festival(@evenings[@run.evening_number - 1].seed, setup)
 }
 
 // The viewer has changed this run on the way.
 pub fn Visit.note_change(edit self) { @is_run_changed = true }
 
-// Call this as the last guest arrives.
+// Enters the run in the logbook.
 pub fn Visit.finish(edit self, festival: Festival) {
-  require festival.ended_at() == festival.now
+  require festival.has_just_ended()
   claim @finished == [Run(@run, festival, @is_run_changed)] + old @finished
 
   // A run is never set beside itself.

@@ -2,6 +2,7 @@ import ./festival { play_out }
 
 test "each evening counts its own runs, and a new one takes the next unused number" {
   var visit = Visit(10)
+  expect visit.first_moment(Setup {}).cakes == Festival(10, Setup {}).cakes
   run_to_the_end(edit visit, 1)
   expect visit.run == RunId { evening_number: 1, number: 2 }
 

@@ -48,7 +48,7 @@ pub view Desk() {
       <button disabled={not play.festival.cakes.can_undo()} on.click={hand.undo()}>
         <Icon name={icons.undo_2}/>"Undo"
       </button>
-      <button on.click={play.run_again(play.visit.run.evening_number)}>
+      <button on.click={play.run_again()}>
         <Icon name={icons.rotate_ccw}/>"Run it again"
       </button>
       <LogbookButton/>

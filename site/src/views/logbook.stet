@@ -57,7 +57,7 @@ view Logbook(on.close) {
   live table = data_table.table(@lines, line => line.run, @columns)
 
   fn run_again(line: Line) {
-    play.run_again(line.evening_number)
+    play.run_evening_again(line.evening_number)
     on.close()
   }
 

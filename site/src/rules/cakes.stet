@@ -126,6 +126,8 @@ pub fn Cakes.undo_move(edit self) {
   proof sum_by_gates(earlier)
 }
 
+// Spells out a sum for `undo_move`'s last claim. The prover then sees that if no stall has more
+// than it had, and they add up to as much, each has just what it had.
 proof fn sum_by_gates(stalls: [Size]) {
   require stalls.size == gate_count
   claim stalls.sum()

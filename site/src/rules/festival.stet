@@ -49,24 +49,24 @@ pub type Festival {
   // The hint that each walker left town with, by their number. Only claims can read it.
   first_hints: ProofOnly<List<Hint>> = proof_only([]),
 } where forks.size == fork_count
-  claim every id, fork in @forks { fork.id == id }
-  // Everyone is at home, on the way or through a gate.
-  claim @at_home + @walking.size + @arrivals.size == population
-  // The cakes that were handed out are the ones that people are holding.
-  claim @cakes.handed_out == @arrivals.count(arrival => arrival.has_cake)
-  // The record only grows, so what's proved of a choice or an arrival stays true.
-  claim every method {
-    @passages.starts_with(old @passages) and @arrivals.starts_with(old @arrivals)
+  // PROMISE 1. Each choice is a tally of the walker's hint and the turns that they see, with a coin
+  // only for ties. The sum itself is claimed on Hint.choose.
+  //
+  // Every choice is the tally of the chooser's own hint and the turns that are in view just then.
+  claim every method { @has_chosen_fairly_since(old @passages.size) }
+  // A tie is settled by a coin that's tossed for it, and not by anything that anyone knows.
+  claim every pub method {
+    before Fork.pass(coin: coin) { last Luck.coin returned coin }
   }
+  // Each fork remembers the last six turns that were made there.
+  claim every id, fork in @forks { fork.id == id }
+  claim every id, fork in @forks { fork.turns == record.last_few(@passages, id, 6) }
 
-  // Nothing changes an evening's luck, which says when the next walker leaves home.
-  claim every method { @luck == old @luck }
-  claim @next_departure == @luck.leaves_at(population - @at_home)
+  // PROMISE 2. Nobody can read another person's hint. package.stet and app.stet limit who may ask
+  // one for a choice.
 
-  // Everyone on the road carries the hint that they left town with, whatever has happened since.
-  claim @first_hints.size == population - @at_home
-  claim every walker in @walking { @first_hints.get(walker.id) == walker.hint }
-  claim every method { @first_hints.starts_with(old @first_hints) }
+  // A hint is only ever asked for a choice that goes on the record.
+  claim every pub method { Fork.pass.calls.size == @passages.size - old @passages.size }
   // Whoever leaves town picks up a fresh hint, from their own luck and where the cakes are just
   // then.
   claim every pub method {
@@ -78,18 +78,21 @@ pub type Festival {
     @first_hints == old @first_hints
       or (last Hint.overheard returned hint and @first_hints == old @first_hints + [hint])
   }
+  // Everyone on the road carries the hint that they left town with, whatever has happened since.
+  claim @first_hints.size == population - @at_home
+  claim every walker in @walking { @first_hints.get(walker.id) == walker.hint }
+  claim every method { @first_hints.starts_with(old @first_hints) }
 
-  // A fork remembers the last six turns that were made there.
-  claim every id, fork in @forks { fork.turns == record.last_few(@passages, id, 6) }
-  // Every choice is the tally of the chooser's own hint and the turns that are in view just then.
-  claim every method { @has_chosen_fairly_since(old @passages.size) }
-  // A hint is only ever asked for a choice that goes on the record.
-  claim every pub method { Fork.pass.calls.size == @passages.size - old @passages.size }
-  // A tie is settled by a coin that's tossed for it, and not by anything that anyone knows.
-  claim every pub method {
-    before Fork.pass(coin: coin) { last Luck.coin returned coin }
-  }
+  // PROMISE 3. Cakes handed out and cakes remaining always match the supply. That sum is claimed on
+  // Cakes, and Festival.step says whose stall a cake comes from.
 
+  // The cakes that were handed out are the ones that people are holding.
+  claim @cakes.handed_out == @arrivals.count(arrival => arrival.has_cake)
+
+  // WHERE PEOPLE ARE
+
+  // Everyone is at home, on the way or through a gate.
+  claim @at_home + @walking.size + @arrivals.size == population
   // Nobody is in two places, so nobody comes through a gate twice or gets two cakes.
   claim every later in 0..@walking.size {
     every earlier in 0..later { @walking[earlier].id < @walking[later].id }
@@ -101,7 +104,6 @@ pub type Festival {
     0 <= guest.walker < population - @at_home
       and every walker in @walking { walker.id != guest.walker }
   }
-
   // Everyone goes where their own turns lead, from the first fork to a gate.
   claim every i, passage in @passages {
     passage.is_decoy or passage.fork == record.bound_for(@passages[..i], passage.walker)
@@ -110,12 +112,22 @@ pub type Festival {
   claim every walker in @walking { walker.lane == record.bound_for(@passages, walker.id) }
   claim every guest in @arrivals { guest.gate + 7 == record.bound_for(@passages, guest.walker) }
 
+  // HOW TIME PASSES
+
+  // The record only grows, so what's proved of a choice or an arrival stays true.
+  claim every method {
+    @passages.starts_with(old @passages) and @arrivals.starts_with(old @arrivals)
+  }
+  // Nothing changes an evening's luck, which says when the next walker leaves home.
+  claim every method { @luck == old @luck }
+  claim @next_departure == @luck.leaves_at(population - @at_home)
   // A run starts on time, and nothing can make it late, so it always ends.
   claim every pub method {
     if old @is_on_time() { @is_on_time() }
   }
 
-// The last walker has left town by tick 7165, and the whole walk takes 1100 more.
+// The first walker leaves at tick 1 and the other 199 at most 36 apart, so the last has left by
+// tick 7165. The whole walk takes 1100 more.
 const closing_time = 8265
 
 // Those at home are leaving at least every 36 ticks, and those on the road will be in by closing.
@@ -126,11 +138,13 @@ spec fn Festival.is_on_time(self) -> Bool {
     }
 }
 
+// Each sum is the `ticks_to_walk` of the walker's lane, and of each lane after it. They're written
+// out so that a slower walk breaks the proof, and doesn't just put off the deadline.
 spec fn Walker.due_at_gate(self) -> Int {
   @since + match @lane {
-    0 => 1100
-    1..=2 => 890
-    3..=6 => 500
+    0 => 210 + 390 + 250 + 250
+    1..=2 => 390 + 250 + 250
+    3..=6 => 250 + 250
     else => 250
   }
 }

@@ -40,8 +40,6 @@ pub fn Fork.ahead(self, now: Size, sight: Sight) -> List<Side> {
 // The turns that someone who reaches the fork now actually sees.
 pub fn Fork.seen(self, now: Size, sight: Sight, hedges: Hedges) -> List<Side> {
   claim result.size <= sight
-  claim if hedges.left { not result.has(:left) }
-  claim if hedges.right { not result.has(:right) }
 
   // Every recent turn that isn't behind a hedge is seen, and nothing else is.
   claim every side: Side {

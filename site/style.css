@@ -20,9 +20,6 @@ main { min-height: 100dvh; background: var(--night); color: var(--cream); }
 /* A press on a tooltip is meant for what's under it. */
 .floating-panel:has([role="tooltip"]) { pointer-events: none; }
 
-/* With no room above a signpost, its tooltip would go below, over the fork's own buttons. */
-main:has(.round):has(.signpost[aria-describedby]) .floating-panel:not([data-side="top"]) { visibility: hidden; }
-
 /* The panels sit in the woods on either side of the high street, and shrink with the map. */
 .panel {
   position: fixed;
@@ -47,8 +44,6 @@ main:has(.round):has(.signpost[aria-describedby]) .floating-panel:not([data-side
 .toasts { --toasts-inset: auto auto 1rem 50%; translate: -50%; }
 
 dialog.notice { width: min(36rem, 92vw); background: var(--night); color: var(--cream); font-size: 15px; }
-dialog.logbook { width: min(54rem, 92vw); }
-dialog.logbook :is(tr, th, td) { --row-background: var(--night); background: var(--night); }
 dialog.notice h2 { font: italic 600 1.6em / 1.2 var(--font-heading); }
 
 /* A small window has no room for panels over the map, so they go below it, or else beside it. */

@@ -8,11 +8,10 @@
 .carrying .stall { cursor: grabbing; outline: 2px dashed #fff1dc70; }
 .stall.stocked:hover, .carrying .stall:hover { background: #fff1dc20; }
 
-/* The gates are 118.75cqw apart. A count that doesn't fit beside the name hangs below it. */
+/* A sign is measured by its stall, which is 100cqw wide. */
 .sign {
   box-sizing: border-box;
   width: max-content;
-  max-width: 114cqw;
   margin-bottom: 5cqw;
   padding: 0.1em 0.6em;
   overflow: clip;
@@ -23,6 +22,13 @@
   text-align: center;
   white-space: normal;
   overflow-wrap: normal;
+
+  /* A stall is 16 of the map's units wide and the gates are 19 apart, which is 118.75cqw. A little
+     less than that leaves a gap between two signs. */
+  max-width: 114cqw;
+
+  /* A sign stands on its stall's lower edge, so a second line would push the name up over the cakes.
+     This lowers it by however much taller it is than one line, which is 1.5em with its padding. */
   translate: 0 calc(100% - 1.5em);
 }
 
@@ -30,9 +36,12 @@
 @container (width < 40px) { .sign { padding-inline: 0.2em; } }
 
 .stocked .sign { background: var(--cream); color: var(--night); }
+
+/* This space parts the name from the count, and is where the line breaks if both don't fit. */
 .name::after { content: " "; word-spacing: 0.15em; }
 .sign b { font-variant-numeric: tabular-nums; }
 
+/* The buttons at a fork's corners, for hedges or for decoys. */
 .round { display: grid; grid-template: 100% / 100%; place-items: center; border-radius: 50%; color: var(--cream); cursor: pointer; }
 
 .round :global(svg) {
@@ -52,3 +61,10 @@
 
 .signpost { border-radius: 0.6em; cursor: pointer; }
 .signpost:is(:hover, [aria-pressed="true"]) { background: none; box-shadow: 0 0 0 1.5px #fff1dc90; }
+
+/* With no room above a signpost, its tooltip would go below, over the fork's own buttons, so it's
+   hidden while those are out. A signpost has aria-describedby while its tooltip shows, and Page draws
+   that tooltip as a .floating-panel elsewhere in <main>. */
+:global(main):has(.corners-out .signpost[aria-describedby]) :global(.floating-panel:not([data-side="top"])) {
+  visibility: hidden;
+}

@@ -102,6 +102,7 @@ pub view Spots() {
   <div
     class="spots"
     class.carrying={hand.tray is not none}
+    class.corners-out={selection.tool is :hedges | :decoys}
     on.pointerdown={map_events.down_on_any_spot(event)}
   >
     for gate in 0..gate_count { <Stall gate={gate}/> }

@@ -1,5 +1,5 @@
 import shading { vec2 }
-import test_tabs { css, open_tab, role, wait }
+import test_tabs { role, wait }
 import ./helpers/browsing { festival_after, move_cakes, news, open_page, run_for }
 import ./helpers/looking {
   color_at, is_blue, is_cobble, is_gold, is_green, look, resembles, shows_cakes,

@@ -1,4 +1,4 @@
-import test_tabs { css }
+import test_tabs
 import ./helpers/browsing { open_page, run_for }
 import ./rules/festival { first_evening_at }
 import ./rules/forks { Hedges, allows_imitation }

@@ -2,10 +2,9 @@
 // one press and put down with the next. Only `whole_press` and `pointer_up` can make a move.
 import shading { Vec2 }
 import ./play
-import ./rules/paths { ForkId, GateId }
+import ./rules/paths { GateId }
 import ./rules/runs { RunId }
 import ./scene/gates { Tray }
-import ./selection
 
 // A stall's cakes in one run. They may be eaten, or another run may start, while they're in hand.
 data Pile { run: RunId, gate: GateId }

@@ -1,4 +1,4 @@
-import test_tabs { BrowserTab, css, wait }
+import test_tabs { BrowserTab, css }
 import ./helpers/browsing { move_cakes, news, open_page, run_for }
 import ./rules/paths { Side }
 

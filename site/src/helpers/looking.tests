@@ -1,10 +1,11 @@
 // Helpers for tests that look at the picture.
 import shading { Vec2, vec2 }
-import test_tabs { BrowserTab, TestColor, css, open_blank_tab, role, wait }
+import test_tabs { BrowserTab, TestColor, css, wait }
 import ./pointers { on_screen }
 import ../rules/paths { GateId }
 import ../scene/gates
 
+// Draws a frame, on a page that was opened with a drawing GPU.
 pub fn look(tab: BrowserTab) {
   tab.set_gpu_drawing(true)
   wait(100ms)

@@ -1,9 +1,7 @@
 // The meadow, and the cobbled lanes that cross it.
 import gpu
 import graphics { Texture }
-import shading {
-  Camera2d, Quad, Rgb, Vec2, abs, floor, fract, gray, noise, sin, smoothstep, srgb, vec2,
-}
+import shading { Camera2d, Quad, Rgb, Vec2, floor, fract, gray, noise, sin, smoothstep, srgb, vec2 }
 import ./map { lane_radius }
 import ./shapes
 

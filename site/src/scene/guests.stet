@@ -1,7 +1,7 @@
 // The people who have come through a gate. They stand about on its lawn, with a cake or without.
 import shading { Vec2, abs, sin, smoothstep, vec2 }
 import ../rules/festival { Arrival, Festival }
-import ../rules/paths { GateId, gate_count }
+import ../rules/paths { gate_count }
 import ./balloons
 import ./brush { Brush }
 import ./crowd

@@ -1,5 +1,5 @@
 // The fading daylight, and the lamps that take over from it.
-import shading { Quad, Rgb, Rgba, Vec2, exp, rgb, sin, smoothstep, srgb, vec2 }
+import shading { Quad, Rgb, Rgba, Vec2, rgb, sin, smoothstep, srgb, vec2 }
 import ../rules/cakes { Cakes }
 import ../rules/paths { fork_count }
 import ./gates

@@ -6,7 +6,6 @@ import graphics { Frame, RenderPass, Texture }
 import shading { Camera2d, Rgb, Vec2 }
 import ../rules/festival { Festival }
 import ../rules/forks { ticks_per_second }
-import ../rules/setup { Setup }
 import ./cast { Actor }
 import ./crowd
 import ./figures { Figure, Subject }

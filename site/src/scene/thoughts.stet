@@ -1,6 +1,6 @@
 // What pops up over someone's head at a fork: a spark for a hunch, and a coin for a tie. Imitation
 // takes no thought.
-import shading { Vec2, abs, cos, smoothstep, sqrt, srgb, vec2 }
+import shading { Vec2, abs, cos, smoothstep, sqrt, srgb }
 import ../rules/festival { Festival, ticks_to_walk }
 import ./brush { Brush }
 import ./crowd

@@ -177,13 +177,14 @@ What's proved holds for any run of any evening, whatever you do and whenever you
   hedges, decoys or sight changes nothing but those three. A move counts only if cakes change stalls,
   and can then be undone for the rest of that run alone. An undo returns as many cakes as the latest
   move carried, or all that are left there if that's fewer. No stall ends up with more than it had
-  before the move, and if no cake has been handed out since, each has just what it had.
+  before the move, and if no cake has been handed out since, each has just what it had. With no
+  move to take back, an undo changes nothing in the festival.
 - *Only tested.* Each control, Undo included, makes just the change that was asked for, and only once.
 
 **The cakes in hand**
 - *Proved.* The page only makes a move when a pointer comes up or a key presses a stall. It makes one
-  at most, which empties the hand, as does the end of a drag. While the hand is empty, moving a pointer
-  or letting it go picks up nothing and moves nothing.
+  at most, which empties the hand, as does letting go of a drag. While the hand is empty, moving a
+  pointer or letting it go picks up nothing and moves nothing.
 - *Only tested.* The browser's events are told apart as presses, drags and pinches, and the other rules
   for moving the cakes hold. They're tried by mouse, finger and keys, but not by pen.
 
